@@ -1,0 +1,82 @@
+// Temperatures and humidities: the ranges that a test accepts, and the point that the chamber is
+// set to.
+
+// Degrees Celsius or percent relative humidity, in tenths.
+pub type Level = Decimal(1)
+
+// Both ends are included.
+pub data Range { low: Level, high: Level } where low <= high
+
+pub Range is Shown {
+  fn text(self) -> Text { "{@low}..{@high}" }
+}
+
+// Reads "LOW..HIGH", or a single value that has to be met exactly.
+pub Range is FromText {
+  misfit = "must be LOW..HIGH, lowest first, with at most one decimal, as in -10..22.5"
+
+  fn read(text: Str) -> Range? {
+    if text.contains("...") { return none }  // "0...5" could end at 5 or at .5.
+    (first, second) = text.cut_text("..")
+    low = try Level.read(first)
+    high = try Level.read(second else first)
+    if low <= high { Range { low, high } } else { none }
+  }
+}
+
+pub fn Range.has(self, level: Level) -> Bool { @low <= level <= @high }
+
+fn Range.overlap(self, other: Range) -> Range? {
+  low = if @low > other.low { @low } else { other.low }
+  high = if @high < other.high { @high } else { other.high }
+  if low <= high { Range { low, high } } else { none }
+}
+
+// The chamber is slow, so it stays where it is if it can. Otherwise the middle leaves the most room
+// for drift.
+fn Range.choose(self, previous: Level?) -> Level {
+  if previous is some(level) and @has(level) { return level }
+  Level.units(Int((i128(@low.units) + i128(@high.units)) / 2))
+}
+
+// One setting of the chamber.
+pub data Conditions { temperature: Level, humidity: Level }
+
+pub Conditions is Shown {
+  fn text(self) -> LogLine { "{@temperature} °C and {@humidity} %RH" }
+}
+
+// The conditions that a test accepts, or that several all do.
+pub data Tolerance { temperature: Range, humidity: Range }
+
+pub fn Tolerance.allows(self, setting: Conditions) -> Bool {
+  claim result
+    == (@temperature.low <= setting.temperature <= @temperature.high
+      and @humidity.low <= setting.humidity <= @humidity.high)
+
+  @temperature.has(setting.temperature) and @humidity.has(setting.humidity)
+}
+
+// Returns the conditions that both accept, or none if there aren't any.
+pub fn Tolerance.overlap(self, other: Tolerance) -> Tolerance? {
+  claim every setting: Conditions {
+    (result is some(common) and common.allows(setting))
+      == (@allows(setting) and other.allows(setting))
+  }
+
+  Tolerance {
+    temperature: try @temperature.overlap(other.temperature),
+    humidity: try @humidity.overlap(other.humidity),
+  }
+}
+
+// Picks the setting for a group, given that of the group before it.
+pub fn Tolerance.choose(self, previous: Conditions?) -> Conditions {
+  claim @allows(result)
+  claim if previous is some(setting) and @allows(setting) { result == setting }
+
+  Conditions {
+    temperature: @temperature.choose(previous?.temperature),
+    humidity: @humidity.choose(previous?.humidity),
+  }
+}

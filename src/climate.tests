@@ -1,0 +1,39 @@
+fn range(text: Str) -> Range { Range.read(text) else panic("that's a range") }
+
+fn tolerance(temperature: Str, humidity: Str) -> Tolerance {
+  Tolerance { temperature: range(temperature), humidity: range(humidity) }
+}
+
+test "a range is two values or one" {
+  expect Range.read("20..25.5") == Range { low: 20.0, high: 25.5 }
+  expect Range.read("-25..-10") == Range { low: -25.0, high: -10.0 }
+  expect Range.read("23") == Range { low: 23.0, high: 23.0 }
+}
+
+test "anything else is refused, and never rounded" {
+  expect Range.read(each("", "..", "20..", "..20", "25..20", "1..2..3", "20,5", "20.25", "hot"))
+    is none
+  expect Range.read(each("0...5", "20-25", "99999999999999999999")) is none
+}
+
+test "a range reads back from its text" (original: Range) {
+  expect Range.read("{original}") == original
+}
+
+test "ranges that only touch still overlap" {
+  expect tolerance("20..25", "40..60").overlap(tolerance("25..30", "0..40"))
+    == tolerance("25", "40")
+}
+
+test "both the temperature and the humidity have to overlap" {
+  mild = tolerance("20..25", "40..60")
+  expect mild.overlap(tolerance("25.1..30", "40..60")) is none
+  expect mild.overlap(tolerance("20..25", "60.1..90")) is none
+}
+
+test "each value stays where it was if it can, and otherwise goes to the middle" {
+  mild = tolerance("20..25", "40..60")
+  expect mild.choose(none) == Conditions { temperature: 22.5, humidity: 50.0 }
+  expect mild.choose(Conditions { temperature: 70.0, humidity: 41.0 })
+    == Conditions { temperature: 22.5, humidity: 41.0 }
+}

@@ -1,0 +1,2 @@
+// Shares one climate chamber among independent meter tests.
+fn main() -> u8 { 0 }
