@@ -1,8 +1,4 @@
-fn range(text: Str) -> Range { Range.read(text) else panic("that's a range") }
-
-fn tolerance(temperature: Str, humidity: Str) -> Tolerance {
-  Tolerance { temperature: range(temperature), humidity: range(humidity) }
-}
+import ./samples { tolerance }
 
 test "a range is two values or one" {
   expect Range.read("20..25.5") == Range { low: 20.0, high: 25.5 }

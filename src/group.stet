@@ -1,0 +1,132 @@
+// The tests that share the chamber at one setting, and when each of them may start.
+import time
+import ./climate { Conditions, Tolerance }
+
+// A time, counted from when the machine started. All processes agree on it, and setting the date
+// doesn't move it.
+pub type Uptime = time.Seconds
+
+// Tests are numbered in order of arrival.
+pub type Ticket = Int
+
+// A test, as its script declared it.
+pub data Test {
+  ticket: Ticket,
+  name: Text,
+  tolerance: Tolerance,
+  settle: time.Seconds,
+  duration: time.Seconds,
+  arrived: Uptime,
+}
+
+pub data Member {
+  test: Test,
+  // When it should end by its own declaration, counted from when the chamber is set. Counting from
+  // there lets tests be compared before anyone knows how long the set command will take.
+  due: time.Seconds,
+  started: Uptime? = none,
+}
+
+pub type Phase =
+  | unset                 // The next member to ask will run the set command.
+  | changing(by: Ticket)  // That member is running it.
+  | set(at: Uptime)       // It succeeded at that time.
+
+// What a test has to do next.
+pub type Step = wait | set_chamber(Conditions) | start(Conditions)
+
+pub type Group {
+  pub readonly number: Int,
+  pub readonly setting: Conditions,
+  pub readonly phase: Phase = :unset,
+  pub readonly members: List<Member> = [],
+}
+  // The setting lies within every member's ranges.
+  claim every member in @members { member.test.tolerance.allows(@setting) }
+  // No member started before its own settling time had passed.
+  claim every member in @members {
+    if member.started is some(started) { @phase is :set(at) and started - at >= member.test.settle }
+  }
+  // A group keeps its setting, and once the chamber is set, it's never set again.
+  claim every method {
+    @number == old @number
+      and @setting == old @setting
+      and (if old @phase is :set(_) { @phase == old @phase })
+  }
+
+pub fn Group.new(number: Int, setting: Conditions) -> Group { Group { number, setting } }
+
+pub fn Group.member(self, ticket: Ticket) -> read Member? {
+  @members.first_where(member => member.test.ticket == ticket)
+}
+
+// When the test would be due if it joined now. The chamber has been settling for it too.
+pub fn Group.due_for(self, test: Test, now: Uptime) -> Duration {
+  settled_for = if @phase is :set(at) { now - at } else { 0s }
+  max(settled_for, test.settle) + test.duration
+}
+
+// Whether the test could join now without making the group last any longer.
+pub fn Group.has_time_for(self, test: Test, now: Uptime) -> Bool {
+  due = @due_for(test, now)
+  @members.any(member => due <= member.due)
+}
+
+pub fn Group.admit(edit self, take test: Test, now: Uptime) {
+  proved require test.tolerance.allows(@setting)
+
+  due = @due_for(test, now)
+  @members.push(Member { test, due })
+}
+
+// Decides what a member does next, and notes that it's doing so.
+pub fn Group.next_step(edit self, ticket: Ticket, now: Uptime) -> Step {
+  // A test is told to start exactly when the chamber has been set for its settling time.
+  claim (result is :start(_))
+    == (old @phase is :set(at)
+      and (old self).member(ticket) is some(member)
+      and now - at >= member.test.settle)
+  claim if result is :start(setting) {
+    setting == @setting
+      and @member(ticket) is some(member)
+      and member.test.tolerance.allows(setting)
+  }
+
+  // The set command goes to one member at a time, and only while no member is running.
+  claim if result is :set_chamber(setting) {
+    setting == @setting
+      and old @phase is :unset
+      and @phase == :changing(ticket)
+      and every member in @members { member.started is none }
+  }
+
+  index = @members.find_where(member => member.test.ticket == ticket) else return :wait
+  match @phase {
+    :unset => {
+      @phase = :changing(ticket)
+      :set_chamber(@setting)
+    }
+    :changing(_) => :wait
+    :set(at) => {
+      if now - at < @members[index].test.settle { return :wait }
+      @members[index].started = now
+      :start(@setting)
+    }
+  }
+}
+
+// Notes that this member's set command has succeeded. Settling starts now.
+pub fn Group.confirm_setting(edit self, ticket: Ticket, now: Uptime) {
+  claim @phase == if old @phase == :changing(ticket) { :set(now) } else { old @phase }
+
+  if @phase == :changing(ticket) { @phase = :set(now) }
+}
+
+// If the test was setting the chamber, nobody knows how far it got, so another member starts over.
+pub fn Group.remove(edit self, ticket: Ticket) {
+  claim @members == (old @members).filter(member => member.test.ticket != ticket)
+  claim @phase == if old @phase == :changing(ticket) { :unset } else { old @phase }
+
+  @members.retain(member => member.test.ticket != ticket)
+  if @phase == :changing(ticket) { @phase = :unset }
+}

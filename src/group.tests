@@ -1,0 +1,66 @@
+import ./samples { sample_test }
+
+const mild = Conditions { temperature: 23.0, humidity: 50.0 }
+
+// Test 1 is due 70 minutes after the chamber is set, and test 2 after 90.
+fn pair() -> Group {
+  var group = Group.new(1, mild)
+  group.admit(sample_test(1, "20..25", settle: 10m, duration: 1h), 0s)
+  group.admit(sample_test(2, "20..25", settle: 30m, duration: 1h), 0s)
+  group
+}
+
+fn pair_set_at(now: Uptime) -> Group {
+  var group = pair()
+  expect group.next_step(1, 0s) == :set_chamber(mild)
+  group.confirm_setting(1, now)
+  group
+}
+
+test "one member sets the chamber, and the other waits however long that takes" {
+  var group = pair()
+  expect group.next_step(2, 0s) == :set_chamber(mild)
+  expect group.next_step(1, 24h) == :wait
+}
+
+test "each member's settling time counts from the end of the set command" {
+  var group = pair_set_at(2h)
+  expect group.next_step(1, 2h + 10m - 1us) == :wait
+  expect group.next_step(1, 2h + 10m) == :start(mild)
+  expect group.next_step(2, 2h + 10m) == :wait
+  expect group.next_step(2, 2h + 30m) == :start(mild)
+}
+
+test "another member takes over from one that left while setting the chamber" {
+  var group = pair()
+  _ = group.next_step(1, 0s)
+  group.remove(1)
+  expect group.next_step(2, 1h) == :set_chamber(mild)
+}
+
+test "the chamber stays set when the member that set it leaves" {
+  var group = pair_set_at(0s)
+  group.remove(1)
+  expect group.next_step(2, 1h) == :start(mild)
+}
+
+test "a test that isn't a member is given nothing to do" {
+  var group = pair()
+  expect group.next_step(3, 0s) == :wait
+}
+
+test "there's time for a test that would end with the last member, and no later" {
+  group = pair_set_at(2h)
+  expect group.has_time_for(sample_test(3, "23", settle: 1h, duration: 30m), 3h)
+  expect not group.has_time_for(sample_test(3, "23", settle: 0s, duration: 30m + 1us), 3h)
+  expect not group.has_time_for(sample_test(3, "23", settle: 61m, duration: 30m), 3h)
+}
+
+test "while the chamber is being set, a test's whole settling time counts" {
+  expect pair().has_time_for(sample_test(3, "23", settle: 80m, duration: 10m), 5h)
+  expect not pair().has_time_for(sample_test(3, "23", settle: 81m, duration: 10m), 5h)
+}
+
+test "a group that has overrun has time for nobody" {
+  expect not pair_set_at(0s).has_time_for(sample_test(3, "23", settle: 0s, duration: 1s), 90m)
+}

@@ -1,0 +1,20 @@
+// Short ways to write the values that tests need.
+import ./climate { Range, Tolerance }
+import ./group { Test, Ticket }
+
+pub fn range(text: Str) -> Range { Range.read(text) else panic("that's a range") }
+
+pub fn tolerance(temperature: Str, humidity: Str = "40..60") -> Tolerance {
+  Tolerance { temperature: range(temperature), humidity: range(humidity) }
+}
+
+pub fn sample_test(ticket: Ticket, temperature: Str, settle: Duration, duration: Duration) -> Test {
+  Test {
+    ticket,
+    name: "t{ticket}",
+    tolerance: tolerance(temperature),
+    settle,
+    duration,
+    arrived: 0s,
+  }
+}
