@@ -1,0 +1,148 @@
+// Who is in the chamber, who waits for it, and who is let in next. It uses no ports: every process
+// applies these same rules to the shared state.
+import ./climate { Conditions }
+import ./group { Group, Member, Step, Test, Ticket, Uptime }
+
+pub type Schedule {
+  pub readonly next_ticket: Ticket = 1,
+  pub readonly waiting: List<Test> = [],  // in order of arrival
+  // The latest group. It has no members once they've all left.
+  pub readonly group: Group? = none,
+}
+  // While a group has members, no other group or setting takes its place.
+  claim every method {
+    if old @group is some(was) and not was.members.is_empty() {
+      @group is some(group) and group.number == was.number and group.setting == was.setting
+    }
+  }
+
+pub fn Schedule.new() -> Schedule { Schedule {} }
+
+pub fn Schedule.members(self) -> [Member] {
+  if @group is some(group) { group.members } else { [] }
+}
+
+// Every test in the group or the queue.
+pub fn Schedule.tickets(self) -> List<Ticket> {
+  @members().map(member => member.test.ticket) + @waiting.map(test => test.ticket)
+}
+
+pub fn Schedule.enqueue(edit self, take test: Test) {
+  require test.ticket == @next_ticket
+
+  @next_ticket += 1
+  @waiting.push(test)
+}
+
+pub fn Schedule.remove(edit self, ticket: Ticket) {
+  // Everyone else keeps their place.
+  claim @waiting == (old @waiting).filter(test => test.ticket != ticket)
+  claim @members() == (old self).members().filter(member => member.test.ticket != ticket)
+
+  @waiting.retain(test => test.ticket != ticket)
+  if edit @group is some(group) { group.remove(ticket) }
+}
+
+// Lets in every test that may go in now.
+pub fn Schedule.admit(edit self, now: Uptime) {
+  // An empty chamber goes to the test that has waited longest.
+  claim if (old self).members().is_empty() and (old @waiting).first() is some(first) {
+    @members().any(member => member.test == first)
+  }
+
+  // Nobody is lost, and no member is put out.
+  claim @members().size + @waiting.size == (old self).members().size + old @waiting.size
+  claim every member in (old self).members() { @members().has(member) }
+
+  // If anyone still waits, then some waiting test can't accept the setting.
+  claim if not @waiting.is_empty() {
+    @group is some(group) and @waiting.any(test => not test.tolerance.allows(group.setting))
+  }
+
+  // While an incompatible test waits, nobody is let in who is due after those already there.
+  claim if old @group is some(was)
+      and not was.members.is_empty()
+      and (old @waiting).any(test => not test.tolerance.allows(was.setting)) {
+    every member in @members() { was.members.any(earlier => member.due <= earlier.due) }
+  }
+
+  if @members().is_empty() and not @waiting.is_empty() {
+    @group = found_group(edit @waiting, @group, now)
+  }
+
+  if edit @group is some(group) { admit_latecomers(edit group, edit @waiting, now) }
+}
+
+pub fn Schedule.next_step(edit self, ticket: Ticket, now: Uptime) -> Step {
+  if edit @group is some(group) { group.next_step(ticket, now) } else { :wait }
+}
+
+pub fn Schedule.confirm_setting(edit self, ticket: Ticket, now: Uptime) {
+  if edit @group is some(group) { group.confirm_setting(ticket, now) }
+}
+
+// The founders are the front of the queue, up to the first test that's incompatible with them.
+// Anyone behind that test is a latecomer.
+fn found_group(edit waiting: List<Test>, previous: Group?, now: Uptime) -> Group {
+  require not waiting.is_empty()
+  claim result.members.first() is some(member) and member.test == (old waiting)[0]
+
+  number = (previous?.number else 0) + 1
+  var group = Group.new(number, choose_setting(waiting, previous?.setting))
+  group.admit(waiting.remove(0), now)
+  while not waiting.is_empty() and waiting[0].tolerance.allows(group.setting) {
+    group.admit(waiting.remove(0), now)
+  }
+
+  group
+}
+
+// Finds a setting that suits the founders, and also the latecomers who would be let in with them.
+// Where those conflict, the earlier arrival wins.
+fn choose_setting(waiting: [Test], previous: Conditions?) -> Conditions {
+  require not waiting.is_empty()
+  claim waiting[0].tolerance.allows(result)
+
+  var common = waiting[0].tolerance, founders_due = 0s, is_past_founders = false
+  for test in waiting {
+    invariant every setting: Conditions {
+      if common.allows(setting) { waiting[0].tolerance.allows(setting) }
+    }
+
+    due = test.settle + test.duration
+    if is_past_founders and due > founders_due { continue }
+    if common.overlap(test.tolerance) is some(narrower) {
+      common = narrower
+      founders_due = max(founders_due, due)
+    } else {
+      is_past_founders = true
+    }
+  }
+
+  common.choose(previous)
+}
+
+// The next group forms when this one ends, so the longest-waiting incompatible test is delayed by
+// just those latecomers who would make this one last longer.
+fn admit_latecomers(edit group: Group, edit waiting: List<Test>, now: Uptime) {
+  claim group.members.size + waiting.size == old group.members.size + old waiting.size
+  claim waiting.is_empty() or waiting.any(test => not test.tolerance.allows(group.setting))
+
+  has_rival = waiting.any(test => not test.tolerance.allows(group.setting))
+  var left_waiting = List<Test>()
+  for at, test in waiting {
+    invariant group.members.size + left_waiting.size == old group.members.size + at
+    invariant has_rival or left_waiting.is_empty()
+    invariant every earlier in waiting[..at] {
+      earlier.tolerance.allows(group.setting) or left_waiting.has(earlier)
+    }
+
+    if test.tolerance.allows(group.setting) and (not has_rival or group.has_time_for(test, now)) {
+      group.admit(test, now)
+    } else {
+      left_waiting.push(test)
+    }
+  }
+
+  waiting = left_waiting
+}

@@ -1,0 +1,188 @@
+import ./climate { Level, Range, Tolerance }
+import ./samples { sample_test }
+
+fn Schedule.add(edit self, temperature: Str, duration: Duration, settle: Duration = 0s) {
+  @enqueue(sample_test(@next_ticket, temperature, settle, duration))
+}
+
+// Admits whoever may go in, and returns the members' tickets.
+fn Schedule.admitted(edit self, now: Uptime) -> List<Ticket> {
+  @admit(now)
+  @members().map(member => member.test.ticket)
+}
+
+// Test 1 has the chamber at 22.5 °C from time 0 for an hour.
+fn occupied() -> Schedule {
+  var schedule = Schedule.new()
+  schedule.add("20..25", 1h)
+  schedule.admit(0s)
+  _ = schedule.next_step(1, 0s)
+  schedule.confirm_setting(1, 0s)
+  schedule
+}
+
+test "tests whose ranges overlap form one group, in the middle of the overlap" {
+  var schedule = Schedule.new()
+  for temperature in ["20..30", "24..40", "0..26"] { schedule.add(temperature, 1h) }
+  expect schedule.admitted(0s) == [1, 2, 3] and schedule.group?.setting.temperature == 25.0
+}
+
+test "overlapping with one member isn't enough" {
+  var schedule = Schedule.new()
+  for temperature in ["20..30", "20..22", "28..30"] { schedule.add(temperature, 1h) }
+  expect schedule.admitted(0s) == [1, 2]
+}
+
+test "a latecomer of any length joins while nobody else waits" {
+  var schedule = occupied()
+  schedule.add("22..23", 100h)
+  expect schedule.admitted(59m) == [1, 2]
+}
+
+test "a latecomer that overlaps the members but not their setting waits for the next group" {
+  var schedule = occupied()
+  schedule.add("24..25", 1m)
+  expect schedule.admitted(1m) == [1]
+}
+
+test "only latecomers that end in time overtake an incompatible test" {
+  var schedule = occupied()
+  schedule.add("70", 1h)
+  schedule.add("20..25", 41m)
+  schedule.add("20..25", 40m)
+  schedule.add("20..25", 40m, settle: 21m)
+  expect schedule.admitted(20m) == [1, 4]
+
+  for ticket in [1, 4] { schedule.remove(ticket) }
+  expect schedule.admitted(1h) == [2]
+  schedule.remove(2)
+  expect schedule.admitted(2h) == [3, 5]
+}
+
+test "a refused latecomer joins when the incompatible test gives up" {
+  var schedule = occupied()
+  schedule.add("70", 1h)
+  schedule.add("20..25", 5h)
+  expect schedule.admitted(1m) == [1]
+  schedule.remove(2)
+  expect schedule.admitted(2m) == [1, 3]
+}
+
+test "a new group's setting suits the short tests behind an incompatible one, and not the long" {
+  var schedule = Schedule.new()
+  schedule.add("20..30", 1h)
+  schedule.add("70", 1h)
+  schedule.add("20..21", 2h)
+  schedule.add("29..30", 1h)
+  expect schedule.admitted(0s) == [1, 4]
+}
+
+test "the next group keeps an acceptable setting, but still sets the chamber" {
+  var schedule = occupied()
+  schedule.remove(1)
+  schedule.add("0..23", 1h)
+  schedule.admit(1m)
+  expect schedule.next_step(2, 1m) == :set_chamber(Conditions { temperature: 22.5, humidity: 50.0 })
+}
+
+test "an empty queue forms no group" {
+  var schedule = Schedule.new()
+  expect schedule.admitted(0s) == [] and schedule.group is none
+}
+
+type Few = Int where 0 <= it <= 4
+
+// A test in whole minutes and degrees, which are few so that ties and overlaps are common.
+data Plan { after: Few, low: Few, width: Few, is_damp: Bool, settle: Few, duration: Few }
+
+fn Plan.test(self, ticket: Ticket, now: Uptime) -> Test {
+  temperature = Range { low: Level.units(@low * 10), high: Level.units((@low + @width) * 10) }
+  humidity = Range { low: if @is_damp { 70.0 } else { 0.0 }, high: 90.0 }
+  Test {
+    ticket,
+    name: "t{ticket}",
+    tolerance: Tolerance { temperature, humidity },
+    settle: 1m * @settle,
+    duration: 1m * (@duration + 1),
+    arrived: now,
+  }
+}
+
+// A chamber and honest tests, which know only what they're told to do.
+data Lab {
+  schedule: Schedule = Schedule.new(),
+  setting: Conditions? = none,
+  set_at: Uptime = 0s,  // This is in the future while the chamber is changing.
+  setter: Ticket? = none,
+  present: List<Test> = [],
+  ends: Map<Ticket, Uptime> = Map(),  // of the running tests
+  finished: Int = 0,
+}
+
+fn Lab.play_minute(edit self, now: Uptime) {
+  for test in copy @present {
+    if @ends.get(test.ticket) == now {
+      @ends.swap_remove(test.ticket)
+      @present.retain(other => other.ticket != test.ticket)
+      @schedule.remove(test.ticket)
+      @finished += 1
+    }
+  }
+
+  if @set_at == now and @setter.take() is some(setter) { @schedule.confirm_setting(setter, now) }
+  @schedule.admit(now)
+  for test in copy @present {
+    if @ends.has(test.ticket) or @setter == test.ticket { continue }
+    match @schedule.next_step(test.ticket, now) {
+      :wait => {}
+      :set_chamber(setting) => {
+        expect @ends.is_empty() and @setter is none
+        (@setting, @set_at, @setter) = (setting, now + 2m, test.ticket)
+      }
+      :start(setting) => {
+        expect @setting == setting and test.tolerance.allows(setting)
+        expect @setter is none and now >= @set_at + test.settle
+        @ends[test.ticket] = now + test.duration
+      }
+    }
+  }
+}
+
+// When the test at the front of the queue is admitted, if nobody else arrives.
+fn admission_of_first(take lab: Lab, from: Uptime) -> Uptime {
+  ticket = lab.schedule.waiting[0].ticket
+  var future = lab, now = from
+  while future.schedule.waiting.any(test => test.ticket == ticket) {
+    now += 1m
+    future.play_minute(now)
+  }
+
+  now
+}
+
+test "every test runs in its conditions, and no arrival delays the front of the queue" (
+  plans: List<Plan>,
+) {
+  var lab = Lab {}, now = 0s
+  for plan in plans {
+    for _ in 0..plan.after {
+      now += 1m
+      lab.play_minute(now)
+    }
+
+    promised = if lab.schedule.waiting.is_empty() { none } else { admission_of_first(lab, now) }
+    test = plan.test(lab.schedule.next_ticket, now)
+    lab.schedule.enqueue(test)
+    lab.present.push(test)
+    lab.play_minute(now)
+    if promised is some(time) { expect admission_of_first(lab, now) == time }
+  }
+
+  // No group takes over 11 minutes.
+  for _ in 0..(plans.size + 1) * 11 {
+    now += 1m
+    lab.play_minute(now)
+  }
+
+  expect lab.finished == plans.size
+}
