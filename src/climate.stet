@@ -1,5 +1,6 @@
 // Temperatures and humidities: the ranges that a test accepts, and the point that the chamber is
 // set to.
+import json { Json }
 
 // Degrees Celsius or percent relative humidity, in tenths.
 pub type Level = Decimal(1)
@@ -40,14 +41,14 @@ fn Range.choose(self, previous: Level?) -> Level {
 }
 
 // One setting of the chamber.
-pub data Conditions { temperature: Level, humidity: Level }
+pub data Conditions is Json { temperature: Level, humidity: Level }
 
 pub Conditions is Shown {
   fn text(self) -> LogLine { "{@temperature} °C and {@humidity} %RH" }
 }
 
 // The conditions that a test accepts, or that several all do.
-pub data Tolerance { temperature: Range, humidity: Range }
+pub data Tolerance is Json { temperature: Range, humidity: Range }
 
 pub fn Tolerance.allows(self, setting: Conditions) -> Bool {
   claim result

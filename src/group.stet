@@ -1,4 +1,5 @@
 // The tests that share the chamber at one setting, and when each of them may start.
+import json { Json }
 import time
 import ./climate { Conditions, Tolerance }
 
@@ -53,6 +54,8 @@ pub type Group {
       and @setting == old @setting
       and (if old @phase is :set(_) { @phase == old @phase })
   }
+
+pub Group is Json
 
 pub fn Group.new(number: Int, setting: Conditions) -> Group { Group { number, setting } }
 

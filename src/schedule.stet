@@ -1,5 +1,6 @@
 // Who is in the chamber, who waits for it, and who is let in next. It uses no ports: every process
 // applies these same rules to the shared state.
+import json { Json }
 import ./climate { Conditions }
 import ./group { Group, Member, Step, Test, Ticket, Uptime }
 
@@ -15,6 +16,8 @@ pub type Schedule {
       @group is some(group) and group.number == was.number and group.setting == was.setting
     }
   }
+
+pub Schedule is Json { is_saved = true }
 
 pub fn Schedule.new() -> Schedule { Schedule {} }
 

@@ -1,0 +1,109 @@
+// The folder through which the tests' processes agree, with no server.
+//
+//     ./             Whoever reads or changes the schedule holds this folder's lock.
+//     schedule.json  The group and the queue.
+//     tickets/N      Test N holds this file's lock for as long as any of its processes lives.
+//
+// There's just one way to leave the schedule, which is to let go of the ticket's lock. The kernel
+// does that however a test ends, so a crash is no special case, and no lock is ever stale.
+import error
+import io
+import json
+import unix { Process }
+import ./group { Test, Ticket, Uptime }
+import ./schedule { Schedule }
+
+const schedule_file = "schedule.json"
+const tickets_folder = "tickets"
+
+pub type SharedFolder { folder: io.Folder }
+
+// A test's place in the schedule. It lasts until every copy of `lock` is closed.
+pub type Place { pub readonly test: Test, pub readonly lock: io.File }
+
+pub fn SharedFolder.open(path: Path) -> SharedFolder {
+  folder = io.Folder.open_or_create(path)
+  folder.make_folders(tickets_folder)
+  SharedFolder { folder }
+}
+
+pub fn uptime() -> Uptime { 1us * (Process.read_clock(:since_boot) / 1000) }
+
+// Puts a test at the back of the queue. `describe` is given its ticket and its time of arrival.
+pub fn SharedFolder.join(self, describe: fn(Ticket, Uptime) -> Test) -> Place {
+  @take_turn((edit schedule, now) => {
+    test = describe(schedule.next_ticket, now)
+    lock = @folder.open_to_write(ticket_file(test.ticket))
+    lock.lock(wait: 0s)
+    schedule.enqueue(test)
+    Place { test, lock }
+  })
+}
+
+// Brings the schedule up to date, lets `act` change it, and saves it before anyone else sees it.
+// Every process does this for all the tests, so there's no leader to lose.
+pub fn SharedFolder.take_turn<T: Owned, E>(
+  self,
+  act: fn(edit Schedule, Uptime) -> T fails E | io.Error,
+) -> T {
+  _lock = @folder.lock()
+  saved = @load()
+  var schedule = copy saved
+  released = @remove_departed(edit schedule)
+
+  // Reading the clock under the lock keeps the turns' times in order.
+  now = uptime()
+  schedule.admit(now)
+  result = act(edit schedule, now)
+  if schedule != saved { @folder.save(schedule_file, json.encode(schedule)) }
+
+  // The saved schedule never names a ticket whose file is gone.
+  for ticket in released {
+    if not schedule.tickets().has(ticket) { @folder.remove(ticket_file(ticket), durable: false) }
+  }
+
+  result
+}
+
+fn ticket_file(ticket: Ticket) -> Text { "{tickets_folder}/{ticket}" }
+
+fn SharedFolder.load(self) -> Schedule {
+  saved = @folder.read(schedule_file) catch io.Error { reason: :missing, .. } {
+    return Schedule.new()
+  }
+
+  json.decode_saved<Schedule>(saved) catch e { fail @damaged("the schedule can't be read: {e}") }
+}
+
+// Takes out the tests whose locks are free, and returns their tickets. If the lock files and the
+// schedule disagree, there's no telling who is in the chamber, so it fails.
+fn SharedFolder.remove_departed(self, edit schedule: Schedule) -> List<Ticket> {
+  scheduled = Set.of(schedule.tickets())
+  with_files = Set.of(@folder.list_names(tickets_folder).filter_map(name => name.to_int()))
+  for ticket in scheduled {
+    if not with_files.has(ticket) { fail @damaged("the lock file of test {ticket} is missing") }
+  }
+
+  var released = List<Ticket>()
+  for ticket in with_files {
+    // A process that was killed while it joined may take a moment to let go of its new ticket.
+    if not @is_held(ticket, wait: if scheduled.has(ticket) { 0s } else { 1s }) {
+      schedule.remove(ticket)
+      released.push(ticket)
+    } else if not scheduled.has(ticket) {
+      fail @damaged("test {ticket} is alive, but the schedule doesn't have it")
+    }
+  }
+
+  released
+}
+
+fn SharedFolder.is_held(self, ticket: Ticket, wait: Duration) -> Bool {
+  file = @folder.open(ticket_file(ticket))
+  file.lock(wait, shared: true) catch io.Error { reason: :busy, .. } { return true }
+  false
+}
+
+fn SharedFolder.damaged(self, problem: LogLine) -> error.Error {
+  error.other("{problem}. When no test is running, remove {@folder.name_of(schedule_file)}")
+}

@@ -1,0 +1,52 @@
+import system { FakeDisk }
+import unix { FakeProcess }
+import ./samples { sample_test }
+
+with Fs, Disk, FileInfo, FileControl = FakeDisk.new(), Process = FakeProcess.new()
+
+fn SharedFolder.join_at(self, temperature: Str) -> Place {
+  @join((ticket, _) => sample_test(ticket, temperature, settle: 0s, duration: 1h))
+}
+
+fn SharedFolder.members(self) -> List<Ticket> {
+  @take_turn((edit schedule, _) => schedule.members().map(member => member.test.ticket))
+}
+
+test "a test keeps its place until it lets go of its lock" {
+  shared = SharedFolder.open("lab")
+  cold = shared.join_at("-10")
+  _hot = SharedFolder.open("lab").join_at("70")
+  expect shared.members() == [1]
+
+  _ = take cold
+  expect shared.members() == [2] and io.list_names("lab/tickets") == ["2"]
+}
+
+test "a test whose place couldn't be saved leaves nothing in the way" {
+  shared = SharedFolder.open("lab")
+  Fs.free_bytes = 0
+  expect shared.join_at("-10") fails io.Error { reason: :full, .. }
+
+  Fs.free_bytes = 1_000_000
+  _hot = shared.join_at("70")
+  expect shared.members() == [1] and shared.members() == [1]
+}
+
+test "nobody is let in if a live test's files were removed" {
+  shared = SharedFolder.open("lab")
+  _cold = shared.join_at("-10")
+  io.remove(each<Path>("lab/schedule.json", "lab/tickets/1"))
+  expect shared.join_at("70") fails error.Error(_)
+}
+
+test "a damaged schedule is left alone, and removing it starts afresh" {
+  shared = SharedFolder.open("lab")
+  _ = shared.join_at("-10")
+  io.save("lab/schedule.json", "\{")
+  expect shared.join_at("70") fails error.Error(_)
+  expect io.read_text("lab/schedule.json") == "\{"
+
+  io.remove("lab/schedule.json")
+  _hot = shared.join_at("70")
+  expect shared.members() == [1] and shared.members() == [1]
+}
