@@ -1,2 +1,71 @@
+// The command line and the exit codes.
+import cli
+import io
+import ./climate { Range, Tolerance }
+import ./commands { Commands }
+import ./session { Request }
+import ./shared_folder { SharedFolder }
+
 // Shares one climate chamber among independent meter tests.
-fn main() -> u8 { 0 }
+type Chamber =
+  | run(command: cli.Setting, arguments: cli.Rest, Run)  // run a test once the chamber suits it
+
+data Run {
+  dir: cli.File,              // the folder that all of this chamber's tests share
+  set: cli.Setting,           // sets the chamber: it's run as PROGRAM TEMPERATURE HUMIDITY
+  temperature: Temperatures,  // the acceptable range, in °C
+  humidity: Humidities,       // the acceptable range, in percent relative humidity
+  settle: SettlingTime,       // how long the chamber must have been set before the test starts
+  duration: TestDuration,     // how long the test will take
+  name: Text?,                // what to call the test, if not by its command
+}
+
+Chamber is cli.Cli
+
+Run is cli.Cli {
+  dir as "--dir FOLDER"
+  set as "--set PROGRAM"
+  temperature as "--temperature LOW..HIGH"
+  humidity as "--humidity LOW..HIGH"
+}
+
+type Temperatures = Range where it.low >= -273.1, "can't be below absolute zero"
+type Humidities = Range where it.low >= 0.0 and it.high <= 100.0, "must be within 0..100"
+type SettlingTime = Duration where it >= 0s, "can't be negative"
+type TestDuration = Duration where it > 0s, "must be more than 0s"
+
+// As with env and timeout, this stands apart from the codes that a test is likely to exit with.
+const own_failure: u8 = 125
+
+fn run(command: cli.Setting, arguments: cli.Rest, options: Run) -> u8 {
+  commands = Commands {
+    set_program: options.set.setting(),
+    test_program: command.setting(),
+    test_arguments: arguments.texts(),
+  }
+
+  request = Request {
+    name: options.name else command.text(),
+    tolerance: Tolerance { temperature: options.temperature, humidity: options.humidity },
+    settle: options.settle,
+    duration: options.duration,
+  }
+
+  commands.check()
+  match session.run(SharedFolder.open(options.dir.path()), request, commands) {
+    :exited(code) => u8(code)
+    :killed(signal) => u8(128 + signal)
+  }
+}
+
+fn main() -> u8 {
+  chamber = cli.read<Chamber>("chamber") catch e {
+    return if cli.report(e) == 0 { 0 } else { own_failure }
+  }
+
+  match chamber {
+    :run(command, arguments, options) => run(command, arguments, options)
+  } catch e {
+    io.report(own_failure, "chamber: {e}")
+  }
+}

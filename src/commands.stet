@@ -1,0 +1,101 @@
+// Runs the set command and the test's own command, so that neither can outlive the test's place.
+import error
+import exec
+import io
+import system
+import unix { Terminal }
+import ./climate { Conditions }
+
+pub data Commands { set_program: Setting, test_program: Setting, test_arguments: List<Text> }
+
+// How a command ended.
+pub type Ending = exited(Int) | killed(by_signal: Int)
+
+pub Ending is Shown {
+  fn text(self) -> LogLine {
+    match self {
+      :exited(code) => "exited with {code}"
+      :killed(signal) => "was killed by signal {signal}"
+    }
+  }
+}
+
+// How long the processes that a command leaves behind have between SIGTERM and SIGKILL.
+const grace = 10s
+
+// Above the descriptors that scripts commonly use.
+const lock_descriptor = 100
+
+// Finds a mistyped command now, and not after hours in the queue.
+pub fn Commands.check(self) {
+  for program in [@set_program, @test_program] {
+    exec.check_exists(exec.any_program(program)) catch e {
+      fail error.other("can't run {program}: {e}")
+    }
+  }
+}
+
+// Fails unless the set command reports that the chamber has reached the setting.
+pub fn Commands.set_chamber(self, setting: Conditions, place_lock: io.File) {
+  // Standard output belongs to the test, so this prints on standard error, if there is one.
+  output: exec.Stdio = if Exec.standard_stream(:error) is :ok(errors) {
+    :conn(errors)
+  } else {
+    :discard
+  }
+
+  arguments: List<Text> = ["{setting.temperature}", "{setting.humidity}"]
+  child = start(@set_program, arguments, exec.Start { output }, place_lock)
+
+  // What it left running may have been in the middle of changing the conditions.
+  was_cut_short = exec.wait_and_kill_leftovers(child) == true
+  ending = wait_for(child)
+  if ending is not :exited(0) { fail error.other("the set command {ending}") }
+  if was_cut_short {
+    fail error.other("the set command left processes running, which were stopped")
+  }
+}
+
+pub fn Commands.run_test(self, setting: Conditions, place_lock: io.File) -> Ending {
+  options = exec.Start {
+    // The test is in the terminal's background, where a read would suspend it.
+    input: if Terminal.is_terminal(:input) { :discard } else { :inherit },
+    output: :inherit,
+    passes_inherited_fds: true,
+    env: [
+      exec.Variable { name: "CHAMBER_TEMPERATURE", value: "{setting.temperature}" },
+      exec.Variable { name: "CHAMBER_HUMIDITY", value: "{setting.humidity}" },
+    ],
+  }
+
+  wait_for(start(@test_program, @test_arguments, options, place_lock))
+}
+
+// A tree ends only when all of the command's descendants have, and keeps its copy of the lock until
+// then, even if this process is killed.
+fn start(program: Setting, arguments: [Text], options: exec.Start, lock: io.File) -> exec.Child {
+  :ok(lock_copy) = Exec.from_file(lock.handle, 0) else fail error.other("can't pass on the lock")
+  in_tree = exec.Start {
+    ..options,
+    error: :inherit,
+    group: :tree(0s),
+    ends_group: :after(grace),
+    parent_death_signal: :term,
+    extra_fds: [lock_copy.id()],
+    first_extra_fd: lock_descriptor,
+  }
+
+  match exec.start(exec.any_program(program, arguments), in_tree) {
+    :started(child) => child
+    :not_runnable => fail error.other("can't run {program}: it isn't a program")
+    :failed(cause) => fail error.other("can't run {program}: {cause}")
+  }
+}
+
+fn wait_for(child: exec.Child) -> Ending {
+  match exec.wait_for_end(child) {
+    :exited(code) => :exited(code)
+    :killed(signal) => :killed(signal)
+    :gone | :timed_out => panic("this is the child's only wait, and nothing cancels it")
+  }
+}

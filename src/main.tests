@@ -1,0 +1,162 @@
+// These tests run the real main, several at a time, on a simulated machine. Its chamber and its
+// meter tests know nothing of the schedule, and fail as soon as anyone breaks a rule.
+import tasks
+import server/scenarios { HostProcess, run_command, start_command, wait }
+import ./climate { Level }
+
+const ramp_time = 3s
+
+port Lab {
+  begin_change()
+  end_change(temperature: Level?, now: MonotonicTime)
+  begin_test(name: Str, range: Range, settle: Duration, now: MonotonicTime)
+  end_test(name: Str)
+}
+
+shared type FakeLab {
+  temperature: Level? = none,
+  set_at: MonotonicTime = MonotonicTime.distant_past(),
+  is_changing: Bool = false,
+  running: Set<Text> = Set(),
+  events: List<Text> = [],
+}
+
+FakeLab is Lab {
+  fn begin_change(edit self) {
+    expect @running.is_empty() and not @is_changing
+    (@temperature, @is_changing) = (none, true)
+  }
+
+  fn end_change(edit self, temperature: Level?, now: MonotonicTime) {
+    (@temperature, @set_at, @is_changing) = (temperature, now, false)
+    @events.push(if temperature is some(reached) { "set {reached}" } else { "set failed" })
+  }
+
+  fn begin_test(edit self, name: Str, range: Range, settle: Duration, now: MonotonicTime) {
+    expect @temperature is some(reached) and range.has(reached)
+    expect now - @set_at >= settle
+    @running.add(name)
+    @events.push("+{name}")
+  }
+
+  fn end_test(edit self, name: Str) {
+    @running.swap_remove(name)
+    @events.push("-{name}")
+  }
+}
+
+with Lab = FakeLab {}
+
+fn events() -> Text { Lab.events.join(", ") }
+
+fn seconds(argument: Str) -> Duration { 1s * (argument.to_int() else panic("that's a number")) }
+
+// `set` and `broken-set` take a setting, and `meter` takes NAME RANGE SETTLE DURATION EXIT_CODE.
+fn lab_program(program: Str) -> u8 {
+  arguments = Env.args()
+  if program == "meter" {
+    range = Range.read(arguments[1]) else panic("that's a range")
+    Lab.begin_test(arguments[0], range, seconds(arguments[2]), Clock.monotonic())
+    _ = tasks.sleep(seconds(arguments[3]))
+    Lab.end_test(arguments[0])
+    return u8(seconds(arguments[4]).seconds())
+  }
+
+  Lab.begin_change()
+  works = tasks.sleep(ramp_time) is :woke and program == "set"
+  Lab.end_change(if works { Level.read(arguments[0]) } else { none }, Clock.monotonic())
+  if works { 0 } else { 1 }
+}
+
+fn in_lab(scene: fn()) {
+  scenarios.run(main, autostart: false, other_programs: lab_program, scene)
+}
+
+// Starts a test, and lets it join the queue. The times are in seconds.
+fn submit(
+  name: Str,
+  range: Str,
+  duration: Int,
+  settle: Int = 1,
+  overrun: Int = 0,
+  set: Str = "set",
+  exit_code: Int = 0,
+) -> HostProcess {
+  process = start_command(
+    "run --dir lab --set {set} --name {name} --temperature {range} --humidity 40..60 "
+      + "--settle {settle}s --duration {duration}s "
+      + "meter {name} {range} {settle} {duration + overrun} {exit_code}"
+  )
+
+  wait(300ms)
+  process
+}
+
+fn all_pass(processes: [HostProcess]) -> Bool {
+  processes.all(process => process.wait_for_exit(2m) == 0)
+}
+
+test "a test runs once the chamber is set, and its exit code is passed on" with scenarios {
+  in_lab(() => {
+    process = submit("a", "-25..-15", 2, exit_code: 3)
+    expect process.wait_for_exit(1m) == 3
+    expect events() == "set -20.0, +a, -a"
+  })
+}
+
+test "compatible tests share one setting, and each has its own settling time" with scenarios {
+  in_lab(() => {
+    expect all_pass([submit("a", "20..30", 4, settle: 3), submit("b", "0..25", 4, settle: 1)])
+    expect events() == "set 25.0, +b, +a, -b, -a"
+  })
+}
+
+test "a short latecomer overtakes an incompatible test, and a long one doesn't" with scenarios {
+  in_lab(() => {
+    first = submit("a", "20..30", 10)
+    wait(7s)
+    expect all_pass([
+      first,
+      submit("hot", "70", 1),
+      submit("long", "25", 9),
+      submit("short", "25", 2),
+    ])
+    expect events()
+      == "set 25.0, +a, +short, -short, -a, set 70.0, +hot, -hot, set 25.0, +long, -long"
+  })
+}
+
+test "a test that overruns keeps its conditions" with scenarios {
+  in_lab(() => {
+    expect all_pass([submit("a", "25", 1, overrun: 10), submit("hot", "70", 1)])
+    expect events() == "set 25.0, +a, -a, set 70.0, +hot, -hot"
+  })
+}
+
+test "a test whose set command fails doesn't run, and another member tries" with scenarios {
+  in_lab(() => {
+    first = submit("a", "25", 1, set: "broken-set")
+    wait(2s)
+    expect all_pass([submit("b", "25", 1)])
+    expect first.exit_code() == 125 and first.stderr().contains("the set command exited with 1")
+    expect events() == "set failed, set 25.0, +b, -b"
+  })
+}
+
+table Mistake | options: Str                                 | message: Str {
+  backward    | "--temperature 30..20 --humidity 50 --settle 0s --duration 1s" | "lowest first"
+  too_cold    | "--temperature -300..0 --humidity 50 --settle 0s --duration 1s" | "absolute zero"
+  too_damp    | "--temperature 20 --humidity 50..100.1 --settle 0s --duration 1s" | "within 0..100"
+  negative    | "--temperature 20 --humidity 50 --settle=-1s --duration 1s" | "--settle"
+  instant     | "--temperature 20 --humidity 50 --settle 0s --duration 0s" | "more than 0s"
+  undeclared  | "--temperature 20 --humidity 50 --settle 0s" | "--duration"
+}
+
+test "a bad declaration is refused" with scenarios {
+  in_lab(
+    () => for mistake in Mistake.all {
+      result = run_command("run --dir lab --set set {mistake.options} meter")
+      expect result.exit_code == 125 and result.stderr.contains(mistake.message)
+    }
+  )
+}

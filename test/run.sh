@@ -1,0 +1,32 @@
+#!/bin/sh
+# Runs single tests through the built program, $PROGRAM, with real processes.
+set -eu
+. "$(dirname "$0")/lab.sh"
+
+echo "The test has the standard streams, its arguments and the conditions."
+echo input | "$PROGRAM" run $usual --temperature -25..-15 \
+  sh -c 'cat; echo "$1|$2|$CHAMBER_TEMPERATURE|$CHAMBER_HUMIDITY"' sh 'a b' --settle > out 2> err
+printf 'input\na b|--settle|-20.0|50.0\n' | diff - out
+diff - err <<'END'
+chamber: sh: waiting, with ticket 1
+chamber: sh: setting the chamber to -20.0 °C and 50.0 %RH
+ramping to -20.0
+chamber: sh: starting at -20.0 °C and 50.0 %RH
+END
+expect_events "set -20.0 50.0"
+
+echo "The test's exit code or signal is passed on."
+expect_exit 7 "$PROGRAM" run $usual --temperature 23 -- sh -c 'exit 7'
+expect_exit 139 "$PROGRAM" run $usual --temperature 23 -- sh -c 'ulimit -c 0; kill -SEGV $$'
+expect_events "set 23.0 50.0,set 23.0 50.0"
+
+echo "A missing command is found before the chamber is touched."
+expect_exit 125 "$PROGRAM" run $usual --temperature 23 ./missing
+expect_exit 125 "$PROGRAM" run $usual --temperature 23 --set ./missing true
+expect_events ""
+
+echo "A set command that leaves its work in the background hasn't set the chamber."
+printf '#!/bin/sh\nsleep 60 &\n' > hasty
+chmod +x hasty
+expect_exit 125 "$PROGRAM" run $usual --temperature 23 --set ./hasty sh -c 'echo ran >> events'
+expect_events ""
