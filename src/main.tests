@@ -107,14 +107,14 @@ test "a test runs once the chamber is set, and its exit code is passed on" with 
 test "compatible tests share one setting, and each has its own settling time" with scenarios {
   in_lab(() => {
     expect all_pass([submit("a", "20..30", 4, settle: 3), submit("b", "0..25", 4, settle: 1)])
-    expect events() == "set 25.0, +b, +a, -b, -a"
+    expect events() == "set 22.5, +b, +a, -b, -a"
   })
 }
 
 test "a short latecomer overtakes an incompatible test, and a long one doesn't" with scenarios {
   in_lab(() => {
     first = submit("a", "20..30", 10)
-    wait(7s)
+    wait(9s)
     expect all_pass([
       first,
       submit("hot", "70", 1),
@@ -136,7 +136,7 @@ test "a test that overruns keeps its conditions" with scenarios {
 test "a test whose set command fails doesn't run, and another member tries" with scenarios {
   in_lab(() => {
     first = submit("a", "25", 1, set: "broken-set")
-    wait(2s)
+    wait(3s)
     expect all_pass([submit("b", "25", 1)])
     expect first.exit_code() == 125 and first.stderr().contains("the set command exited with 1")
     expect events() == "set failed, set 25.0, +b, -b"

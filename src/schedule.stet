@@ -4,6 +4,10 @@ import json { Json }
 import ./climate { Conditions }
 import ./group { Group, Member, Step, Test, Ticket, Uptime }
 
+// A group's setting is fixed when it forms. So a test that finds the chamber empty gives others
+// that were launched with it this long to arrive, which is nothing beside a change of conditions.
+const gathering_time = 2s
+
 pub type Schedule {
   pub readonly next_ticket: Ticket = 1,
   pub readonly waiting: List<Test> = [],  // in order of arrival
@@ -49,7 +53,9 @@ pub fn Schedule.remove(edit self, ticket: Ticket) {
 // Lets in every test that may go in now.
 pub fn Schedule.admit(edit self, now: Uptime) {
   // An empty chamber goes to the test that has waited longest.
-  claim if (old self).members().is_empty() and (old @waiting).first() is some(first) {
+  claim if (old self).members().is_empty()
+      and (old @waiting).first() is some(first)
+      and now - first.arrived >= 2s {
     @members().any(member => member.test == first)
   }
 
@@ -57,8 +63,8 @@ pub fn Schedule.admit(edit self, now: Uptime) {
   claim @members().size + @waiting.size == (old self).members().size + old @waiting.size
   claim every member in (old self).members() { @members().has(member) }
 
-  // If anyone still waits, then some waiting test can't accept the setting.
-  claim if not @waiting.is_empty() {
+  // If a group leaves anyone waiting, then some waiting test can't accept its setting.
+  claim if not @members().is_empty() and not @waiting.is_empty() {
     @group is some(group) and @waiting.any(test => not test.tolerance.allows(group.setting))
   }
 
@@ -69,7 +75,9 @@ pub fn Schedule.admit(edit self, now: Uptime) {
     every member in @members() { was.members.any(earlier => member.due <= earlier.due) }
   }
 
-  if @members().is_empty() and not @waiting.is_empty() {
+  if @members().is_empty() {
+    first = @waiting.first() else return
+    if now - first.arrived < gathering_time { return }
     @group = found_group(edit @waiting, @group, now)
   }
 

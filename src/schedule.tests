@@ -2,7 +2,8 @@ import ./climate { Level, Range, Tolerance }
 import ./samples { sample_test }
 
 fn Schedule.add(edit self, temperature: Str, duration: Duration, settle: Duration = 0s) {
-  @enqueue(sample_test(@next_ticket, temperature, settle, duration))
+  test = sample_test(@next_ticket, temperature, settle, duration)
+  @enqueue(Test { ..test, arrived: -gathering_time })
 }
 
 // Admits whoever may go in, and returns the members' tickets.
@@ -85,6 +86,14 @@ test "the next group keeps an acceptable setting, but still sets the chamber" {
   expect schedule.next_step(2, 1m) == :set_chamber(Conditions { temperature: 22.5, humidity: 50.0 })
 }
 
+test "an empty chamber waits a moment for tests that were launched together" {
+  var schedule = Schedule.new()
+  schedule.add("20..30", 1h)
+  expect schedule.admitted(-1us) == []
+  schedule.add("28..40", 1h)
+  expect schedule.admitted(0s) == [1, 2] and schedule.group?.setting.temperature == 29.0
+}
+
 test "an empty queue forms no group" {
   var schedule = Schedule.new()
   expect schedule.admitted(0s) == [] and schedule.group is none
@@ -104,7 +113,7 @@ fn Plan.test(self, ticket: Ticket, now: Uptime) -> Test {
     tolerance: Tolerance { temperature, humidity },
     settle: 1m * @settle,
     duration: 1m * (@duration + 1),
-    arrived: now,
+    arrived: now - gathering_time,
   }
 }
 
