@@ -3,6 +3,7 @@ import error
 import exec
 import io
 import system
+import tasks
 import unix { Terminal }
 import ./climate { Conditions }
 
@@ -50,6 +51,7 @@ pub fn Commands.set_chamber(self, setting: Conditions, place_lock: io.File) {
   // What it left running may have been in the middle of changing the conditions.
   was_cut_short = exec.wait_and_kill_leftovers(child) == true
   ending = wait_for(child)
+  if tasks.is_canceled() { fail error.other("interrupted while setting the chamber") }
   if ending is not :exited(0) { fail error.other("the set command {ending}") }
   if was_cut_short {
     fail error.other("the set command left processes running, which were stopped")
@@ -92,10 +94,23 @@ fn start(program: Setting, arguments: [Text], options: exec.Start, lock: io.File
   }
 }
 
+// If this program is asked to stop, it asks the child to, and gives it as long as it needs: a test
+// may have to ramp down a load.
 fn wait_for(child: exec.Child) -> Ending {
-  match exec.wait_for_end(child) {
+  if ending_of(exec.wait_for_end(child)) is some(ending) { return ending }
+  tasks.uncanceled(forever, () => {
+    // These fail only if the child has just ended. A suspended one has to go on to see the signal.
+    _ = Exec.signal(child, :term, group: true)
+    _ = Exec.signal(child, :cont, group: true)
+    ending_of(exec.wait_for_end(child)) else panic("nothing cuts this wait short")
+  })
+}
+
+fn ending_of(result: exec.StopResult) -> Ending? {
+  match result {
     :exited(code) => :exited(code)
     :killed(signal) => :killed(signal)
-    :gone | :timed_out => panic("this is the child's only wait, and nothing cancels it")
+    :timed_out => none
+    :gone => panic("a child is waited for only until it ends")
   }
 }

@@ -1,6 +1,7 @@
 // The command line and the exit codes.
 import cli
 import io
+import sockets
 import ./climate { Range, Tolerance }
 import ./commands { Commands }
 import ./session { Request }
@@ -58,14 +59,21 @@ fn run(command: cli.Setting, arguments: cli.Rest, options: Run) -> u8 {
   }
 }
 
+fn dispatch(chamber: Chamber) -> u8 {
+  match chamber {
+    :run(command, arguments, options) => run(command, arguments, options)
+  }
+}
+
 fn main() -> u8 {
   chamber = cli.read<Chamber>("chamber") catch e {
     return if cli.report(e) == 0 { 0 } else { own_failure }
   }
 
-  match chamber {
-    :run(command, arguments, options) => run(command, arguments, options)
-  } catch e {
-    io.report(own_failure, "chamber: {e}")
-  }
+  (exit_code, received) = sockets.until_signal([:int, :term, :hup, :quit], forever, () => {
+    dispatch(chamber) catch e { io.report(own_failure, "chamber: {e}") }
+  })
+
+  if received is some(signal) { Signals.exit_with_signal(signal) }
+  exit_code
 }

@@ -1,5 +1,6 @@
 // These tests run the real main, several at a time, on a simulated machine. Its chamber and its
 // meter tests know nothing of the schedule, and fail as soon as anyone breaks a rule.
+import sockets
 import tasks
 import server/scenarios { HostProcess, run_command, start_command, wait }
 import ./climate { Level }
@@ -53,6 +54,10 @@ fn seconds(argument: Str) -> Duration { 1s * (argument.to_int() else panic("that
 
 // `set` and `broken-set` take a setting, and `meter` takes NAME RANGE SETTLE DURATION EXIT_CODE.
 fn lab_program(program: Str) -> u8 {
+  sockets.until_signal([:term], forever, () => play(program)).0
+}
+
+fn play(program: Str) -> u8 {
   arguments = Env.args()
   if program == "meter" {
     range = Range.read(arguments[1]) else panic("that's a range")
@@ -140,6 +145,40 @@ test "a test whose set command fails doesn't run, and another member tries" with
     expect all_pass([submit("b", "25", 1)])
     expect first.exit_code() == 125 and first.stderr().contains("the set command exited with 1")
     expect events() == "set failed, set 25.0, +b, -b"
+  })
+}
+
+test "a waiting test that's stopped no longer holds latecomers back" with scenarios {
+  in_lab(() => {
+    first = submit("a", "25", 10)
+    wait(7s)
+    hot = submit("hot", "70", 1)
+    long = submit("long", "25", 20)
+    hot.signal(each(:term, :kill))
+    expect all_pass([first, long])
+    expect events() == "set 25.0, +a, +long, -a, -long"
+  })
+}
+
+test "if the member that's setting the chamber is stopped, another starts over" with scenarios {
+  in_lab(() => {
+    first = submit("a", "25", 1)
+    wait(2s)
+    second = submit("b", "25", 1)
+    first.signal(:term)
+    expect all_pass([second]) and first.exit_code() == 143
+    expect events() == "set failed, set 25.0, +b, -b"
+  })
+}
+
+test "a running test that's stopped ends before the conditions change" with scenarios {
+  in_lab(() => {
+    first = submit("a", "25", 1000)
+    wait(7s)
+    hot = submit("hot", "70", 1)
+    first.signal(:int)
+    expect all_pass([hot]) and first.exit_code() == 130
+    expect events() == "set 25.0, +a, -a, set 70.0, +hot, -hot"
   })
 }
 

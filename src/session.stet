@@ -1,4 +1,5 @@
 // One test's visit to the chamber, from joining the queue to the end of its command.
+import error
 import tasks
 import ./climate { Conditions, Tolerance }
 import ./commands { Commands, Ending }
@@ -26,7 +27,9 @@ pub fn run(folder: SharedFolder, request: Request, commands: Commands) -> Ending
 fn wait_for_start(folder: SharedFolder, place: Place, commands: Commands) -> Conditions {
   loop {
     match next_step(folder, place) {
-      :wait => { _ = tasks.sleep(poll_interval) }
+      :wait => if tasks.sleep(poll_interval) is not :woke {
+        fail error.other("interrupted while waiting")
+      }
       :set_chamber(setting) => {
         Log.line("chamber: {place.test.name}: setting the chamber to {setting}")
         commands.set_chamber(setting, place.lock)
