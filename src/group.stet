@@ -22,11 +22,18 @@ pub data Test {
 
 pub data Member {
   test: Test,
+  admitted: Uptime,
   // When it should end by its own declaration, counted from when the chamber is set. Counting from
   // there lets tests be compared before anyone knows how long the set command will take.
   due: time.Seconds,
   started: Uptime? = none,
 }
+
+pub data Companion is Json { ticket: Ticket, name: Text }
+
+data Departure { who: Companion, at: Uptime }
+
+fn Test.as_companion(self) -> Companion { Companion { ticket: @ticket, name: @name } }
 
 pub type Phase =
   | unset                 // The next member to ask will run the set command.
@@ -41,6 +48,8 @@ pub type Group {
   pub readonly setting: Conditions,
   pub readonly phase: Phase = :unset,
   pub readonly members: List<Member> = [],
+  // The former members that were companions of a present one.
+  departures: List<Departure> = [],
 }
   // The setting lies within every member's ranges.
   claim every member in @members { member.test.tolerance.allows(@setting) }
@@ -63,6 +72,14 @@ pub fn Group.member(self, ticket: Ticket) -> read Member? {
   @members.first_where(member => member.test.ticket == ticket)
 }
 
+// The other tests that have been in the group at the same time as this member, in order of arrival.
+pub fn Group.companions(self, member: Member) -> List<Companion> {
+  present = @members.filter(other => other.test.ticket != member.test.ticket)
+  departed = @departures.filter(departure => departure.at > member.admitted)
+  companions = present.map(other => other.test.as_companion()) + departed.map(gone => gone.who)
+  companions.sorted_by(companion => companion.ticket)
+}
+
 // When the test would be due if it joined now. The chamber has been settling for it too.
 pub fn Group.due_for(self, test: Test, now: Uptime) -> Duration {
   settled_for = if @phase is :set(at) { now - at } else { 0s }
@@ -79,7 +96,7 @@ pub fn Group.admit(edit self, take test: Test, now: Uptime) {
   proved require test.tolerance.allows(@setting)
 
   due = @due_for(test, now)
-  @members.push(Member { test, due })
+  @members.push(Member { test, admitted: now, due })
 }
 
 // Decides what a member does next, and notes that it's doing so.
@@ -126,10 +143,15 @@ pub fn Group.confirm_setting(edit self, ticket: Ticket, now: Uptime) {
 }
 
 // If the test was setting the chamber, nobody knows how far it got, so another member starts over.
-pub fn Group.remove(edit self, ticket: Ticket) {
+pub fn Group.remove(edit self, ticket: Ticket, now: Uptime) {
   claim @members == (old @members).filter(member => member.test.ticket != ticket)
   claim @phase == if old @phase == :changing(ticket) { :unset } else { old @phase }
 
+  if @member(ticket) is some(leaver) {
+    @departures.push(Departure { who: leaver.test.as_companion(), at: now })
+  }
+
   @members.retain(member => member.test.ticket != ticket)
+  @departures.retain(departure => @members.any(member => departure.at > member.admitted))
   if @phase == :changing(ticket) { @phase = :unset }
 }

@@ -34,13 +34,13 @@ test "each member's settling time counts from the end of the set command" {
 test "another member takes over from one that left while setting the chamber" {
   var group = pair()
   _ = group.next_step(1, 0s)
-  group.remove(1)
+  group.remove(1, 1h)
   expect group.next_step(2, 1h) == :set_chamber(mild)
 }
 
 test "the chamber stays set when the member that set it leaves" {
   var group = pair_set_at(0s)
-  group.remove(1)
+  group.remove(1, 1h)
   expect group.next_step(2, 1h) == :start(mild)
 }
 
@@ -63,4 +63,25 @@ test "while the chamber is being set, a test's whole settling time counts" {
 
 test "a group that has overrun has time for nobody" {
   expect not pair_set_at(0s).has_time_for(sample_test(3, "23", settle: 0s, duration: 1s), 90m)
+}
+
+fn Group.companion_tickets(self, ticket: Ticket) -> List<Ticket> {
+  @companions(@member(ticket) else panic("that's a member")).map(companion => companion.ticket)
+}
+
+test "companions include those who have left, unless they left first" {
+  var group = pair()
+  group.remove(1, 1h)
+  group.admit(sample_test(3, "23", settle: 0s, duration: 1m), 1h)
+  expect group.companion_tickets(2) == [1, 3] and group.companion_tickets(3) == [2]
+}
+
+test "a group that never ends forgets those whom no member met" {
+  var group = pair()
+  for ticket in 3..100 {
+    group.admit(sample_test(ticket, "23", settle: 0s, duration: 1m), 1m * ticket)
+    group.remove(ticket - 2, 1m * ticket + 1s)
+  }
+
+  expect group.departures.size == 2 and group.companion_tickets(98) == [96, 97, 99]
 }

@@ -41,13 +41,13 @@ pub fn Schedule.enqueue(edit self, take test: Test) {
   @waiting.push(test)
 }
 
-pub fn Schedule.remove(edit self, ticket: Ticket) {
+pub fn Schedule.remove(edit self, ticket: Ticket, now: Uptime) {
   // Everyone else keeps their place.
   claim @waiting == (old @waiting).filter(test => test.ticket != ticket)
   claim @members() == (old self).members().filter(member => member.test.ticket != ticket)
 
   @waiting.retain(test => test.ticket != ticket)
-  if edit @group is some(group) { group.remove(ticket) }
+  if edit @group is some(group) { group.remove(ticket, now) }
 }
 
 // Lets in every test that may go in now.

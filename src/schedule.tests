@@ -54,9 +54,9 @@ test "only latecomers that end in time overtake an incompatible test" {
   schedule.add("20..25", 40m, settle: 21m)
   expect schedule.admitted(20m) == [1, 4]
 
-  for ticket in [1, 4] { schedule.remove(ticket) }
+  for ticket in [1, 4] { schedule.remove(ticket, 1h) }
   expect schedule.admitted(1h) == [2]
-  schedule.remove(2)
+  schedule.remove(2, 2h)
   expect schedule.admitted(2h) == [3, 5]
 }
 
@@ -65,7 +65,7 @@ test "a refused latecomer joins when the incompatible test gives up" {
   schedule.add("70", 1h)
   schedule.add("20..25", 5h)
   expect schedule.admitted(1m) == [1]
-  schedule.remove(2)
+  schedule.remove(2, 2m)
   expect schedule.admitted(2m) == [1, 3]
 }
 
@@ -80,7 +80,7 @@ test "a new group's setting suits the short tests behind an incompatible one, an
 
 test "the next group keeps an acceptable setting, but still sets the chamber" {
   var schedule = occupied()
-  schedule.remove(1)
+  schedule.remove(1, 1m)
   schedule.add("0..23", 1h)
   schedule.admit(1m)
   expect schedule.next_step(2, 1m) == :set_chamber(Conditions { temperature: 22.5, humidity: 50.0 })
@@ -133,7 +133,7 @@ fn Lab.play_minute(edit self, now: Uptime) {
     if @ends.get(test.ticket) == now {
       @ends.swap_remove(test.ticket)
       @present.retain(other => other.ticket != test.ticket)
-      @schedule.remove(test.ticket)
+      @schedule.remove(test.ticket, now)
       @finished += 1
     }
   }

@@ -49,10 +49,10 @@ pub fn SharedFolder.take_turn<T: Owned, E>(
   _lock = @folder.lock()
   saved = @load()
   var schedule = copy saved
-  released = @remove_departed(edit schedule)
 
   // Reading the clock under the lock keeps the turns' times in order.
   now = uptime()
+  released = @remove_departed(edit schedule, now)
   schedule.admit(now)
   result = act(edit schedule, now)
   if schedule != saved { @folder.save(schedule_file, json.encode(schedule)) }
@@ -77,7 +77,7 @@ fn SharedFolder.load(self) -> Schedule {
 
 // Takes out the tests whose locks are free, and returns their tickets. If the lock files and the
 // schedule disagree, there's no telling who is in the chamber, so it fails.
-fn SharedFolder.remove_departed(self, edit schedule: Schedule) -> List<Ticket> {
+fn SharedFolder.remove_departed(self, edit schedule: Schedule, now: Uptime) -> List<Ticket> {
   scheduled = Set.of(schedule.tickets())
   with_files = Set.of(@folder.list_names(tickets_folder).filter_map(name => name.to_int()))
   for ticket in scheduled {
@@ -88,7 +88,7 @@ fn SharedFolder.remove_departed(self, edit schedule: Schedule) -> List<Ticket> {
   for ticket in with_files {
     // A process that was killed while it joined may take a moment to let go of its new ticket.
     if not @is_held(ticket, wait: if scheduled.has(ticket) { 0s } else { 1s }) {
-      schedule.remove(ticket)
+      schedule.remove(ticket, now)
       released.push(ticket)
     } else if not scheduled.has(ticket) {
       fail @damaged("test {ticket} is alive, but the schedule doesn't have it")
