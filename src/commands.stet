@@ -58,7 +58,7 @@ pub fn Commands.set_chamber(self, setting: Conditions, place_lock: io.File) {
   }
 }
 
-pub fn Commands.run_test(self, setting: Conditions, place_lock: io.File) -> Ending {
+pub fn Commands.run_test(self, setting: Conditions, record: Str, place_lock: io.File) -> Ending {
   options = exec.Start {
     // The test is in the terminal's background, where a read would suspend it.
     input: if Terminal.is_terminal(:input) { :discard } else { :inherit },
@@ -67,6 +67,7 @@ pub fn Commands.run_test(self, setting: Conditions, place_lock: io.File) -> Endi
     env: [
       exec.Variable { name: "CHAMBER_TEMPERATURE", value: "{setting.temperature}" },
       exec.Variable { name: "CHAMBER_HUMIDITY", value: "{setting.humidity}" },
+      exec.Variable { name: "CHAMBER_RECORD", value: record },
     ],
   }
 

@@ -5,7 +5,6 @@ import sockets
 import ./climate { Range, Tolerance }
 import ./commands { Commands }
 import ./session { Request }
-import ./shared_folder { SharedFolder }
 
 // Shares one climate chamber among independent meter tests.
 type Chamber =
@@ -19,6 +18,7 @@ data Run {
   settle: SettlingTime,       // how long the chamber must have been set before the test starts
   duration: TestDuration,     // how long the test will take
   name: Text?,                // what to call the test, if not by its command
+  record: cli.File?,          // where to write the test's record, if not in the folder's records/
 }
 
 Chamber is cli.Cli
@@ -53,7 +53,7 @@ fn run(command: cli.Setting, arguments: cli.Rest, options: Run) -> u8 {
   }
 
   commands.check()
-  match session.run(SharedFolder.open(options.dir.path()), request, commands) {
+  match session.run(options.dir.path(), options.record?.path(), request, commands) {
     :exited(code) => u8(code)
     :killed(signal) => u8(128 + signal)
   }

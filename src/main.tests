@@ -1,8 +1,9 @@
 // These tests run the real main, several at a time, on a simulated machine. Its chamber and its
 // meter tests know nothing of the schedule, and fail as soon as anyone breaks a rule.
+import json
 import sockets
 import tasks
-import server/scenarios { HostProcess, run_command, start_command, wait }
+import server/scenarios { HostProcess, read_file, run_command, start_command, wait }
 import ./climate { Level }
 
 const ramp_time = 3s
@@ -89,7 +90,7 @@ fn submit(
 ) -> HostProcess {
   process = start_command(
     "run --dir lab --set {set} --name {name} --temperature {range} --humidity 40..60 "
-      + "--settle {settle}s --duration {duration}s "
+      + "--record {name}.json --settle {settle}s --duration {duration}s "
       + "meter {name} {range} {settle} {duration + overrun} {exit_code}"
   )
 
@@ -179,6 +180,71 @@ test "a running test that's stopped ends before the conditions change" with scen
     first.signal(:int)
     expect all_pass([hot]) and first.exit_code() == 130
     expect events() == "set 25.0, +a, -a, set 70.0, +hot, -hot"
+  })
+}
+
+fn record_of(name: Str) -> json.Doc {
+  json.parse(read_file("{name}.json") else panic("every test has a record"))
+}
+
+fn companions_of(name: Str) -> Text {
+  record_of(name)
+    .at("companions")
+    .items()
+    .map(companion => copy companion.at("name").text())
+    .join(" ")
+}
+
+test "a record has the test's conditions, companions and wait" with scenarios {
+  in_lab(() => {
+    first = submit("a", "20..30", 4, overrun: 1, exit_code: 3)
+    expect all_pass([submit("b", "24..40", 1)])
+    expect record_of("a").at("status").text() == "running" and companions_of("a") == "b"
+    expect first.wait_for_exit(1m) == 3
+
+    record = record_of("a")
+    expect record.at("status").text() == "ended" and record.at("exit_code").int() == 3
+    expect record.at("group").int() == 1 and record_of("b").at("group").int() == 1
+    expect record.at("conditions").at("temperature").float() == 27.0
+    expect record.at("conditions").at("humidity").float() == 50.0
+    expect record.at("declared").at("temperature").text() == "20.0..30.0"
+
+    // It gathered for 2 s, the chamber took 3 s, and it settled for 1 s.
+    expect record.at("waited_seconds").float().floor() == 6.0
+    expect record.at("settled_seconds").float().floor() == 1.0
+    expect record.at("ran_seconds").float().floor() == 5.0 and record.at("overran").bool()
+  })
+}
+
+test "a record names latecomers, but not those who had already left" with scenarios {
+  in_lab(() => {
+    first = submit("a", "25", 10)
+    expect all_pass([submit("early", "25", 1)])
+    expect all_pass([submit("late", "25", 1), submit("hot", "70", 1), first])
+    expect companions_of("a") == "early late" and companions_of("hot") == ""
+    expect companions_of("early") == "a" and companions_of("late") == "a"
+  })
+}
+
+test "a record says if its test was interrupted, or never ran" with scenarios {
+  in_lab(() => {
+    running = submit("a", "25", 100)
+    waiting = submit("hot", "70", 1)
+    wait(9700ms)
+    expect record_of("hot").at("status").text() == "waiting"
+    for process in [waiting, running] { process.signal(:term) }
+    wait(1s)
+    expect record_of("a").at("status").text() == "interrupted"
+    expect record_of("hot").at("status").text() == "not_run"
+    expect record_of("hot").at("problem").text() == "interrupted while waiting"
+    expect record_of("hot").at("waited_seconds").float().round() == 10.0
+  })
+}
+
+test "a test whose record can't be written is refused at once" with scenarios {
+  in_lab(() => {
+    expect submit("nowhere/a", "25", 1).exit_code() == 125
+    expect all_pass([submit("hot", "70", 1)]) and events() == "set 70.0, +hot, -hot"
   })
 }
 

@@ -1,10 +1,12 @@
-// One test's visit to the chamber, from joining the queue to the end of its command.
+// One test's visit to the chamber, from joining the queue to its final record.
 import error
+import io
 import tasks
 import ./climate { Conditions, Tolerance }
 import ./commands { Commands, Ending }
-import ./group { Step, Test }
-import ./shared_folder { Place, SharedFolder }
+import ./group { Group, Step, Test }
+import ./record { Record }
+import ./shared_folder { Place, SharedFolder, uptime }
 
 // What a script declares about its test.
 pub data Request { name: Text, tolerance: Tolerance, settle: Duration, duration: Duration }
@@ -12,38 +14,87 @@ pub data Request { name: Text, tolerance: Tolerance, settle: Duration, duration:
 // Nothing announces that a lock has been released, so a waiting test looks this often.
 const poll_interval = 200ms
 
-pub fn run(folder: SharedFolder, request: Request, commands: Commands) -> Ending {
+type Session {
+  folder: SharedFolder,
+  place: Place,
+  commands: Commands,
+  record: Record,
+  record_path: Path,
+}
+
+// The record goes in the shared folder, unless `record_file` names another place.
+pub fn run(dir: Path, record_file: Path?, request: Request, take commands: Commands) -> Ending {
   Request { name, tolerance, settle, duration } = request
+  folder = SharedFolder.open(dir)
+  if record_file is none { io.make_folders("{dir}/records") }
   place =
     folder.join((ticket, arrived) => Test { ticket, name, tolerance, settle, duration, arrived })
-  Log.line("chamber: {name}: waiting, with ticket {place.test.ticket}")
+  record = Record.new(place.test, Clock.now())
+  record_path: Path = record_file else "{dir}/records/{record.file_name()}"
+  var session = Session { folder, place, commands, record, record_path }
 
-  setting = wait_for_start(folder, place, commands)
-  Log.line("chamber: {name}: starting at {setting}")
-  commands.run_test(setting, place.lock)
+  // Saving it now finds a bad path before the wait, and not after it.
+  session.save_record()
+  session.log(
+    "waiting with ticket {session.place.test.ticket}, and its record is {record_path.display()}"
+  )
+  session.visit() catch e {
+    session.record.note_problem("{e}", uptime() - session.place.test.arrived)
+    session.save_record() catch unsaved { session.log("its record is out of date: {unsaved}") }
+    fail e
+  }
+}
+
+fn Session.visit(edit self) -> Ending {
+  setting = @wait_for_start()
+  @record.note_start(@own_group(), Clock.now())
+  @save_record()
+  @log("starting at {setting}")
+
+  started = uptime()
+  ending = @commands.run_test(setting, io.real_path(@record_path), @place.lock)
+  @record.note_end(ending, uptime() - started, was_interrupted: tasks.is_canceled())
+  @log("the test {ending}")
+  @record.note_companions(tasks.uncanceled(forever, () => @own_group()))
+  @save_record()
+  ending
 }
 
 // Sets the chamber on the way, if that falls to this test.
-fn wait_for_start(folder: SharedFolder, place: Place, commands: Commands) -> Conditions {
+fn Session.wait_for_start(self) -> Conditions {
   loop {
-    match next_step(folder, place) {
+    match @next_step() {
       :wait => if tasks.sleep(poll_interval) is not :woke {
         fail error.other("interrupted while waiting")
       }
       :set_chamber(setting) => {
-        Log.line("chamber: {place.test.name}: setting the chamber to {setting}")
-        commands.set_chamber(setting, place.lock)
-        confirm_setting(folder, place)
+        @log("setting the chamber to {setting}")
+        @commands.set_chamber(setting, @place.lock)
+        @confirm_setting()
       }
       :start(setting) => return setting
     }
   }
 }
 
-fn next_step(folder: SharedFolder, place: Place) -> Step {
-  folder.take_turn((edit schedule, now) => schedule.next_step(place.test.ticket, now))
+fn Session.next_step(self) -> Step {
+  @folder.take_turn((edit schedule, now) => schedule.next_step(@place.test.ticket, now))
 }
 
-fn confirm_setting(folder: SharedFolder, place: Place) {
-  folder.take_turn((edit schedule, now) => schedule.confirm_setting(place.test.ticket, now))
+fn Session.confirm_setting(self) {
+  @folder.take_turn((edit schedule, now) => schedule.confirm_setting(@place.test.ticket, now))
 }
+
+// Only for a test that has been admitted.
+fn Session.own_group(self) -> Group {
+  group = @folder.take_turn((edit schedule, _) => copy schedule.group)
+  if group is some(own) and own.member(@place.test.ticket) is not none { return own }
+  fail error.other("the schedule no longer has this test in the chamber")
+}
+
+// An interrupted test gets its record too.
+fn Session.save_record(self) {
+  tasks.uncanceled(forever, () => io.save(@record_path, @record.to_json()))
+}
+
+fn Session.log(self, message: LogLine) { Log.line("chamber: {@place.test.name}: {message}") }

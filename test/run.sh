@@ -4,16 +4,23 @@ set -eu
 . "$(dirname "$0")/lab.sh"
 
 echo "The test has the standard streams, its arguments and the conditions."
-echo input | "$PROGRAM" run $usual --temperature -25..-15 \
+echo input | "$PROGRAM" run $usual --temperature -25..-15 --record record.json \
   sh -c 'cat; echo "$1|$2|$CHAMBER_TEMPERATURE|$CHAMBER_HUMIDITY"' sh 'a b' --settle > out 2> err
 printf 'input\na b|--settle|-20.0|50.0\n' | diff - out
 diff - err <<'END'
-chamber: sh: waiting, with ticket 1
+chamber: sh: waiting with ticket 1, and its record is record.json
 chamber: sh: setting the chamber to -20.0 °C and 50.0 %RH
 ramping to -20.0
 chamber: sh: starting at -20.0 °C and 50.0 %RH
+chamber: sh: the test exited with 0
 END
 expect_events "set -20.0 50.0"
+
+echo "The test can read its record from any folder, and the record is finished afterward."
+"$PROGRAM" run $usual --temperature 23 sh -c 'cd / && cat "$CHAMBER_RECORD"' > out
+grep -q '"status": "running"' out
+grep -q '"status": "ended"' lab/records/*-2.json
+expect_events "set 23.0 50.0"
 
 echo "The test's exit code or signal is passed on."
 expect_exit 7 "$PROGRAM" run $usual --temperature 23 -- sh -c 'exit 7'

@@ -1,0 +1,94 @@
+// What a test is told about its visit: its conditions, its companions and its wait.
+import json { Json }
+import time { Seconds }
+import ./climate { Conditions, Range }
+import ./commands { Ending }
+import ./group { Companion, Group, Test, Ticket, Uptime }
+
+pub type Status =
+  | waiting
+  | running
+  | ended        // by itself, with any exit code
+  | interrupted  // because this program was asked to stop
+  | not_run
+
+data Declared {
+  temperature: Range,
+  humidity: Range,
+  settle_seconds: Seconds,
+  duration_seconds: Seconds,
+}
+
+// A field that doesn't apply yet is left out of the JSON.
+pub type Record {
+  name: Text,
+  ticket: Ticket,
+  status: Status = :waiting,
+  problem: Text? = none,
+  declared: Declared,
+  arrived: Moment,
+  waited_seconds: Seconds? = none,
+  group: Int? = none,
+  conditions: Conditions? = none,
+  settled_seconds: Seconds? = none,
+  companions: List<Companion> = [],
+  started: Moment? = none,
+  ran_seconds: Seconds? = none,
+  overran: Bool? = none,
+  exit_code: Int? = none,
+  killed_by_signal: Int? = none,
+}
+
+Record is Json
+
+pub fn Record.new(test: Test, date: Moment) -> Record {
+  declared = Declared {
+    temperature: test.tolerance.temperature,
+    humidity: test.tolerance.humidity,
+    settle_seconds: test.settle,
+    duration_seconds: test.duration,
+  }
+
+  Record { name: test.name, ticket: test.ticket, declared, arrived: date }
+}
+
+pub fn Record.to_json(self) -> Text { json.pretty(json.encode(self)) + "\n" }
+
+// Sorts by date, and isn't used again even if the tickets start over.
+pub fn Record.file_name(self) -> Text { "{time.format(@arrived).replace(":", "")}-{@ticket}.json" }
+
+// `group` has just told this test to start.
+pub fn Record.note_start(edit self, group: Group, date: Moment) {
+  member = group.member(@ticket) else panic("a test that starts is a member")
+  started = member.started else panic("the group has noted the start")
+  :set(set_at) = group.phase else panic("no test starts before the chamber is set")
+
+  @status = :running
+  @waited_seconds = started - member.test.arrived
+  @group = group.number
+  @conditions = group.setting
+  @settled_seconds = started - set_at
+  @companions = group.companions(member)
+  @started = date
+}
+
+pub fn Record.note_end(edit self, ending: Ending, ran: Duration, was_interrupted: Bool) {
+  @status = if was_interrupted { :interrupted } else { :ended }
+  @ran_seconds = ran
+  @overran = ran > @declared.duration_seconds
+  match ending {
+    :exited(code) => @exit_code = code
+    :killed(signal) => @killed_by_signal = signal
+  }
+}
+
+// Adds those who have joined since the start. The test still has its place in `group`.
+pub fn Record.note_companions(edit self, group: Group) {
+  @companions = group.companions(group.member(@ticket) else panic("the test is still a member"))
+}
+
+pub fn Record.note_problem(edit self, problem: Str, since_arrival: Duration) {
+  @problem = problem
+  if @status is :waiting { @waited_seconds = since_arrival }
+  if @status is :waiting | :running { (@status, @started) = (:not_run, none) }
+}
