@@ -5,10 +5,13 @@ import sockets
 import ./climate { Range, Tolerance }
 import ./commands { Commands }
 import ./session { Request }
+import ./shared_folder
+import ./status
 
 // Shares one climate chamber among independent meter tests.
 type Chamber =
   | run(command: cli.Setting, arguments: cli.Rest, Run)  // run a test once the chamber suits it
+  | status(Status)  // show who is in the chamber, and who is waiting
 
 data Run {
   dir: cli.File,              // the folder that all of this chamber's tests share
@@ -21,7 +24,12 @@ data Run {
   record: cli.File?,          // where to write the test's record, if not in the folder's records/
 }
 
+data Status {
+  dir: cli.File,  // the folder that all of this chamber's tests share
+}
+
 Chamber is cli.Cli
+Status is cli.Cli { dir as "--dir FOLDER" }
 
 Run is cli.Cli {
   dir as "--dir FOLDER"
@@ -59,9 +67,16 @@ fn run(command: cli.Setting, arguments: cli.Rest, options: Run) -> u8 {
   }
 }
 
+fn show_status(options: Status) -> u8 {
+  (schedule, now) = shared_folder.look(options.dir.path())
+  io.write_stdout(status.describe(schedule, now))
+  0
+}
+
 fn dispatch(chamber: Chamber) -> u8 {
   match chamber {
     :run(command, arguments, options) => run(command, arguments, options)
+    :status(options) => show_status(options)
   }
 }
 

@@ -248,6 +248,31 @@ test "a test whose record can't be written is refused at once" with scenarios {
   })
 }
 
+test "status shows the group and the queue, and leaves out those who have gone" with scenarios {
+  in_lab(() => {
+    expect run_command("status --dir lab").exit_code == 125
+    tests = [
+      submit("a", "20..30", 5, overrun: 3),
+      submit("b", "25", 9, settle: 5),
+      submit("hot", "70", 1),
+    ]
+    wait(2s)
+    expect run_command("status --dir lab").stdout.contains("setting the chamber")
+    wait(4500ms)
+    expect run_command("status --dir lab").stdout == """
+      Group 1: at 25.0 °C and 50.0 %RH for 0:00:02.
+      TICKET  NAME  °C          %RH         DURATION  STATE
+      1       a     20.0..30.0  40.0..60.0  0:00:05   running, 0:00:03 left
+      2       b     25.0..25.0  40.0..60.0  0:00:09   settling, 0:00:02 left
+      3       hot   70.0..70.0  40.0..60.0  0:00:01   waiting for 0:00:06
+
+      """
+    wait(5s)
+    expect run_command("status --dir lab").stdout.contains("running, 0:00:01 over")
+    expect all_pass(tests) and run_command("status --dir lab").stdout == "The chamber is free.\n"
+  })
+}
+
 table Mistake | options: Str                                 | message: Str {
   backward    | "--temperature 30..20 --humidity 50 --settle 0s --duration 1s" | "lowest first"
   too_cold    | "--temperature -300..0 --humidity 50 --settle 0s --duration 1s" | "absolute zero"

@@ -65,6 +65,16 @@ pub fn SharedFolder.take_turn<T: Owned, E>(
   result
 }
 
+// Returns the schedule without the tests that have gone, and the time. It changes nothing.
+pub fn look(path: Path) -> (Schedule, Uptime) {
+  shared = SharedFolder { folder: io.Folder.open_to_read(path) }
+  _lock = shared.folder.lock(shared: true)
+  var schedule = shared.load()
+  now = uptime()
+  _ = shared.remove_departed(edit schedule, now)
+  (schedule, now)
+}
+
 fn ticket_file(ticket: Ticket) -> Text { "{tickets_folder}/{ticket}" }
 
 fn SharedFolder.load(self) -> Schedule {
@@ -79,7 +89,8 @@ fn SharedFolder.load(self) -> Schedule {
 // schedule disagree, there's no telling who is in the chamber, so it fails.
 fn SharedFolder.remove_departed(self, edit schedule: Schedule, now: Uptime) -> List<Ticket> {
   scheduled = Set.of(schedule.tickets())
-  with_files = Set.of(@folder.list_names(tickets_folder).filter_map(name => name.to_int()))
+  names = @folder.list_names(tickets_folder) catch io.Error { reason: :missing, .. } { [] }
+  with_files = Set.of(names.filter_map(name => name.to_int()))
   for ticket in scheduled {
     if not with_files.has(ticket) { fail @damaged("the lock file of test {ticket} is missing") }
   }

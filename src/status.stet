@@ -1,0 +1,63 @@
+// Describes the schedule for a person.
+import unicode
+import ./group { Group, Member, Phase, Test, Uptime }
+import ./schedule { Schedule }
+
+pub fn describe(schedule: Schedule, now: Uptime) -> Text {
+  var heading = "The chamber is free."
+  var rows: List<List<Text>> = [["TICKET", "NAME", "°C", "%RH", "DURATION", "STATE"]]
+  if schedule.group is some(group) and not group.members.is_empty() {
+    heading = "Group {group.number}: {describe_setting(group, now)}."
+    for member in group.members { rows.push(row(member.test, state(member, group.phase, now))) }
+  }
+
+  for test in schedule.waiting {
+    rows.push(row(test, "waiting for {clock_time(now - test.arrived)}"))
+  }
+
+  if rows.size == 1 { "{heading}\n" } else { "{heading}\n{unicode.format_table(rows, [])}" }
+}
+
+fn describe_setting(group: Group, now: Uptime) -> Text {
+  match group.phase {
+    :unset | :changing(_) => "changing to {group.setting}"
+    :set(at) => "at {group.setting} for {clock_time(now - at)}"
+  }
+}
+
+fn state(member: Member, phase: Phase, now: Uptime) -> Text {
+  if member.started is some(started) {
+    left = member.test.duration - (now - started)
+    return if left >= 0s {
+      "running, {clock_time(left)} left"
+    } else {
+      "running, {clock_time(-left)} over"
+    }
+  }
+
+  match phase {
+    :changing(setter) if setter == member.test.ticket => "setting the chamber"
+    :unset | :changing(_) => "admitted"
+    :set(at) if now - at < member.test.settle =>
+      "settling, {clock_time(member.test.settle - (now - at))} left"
+    :set(_) => "due to start"
+  }
+}
+
+fn row(test: Test, state: Str) -> List<Text> {
+  [
+    "{test.ticket}",
+    test.name,
+    "{test.tolerance.temperature}",
+    "{test.tolerance.humidity}",
+    clock_time(test.duration),
+    state,
+  ]
+}
+
+fn clock_time(time: Duration) -> Text {
+  seconds = time.seconds()
+  "{seconds / 3600}:{(seconds / 60 % 60).zero_pad(2)}:{(seconds % 60).zero_pad(2)}"
+}
+
+expect clock_time(100h + 2m + 3.9s) == "100:02:03"
