@@ -100,9 +100,15 @@ fn start(program: Setting, arguments: [Text], options: exec.Start, lock: io.File
 fn wait_for(child: exec.Child) -> Ending {
   if ending_of(exec.wait_for_end(child)) is some(ending) { return ending }
   tasks.uncanceled(forever, () => {
-    // These fail only if the child has just ended. A suspended one has to go on to see the signal.
-    _ = Exec.signal(child, :term, group: true)
-    _ = Exec.signal(child, :cont, group: true)
+    // A suspended child has to go on to see the signal.
+    for signal in [unix.SignalKind.term, :cont] {
+      while Exec.signal(child, signal, group: true) is :failed(cause)
+          and not Exec.has_ended(child) {
+        Log.line("chamber: can't signal the command, and will try again: {cause}")
+        _ = tasks.sleep(5s)
+      }
+    }
+
     ending_of(exec.wait_for_end(child)) else panic("nothing cuts this wait short")
   })
 }

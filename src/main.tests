@@ -1,50 +1,65 @@
 // These tests run the real main, several at a time, on a simulated machine. Its chamber and its
 // meter tests know nothing of the schedule, and fail as soon as anyone breaks a rule.
+import exec { Exec }
 import json
 import sockets
 import tasks
-import server/scenarios { HostProcess, read_file, run_command, start_command, wait }
+import unix { Process }
+import server/scenarios {
+  HostProcess, process_with_pid, read_file, run_command, start_command, wait,
+}
 import ./climate { Level }
 
 const ramp_time = 3s
 
 port Lab {
-  begin_change()
-  end_change(temperature: Level?, now: MonotonicTime)
-  begin_test(name: Str, range: Range, settle: Duration, now: MonotonicTime)
-  end_test(name: Str)
+  begin_change(pid: Int)
+  end_change(pid: Int, temperature: Level?, now: MonotonicTime)
+  begin_test(pid: Int, name: Str, range: Range, settle: Duration, now: MonotonicTime)
+  end_test(pid: Int, name: Str)
+  users() -> List<Int>
 }
 
 shared type FakeLab {
-  temperature: Level? = none,
+  temperature: Level? = none,  // It's none during a change, and after one that failed.
   set_at: MonotonicTime = MonotonicTime.distant_past(),
-  is_changing: Bool = false,
-  running: Set<Text> = Set(),
+  // The set commands and the tests that have begun and not ended. Some may have been killed.
+  pids: Set<Int> = Set(),
   events: List<Text> = [],
 }
 
 FakeLab is Lab {
-  fn begin_change(edit self) {
-    expect @running.is_empty() and not @is_changing
-    (@temperature, @is_changing) = (none, true)
+  fn begin_change(edit self, pid: Int) {
+    @temperature = none
+    @pids.add(pid)
   }
 
-  fn end_change(edit self, temperature: Level?, now: MonotonicTime) {
-    (@temperature, @set_at, @is_changing) = (temperature, now, false)
+  fn end_change(edit self, pid: Int, temperature: Level?, now: MonotonicTime) {
+    (@temperature, @set_at) = (temperature, now)
+    @pids.swap_remove(pid)
     @events.push(if temperature is some(reached) { "set {reached}" } else { "set failed" })
   }
 
-  fn begin_test(edit self, name: Str, range: Range, settle: Duration, now: MonotonicTime) {
+  fn begin_test(
+    edit self,
+    pid: Int,
+    name: Str,
+    range: Range,
+    settle: Duration,
+    now: MonotonicTime,
+  ) {
     expect @temperature is some(reached) and range.has(reached)
     expect now - @set_at >= settle
-    @running.add(name)
+    @pids.add(pid)
     @events.push("+{name}")
   }
 
-  fn end_test(edit self, name: Str) {
-    @running.swap_remove(name)
+  fn end_test(edit self, pid: Int, name: Str) {
+    @pids.swap_remove(pid)
     @events.push("-{name}")
   }
+
+  fn users(self) -> List<Int> { @pids.keys() }
 }
 
 with Lab = FakeLab {}
@@ -60,17 +75,19 @@ fn lab_program(program: Str) -> u8 {
 
 fn play(program: Str) -> u8 {
   arguments = Env.args()
+  pid = Process.pid()
   if program == "meter" {
     range = Range.read(arguments[1]) else panic("that's a range")
-    Lab.begin_test(arguments[0], range, seconds(arguments[2]), Clock.monotonic())
+    Lab.begin_test(pid, arguments[0], range, seconds(arguments[2]), Clock.monotonic())
     _ = tasks.sleep(seconds(arguments[3]))
-    Lab.end_test(arguments[0])
+    Lab.end_test(pid, arguments[0])
     return u8(seconds(arguments[4]).seconds())
   }
 
-  Lab.begin_change()
+  expect Lab.users().all(user => process_with_pid(user).exit_code() is not none)
+  Lab.begin_change(pid)
   works = tasks.sleep(ramp_time) is :woke and program == "set"
-  Lab.end_change(if works { Level.read(arguments[0]) } else { none }, Clock.monotonic())
+  Lab.end_change(pid, if works { Level.read(arguments[0]) } else { none }, Clock.monotonic())
   if works { 0 } else { 1 }
 }
 
@@ -270,6 +287,39 @@ test "status shows the group and the queue, and leaves out those who have gone" 
     wait(5s)
     expect run_command("status --dir lab").stdout.contains("running, 0:00:01 over")
     expect all_pass(tests) and run_command("status --dir lab").stdout == "The chamber is free.\n"
+  })
+}
+
+test "whatever fails, no rule is broken and the chamber can be used again" with scenarios {
+  set_time_limit(120s)
+  in_lab(() => {
+    simulate(() => {
+      tests = [submit("a", "20..30", 1), submit("hot", "70", 1), submit("b", "25", 1)]
+      for process in tests { _ = process.wait_for_exit(20s) }
+
+      // The simulation may have made a command hang for hours.
+      for process in tests { process.signal(:term) }
+    })
+
+    expect all_pass([submit("next", "-10", 1)])
+  })
+}
+
+test "a request to stop is passed on even if the first signal can't be sent" with scenarios {
+  in_lab(() => {
+    process = submit("a", "25", 1000)
+    wait(7s)
+    Exec.signal.answer_next(:failed(:other))
+    process.signal(:term)
+    expect process.wait_for_exit(10s) == 143 and events() == "set 25.0, +a, -a"
+  })
+}
+
+test "tests that arrive in the same instant all run, whoever is held up" with scenarios {
+  set_time_limit(120s)
+  in_lab(() => {
+    ranges: List<Text> = ["20..30", "70", "25"]
+    expect simulate(only: [], () => all_pass(tasks.map_index(3, i => submit("t{i}", ranges[i], 1))))
   })
 }
 
