@@ -11,8 +11,9 @@ import ./shared_folder { Place, SharedFolder, uptime }
 // What a script declares about its test.
 pub data Request { name: Text, tolerance: Tolerance, settle: Duration, duration: Duration }
 
-// Nothing announces that a lock has been released, so a waiting test looks this often.
-const poll_interval = 200ms
+// Nothing announces that a lock has been released, so a waiting test keeps looking. Each look tries
+// every test's lock, so a crowd looks less often, or it would keep the folder locked all the time.
+fn poll_interval(test_count: Size) -> Duration { max(200ms, 10ms * test_count) }
 
 type Session {
   folder: SharedFolder,
@@ -63,8 +64,9 @@ fn Session.visit(edit self) -> Ending {
 // Sets the chamber on the way, if that falls to this test.
 fn Session.wait_for_start(self) -> Conditions {
   loop {
-    match @next_step() {
-      :wait => if tasks.sleep(poll_interval) is not :woke {
+    (step, test_count) = @next_step()
+    match step {
+      :wait => if tasks.sleep(poll_interval(test_count)) is not :woke {
         fail error.other("interrupted while waiting")
       }
       :set_chamber(setting) => {
@@ -77,8 +79,11 @@ fn Session.wait_for_start(self) -> Conditions {
   }
 }
 
-fn Session.next_step(self) -> Step {
-  @folder.take_turn((edit schedule, now) => schedule.next_step(@place.test.ticket, now))
+// Also returns how many tests are in the schedule.
+fn Session.next_step(self) -> (Step, Size) {
+  @folder.take_turn((edit schedule, now) => {
+    (schedule.next_step(@place.test.ticket, now), schedule.tickets().size)
+  })
 }
 
 fn Session.confirm_setting(self) {
