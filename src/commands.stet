@@ -21,7 +21,9 @@ pub Ending is Shown {
   }
 }
 
-// How long the processes that a command leaves behind have between SIGTERM and SIGKILL.
+// The processes that a command leaves behind, such as a `tee` of its output, have this long to end
+// by themselves. Then they get SIGTERM, and after the grace period, SIGKILL.
+const linger = 2s
 const grace = 10s
 
 // Above the descriptors that scripts commonly use.
@@ -81,7 +83,7 @@ fn start(program: Setting, arguments: [Text], options: exec.Start, lock: io.File
   in_tree = exec.Start {
     ..options,
     error: :inherit,
-    group: :tree(0s),
+    group: :tree(linger),
     ends_group: :after(grace),
     parent_death_signal: :term,
     extra_fds: [lock_copy.id()],

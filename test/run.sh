@@ -37,3 +37,9 @@ printf '#!/bin/sh\nsleep 60 &\n' > hasty
 chmod +x hasty
 expect_exit 125 "$PROGRAM" run $usual --temperature 23 --set ./hasty sh -c 'echo ran >> events'
 expect_events ""
+
+echo "A helper that ends just after its script isn't cut off."
+printf '#!/bin/sh\n(sleep 0.3; echo set >> events) &\n' > logging
+chmod +x logging
+"$PROGRAM" run $usual --temperature 23 --set ./logging sh -c '(sleep 0.3; echo ran >> events) &'
+expect_events "set,ran"
