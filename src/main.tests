@@ -92,7 +92,13 @@ fn play(program: Str) -> u8 {
 }
 
 fn in_lab(scene: fn()) {
-  scenarios.run(main, autostart: false, other_programs: lab_program, scene)
+  scenarios.run(
+    main,
+    autostart: false,
+    files: [("/proc/sys/kernel/random/boot_id", "one\n")],
+    other_programs: lab_program,
+    scene,
+  )
 }
 
 // Starts a test, and lets it join the queue. The times are in seconds.

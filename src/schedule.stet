@@ -21,7 +21,7 @@ pub type Schedule {
     }
   }
 
-pub Schedule is Json { is_saved = true }
+pub Schedule is Json
 
 pub fn Schedule.new() -> Schedule { Schedule {} }
 

@@ -8,7 +8,7 @@
 // does that however a test ends, so a crash is no special case, and no lock is ever stale.
 import error
 import io
-import json
+import json { Json }
 import unix { Process }
 import ./group { Test, Ticket, Uptime }
 import ./schedule { Schedule }
@@ -16,7 +16,12 @@ import ./schedule { Schedule }
 const schedule_file = "schedule.json"
 const tickets_folder = "tickets"
 
-pub type SharedFolder { folder: io.Folder }
+pub type SharedFolder { folder: io.Folder, boot_id: Text }
+
+// The schedule's times are uptimes, so they only have a meaning during the boot that it names.
+data Saved { boot_id: Text, schedule: Schedule }
+
+Saved is Json { is_saved = true }
 
 // A test's place in the schedule. It lasts until every copy of `lock` is closed.
 pub type Place { pub readonly test: Test, pub readonly lock: io.File }
@@ -24,8 +29,10 @@ pub type Place { pub readonly test: Test, pub readonly lock: io.File }
 pub fn SharedFolder.open(path: Path) -> SharedFolder {
   folder = io.Folder.open_or_create(path)
   folder.make_folders(tickets_folder)
-  SharedFolder { folder }
+  SharedFolder { folder, boot_id: read_boot_id() }
 }
+
+fn read_boot_id() -> Text { io.read_text("/proc/sys/kernel/random/boot_id").trim() }
 
 pub fn uptime() -> Uptime { 1us * (Process.read_clock(:since_boot) / 1000) }
 
@@ -48,14 +55,17 @@ pub fn SharedFolder.take_turn<T: Owned, E>(
 ) -> T {
   _lock = @folder.lock()
   saved = @load()
-  var schedule = copy saved
+  var schedule = copy saved.schedule
 
   // Reading the clock under the lock keeps the turns' times in order.
   now = uptime()
   released = @remove_departed(edit schedule, now)
+  @check_same_boot(saved.boot_id, schedule)
   schedule.admit(now)
   result = act(edit schedule, now)
-  if schedule != saved { @folder.save(schedule_file, json.encode(schedule)) }
+  if schedule != saved.schedule {
+    @folder.save(schedule_file, json.encode(Saved { boot_id: @boot_id, schedule }))
+  }
 
   // The saved schedule never names a ticket whose file is gone.
   for ticket in released {
@@ -67,22 +77,24 @@ pub fn SharedFolder.take_turn<T: Owned, E>(
 
 // Returns the schedule without the tests that have gone, and the time. It changes nothing.
 pub fn look(path: Path) -> (Schedule, Uptime) {
-  shared = SharedFolder { folder: io.Folder.open_to_read(path) }
+  shared = SharedFolder { folder: io.Folder.open_to_read(path), boot_id: read_boot_id() }
   _lock = shared.folder.lock(shared: true)
-  var schedule = shared.load()
+  saved = shared.load()
+  var schedule = copy saved.schedule
   now = uptime()
   _ = shared.remove_departed(edit schedule, now)
+  shared.check_same_boot(saved.boot_id, schedule)
   (schedule, now)
 }
 
 fn ticket_file(ticket: Ticket) -> Text { "{tickets_folder}/{ticket}" }
 
-fn SharedFolder.load(self) -> Schedule {
+fn SharedFolder.load(self) -> Saved {
   saved = @folder.read(schedule_file) catch io.Error { reason: :missing, .. } {
-    return Schedule.new()
+    return Saved { boot_id: @boot_id, schedule: Schedule.new() }
   }
 
-  json.decode_saved<Schedule>(saved) catch e { fail @damaged("the schedule can't be read: {e}") }
+  json.decode_saved<Saved>(saved) catch e { fail @damaged("the schedule can't be read: {e}") }
 }
 
 // Takes out the tests whose locks are free, and returns their tickets. If the lock files and the
@@ -107,6 +119,13 @@ fn SharedFolder.remove_departed(self, edit schedule: Schedule, now: Uptime) -> L
   }
 
   released
+}
+
+// No test outlives a restart, so live tests from another boot are on another machine.
+fn SharedFolder.check_same_boot(self, saved_boot_id: Str, live: Schedule) {
+  if saved_boot_id != @boot_id and not live.tickets().is_empty() {
+    fail error.other("another machine is using {@folder.name}, and all tests have to run on one")
+  }
 }
 
 fn SharedFolder.is_held(self, ticket: Ticket, wait: Duration) -> Bool {

@@ -3,7 +3,15 @@ import tasks
 import unix { FakeProcess }
 import ./samples { sample_test }
 
-with Fs, Disk, FileInfo, FileControl = FakeDisk.new(), Process = FakeProcess.new()
+const boot_id_file = "/proc/sys/kernel/random/boot_id"
+
+fn booted_disk() -> FakeDisk {
+  var disk = FakeDisk.new()
+  disk.files[boot_id_file] = copy "first\n".bytes
+  disk
+}
+
+with Fs, Disk, FileInfo, FileControl = booted_disk(), Process = FakeProcess.new()
 
 fn SharedFolder.join_at(self, temperature: Str) -> Place {
   @join((ticket, _) => sample_test(ticket, temperature, settle: 0s, duration: 1h))
@@ -51,4 +59,15 @@ test "a damaged schedule is left alone, and removing it starts afresh" {
   io.remove("lab/schedule.json")
   _hot = shared.join_at("70")
   expect shared.members() == [1]
+}
+
+test "tests from another boot are refused while they live, and forgotten afterward" {
+  cold = SharedFolder.open("lab").join_at("-10")
+  Fs.files[boot_id_file] = copy "second\n".bytes
+  shared = SharedFolder.open("lab")
+  expect shared.join_at("70") fails error.Error(_)
+
+  _ = take cold
+  _hot = shared.join_at("70")
+  expect shared.members() == [2]
 }
