@@ -19,3 +19,25 @@
 5. My test shares the chamber whenever those rules allow, and its turn comes in order of arrival.
 6. A test that crashes or is killed gives up its place, but not before its processes are gone.
 7. My test's record gives its true conditions, companions and wait.
+
+## Other rules that a user would notice
+
+- Temperature and humidity each stay where the last group had them if the new group accepts that.
+  Otherwise they go to the middle of the group's common range.
+- A test is incompatible with a group if it doesn't accept the group's *setting*, even if its ranges
+  overlap every member's.
+- A group doesn't form until its first test has waited 2 s, so that tests launched together share it.
+- A waiting test looks every 0.2 s, or with over 20 tests every 10 ms for each, so it may start that late.
+- A latecomer is credited with the time that the chamber has already settled.
+- If a set command fails, the test that supplied it isn't run, and another member tries its own.
+- The set command has no time limit, and its output goes to standard error.
+- What a command leaves running gets 2 s to end, then SIGTERM, and SIGKILL 10 s later. A set command
+  whose processes had to be stopped counts as failed.
+- After Ctrl-C or SIGTERM a command has as long as it needs to stop, and `chamber` then ends by that
+  signal. After a second Ctrl-C or SIGKILL the command has 10 s, and the record isn't finished.
+- A test that's suspended, as by Ctrl-Z, keeps its place, and so can hold the others up.
+- A command has its ticket's lock as descriptor 100. It may close that, but mustn't unlock it.
+- If the schedule is damaged, or it and the lock files disagree, arriving and waiting tests fail and
+  running ones go on. Removing schedule.json when no test is running starts afresh.
+- A folder whose live tests are on another machine is refused. That's a safety net for a mistake,
+  and can't be relied on, since a network disk may not share locks.

@@ -18,7 +18,7 @@ pub data Test {
   settle: time.Seconds,
   duration: time.Seconds,
   arrived: Uptime,
-}
+} where settle >= 0s, duration > 0s
 
 pub data Member {
   test: Test,
@@ -94,6 +94,12 @@ pub fn Group.has_time_for(self, test: Test, now: Uptime) -> Bool {
 
 pub fn Group.admit(edit self, take test: Test, now: Uptime) {
   proved require test.tolerance.allows(@setting)
+
+  // It's due its declared duration after the earliest time that it could start.
+  spec age = if (old @phase) is :set(at) { now - at } else { 0s }
+  claim @members.last() is some(member)
+    and member.test == old test
+    and member.due == max(age + member.test.duration, member.test.settle + member.test.duration)
 
   due = @due_for(test, now)
   @members.push(Member { test, admitted: now, due })

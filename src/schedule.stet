@@ -85,6 +85,21 @@ pub fn Schedule.admit(edit self, now: Uptime) {
 }
 
 pub fn Schedule.next_step(edit self, ticket: Ticket, now: Uptime) -> Step {
+  claim if result is :start(setting) {
+    @group is some(group)
+      and setting == group.setting
+      and group.phase is :set(at)
+      and group.member(ticket) is some(member)
+      and member.test.tolerance.allows(setting)
+      and now - at >= member.test.settle
+  }
+
+  claim if result is :set_chamber(setting) {
+    every member in @members() {
+      member.started is none and member.test.tolerance.allows(setting)
+    }
+  }
+
   if edit @group is some(group) { group.next_step(ticket, now) } else { :wait }
 }
 

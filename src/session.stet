@@ -47,6 +47,18 @@ pub fn run(dir: Path, record_file: Path?, request: Request, take commands: Comma
 }
 
 fn Session.visit(edit self) -> Ending {
+  // Each command runs only when the schedule has just said so, and with the setting that it gave.
+  claim before Commands.run_test(_, setting, _, _) {
+    last Session.next_step returned (step, _) and step == :start(setting)
+  }
+
+  claim before Commands.set_chamber(_, setting, _) {
+    last Session.next_step returned (step, _) and step == :set_chamber(setting)
+  }
+
+  // Settling never starts after a set command that failed.
+  claim before Session.confirm_setting(_) { last Commands.set_chamber returned _ }
+
   setting = @wait_for_start()
   @record.note_start(@own_group(), Clock.now())
   @save_record()
