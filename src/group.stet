@@ -63,6 +63,12 @@ pub type Group {
       and @setting == old @setting
       and (if old @phase is :set(_) { @phase == old @phase })
   }
+  // Nobody else gets to set the chamber while the member that's doing so is still there.
+  claim every method {
+    if old @phase is :changing(setter) and @members.any(member => member.test.ticket == setter) {
+      @phase == old @phase or @phase is :set(_)
+    }
+  }
 
 pub Group is Json
 

@@ -94,6 +94,13 @@ pub fn Schedule.next_step(edit self, ticket: Ticket, now: Uptime) -> Step {
       and now - at >= member.test.settle
   }
 
+  claim if old @group is some(group)
+      and group.phase is :set(at)
+      and group.member(ticket) is some(member)
+      and now - at >= member.test.settle {
+    result is :start(_)
+  }
+
   claim if result is :set_chamber(setting) {
     every member in @members() {
       member.started is none and member.test.tolerance.allows(setting)
