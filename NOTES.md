@@ -39,5 +39,7 @@
 - A command has its ticket's lock as descriptor 100. It may close that, but mustn't unlock it.
 - If the schedule is damaged, or it and the lock files disagree, arriving and waiting tests fail and
   running ones go on. Removing schedule.json when no test is running starts afresh.
+- A test that outlives its place in the schedule ends with 125 and not its own exit code, which is
+  still in its record, since its conditions may have been changed.
 - A folder whose live tests are on another machine is refused. That's a safety net for a mistake,
   and can't be relied on, since a network disk may not share locks.

@@ -7,7 +7,8 @@ import ./climate { Conditions, Tolerance }
 // doesn't move it.
 pub type Uptime = time.Seconds
 
-// Tests are numbered in order of arrival.
+// Tests are numbered in order of arrival. The numbers start again if the shared folder is emptied,
+// so a test that asks about itself is looked up by its whole declaration, and not by its ticket.
 pub type Ticket = Int
 
 // A test, as its script declared it.
@@ -41,7 +42,11 @@ pub type Phase =
   | set(at: Uptime)       // It succeeded at that time.
 
 // What a test has to do next.
-pub type Step = wait | set_chamber(Conditions) | start(Conditions)
+pub type Step =
+  | wait
+  | set_chamber(Conditions)
+  | start(Conditions)
+  | give_up  // It has lost its place, and its turn will never come.
 
 pub type Group {
   pub readonly number: Int,
@@ -74,8 +79,8 @@ pub Group is Json
 
 pub fn Group.new(number: Int, setting: Conditions) -> Group { Group { number, setting } }
 
-pub fn Group.member(self, ticket: Ticket) -> read Member? {
-  @members.first_where(member => member.test.ticket == ticket)
+pub fn Group.member(self, test: Test) -> read Member? {
+  @members.first_where(member => member.test == test)
 }
 
 // The other tests that have been in the group at the same time as this member, in order of arrival.
@@ -112,35 +117,33 @@ pub fn Group.admit(edit self, take test: Test, now: Uptime) {
 }
 
 // Decides what a member does next, and notes that it's doing so.
-pub fn Group.next_step(edit self, ticket: Ticket, now: Uptime) -> Step {
+pub fn Group.next_step(edit self, test: Test, now: Uptime) -> Step {
   // A test is told to start exactly when the chamber has been set for its settling time.
   claim (result is :start(_))
     == (old @phase is :set(at)
-      and (old self).member(ticket) is some(member)
-      and now - at >= member.test.settle)
+      and (old @members).any(member => member.test == test)
+      and now - at >= test.settle)
   claim if result is :start(setting) {
-    setting == @setting
-      and @member(ticket) is some(member)
-      and member.test.tolerance.allows(setting)
+    setting == @setting and @member(test) is not none and test.tolerance.allows(setting)
   }
 
   // The set command goes to one member at a time, and only while no member is running.
   claim if result is :set_chamber(setting) {
     setting == @setting
       and old @phase is :unset
-      and @phase == :changing(ticket)
+      and @phase == :changing(test.ticket)
       and every member in @members { member.started is none }
   }
 
-  index = @members.find_where(member => member.test.ticket == ticket) else return :wait
+  index = @members.find_where(member => member.test == test) else return :give_up
   match @phase {
     :unset => {
-      @phase = :changing(ticket)
+      @phase = :changing(test.ticket)
       :set_chamber(@setting)
     }
     :changing(_) => :wait
     :set(at) => {
-      if now - at < @members[index].test.settle { return :wait }
+      if now - at < test.settle { return :wait }
       @members[index].started = now
       :start(@setting)
     }
@@ -148,10 +151,12 @@ pub fn Group.next_step(edit self, ticket: Ticket, now: Uptime) -> Step {
 }
 
 // Notes that this member's set command has succeeded. Settling starts now.
-pub fn Group.confirm_setting(edit self, ticket: Ticket, now: Uptime) {
-  claim @phase == if old @phase == :changing(ticket) { :set(now) } else { old @phase }
+pub fn Group.confirm_setting(edit self, test: Test, now: Uptime) {
+  spec is_setter =
+    old @phase == :changing(test.ticket) and (old @members).any(member => member.test == test)
+  claim @phase == if is_setter { :set(now) } else { old @phase }
 
-  if @phase == :changing(ticket) { @phase = :set(now) }
+  if @phase == :changing(test.ticket) and @member(test) is not none { @phase = :set(now) }
 }
 
 // If the test was setting the chamber, nobody knows how far it got, so another member starts over.
@@ -159,7 +164,7 @@ pub fn Group.remove(edit self, ticket: Ticket, now: Uptime) {
   claim @members == (old @members).filter(member => member.test.ticket != ticket)
   claim @phase == if old @phase == :changing(ticket) { :unset } else { old @phase }
 
-  if @member(ticket) is some(leaver) {
+  if @members.first_where(member => member.test.ticket == ticket) is some(leaver) {
     @departures.push(Departure { who: leaver.test.as_companion(), at: now })
   }
 

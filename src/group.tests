@@ -2,51 +2,61 @@ import ./samples { sample_test }
 
 const mild = Conditions { temperature: 23.0, humidity: 50.0 }
 
-// Test 1 is due 70 minutes after the chamber is set, and test 2 after 90.
+// The first is due 70 minutes after the chamber is set, and the second after 90.
+const first = sample_test(1, "20..25", settle: 10m, duration: 1h)
+const second = sample_test(2, "20..25", settle: 30m, duration: 1h)
+
 fn pair() -> Group {
   var group = Group.new(1, mild)
-  group.admit(sample_test(1, "20..25", settle: 10m, duration: 1h), 0s)
-  group.admit(sample_test(2, "20..25", settle: 30m, duration: 1h), 0s)
+  group.admit(first, 0s)
+  group.admit(second, 0s)
   group
 }
 
 fn pair_set_at(now: Uptime) -> Group {
   var group = pair()
-  expect group.next_step(1, 0s) == :set_chamber(mild)
-  group.confirm_setting(1, now)
+  expect group.next_step(first, 0s) == :set_chamber(mild)
+  group.confirm_setting(first, now)
   group
 }
 
 test "one member sets the chamber, and the other waits however long that takes" {
   var group = pair()
-  expect group.next_step(2, 0s) == :set_chamber(mild)
-  expect group.next_step(1, 24h) == :wait
+  expect group.next_step(second, 0s) == :set_chamber(mild)
+  expect group.next_step(first, 24h) == :wait
 }
 
 test "each member's settling time counts from the end of the set command" {
   var group = pair_set_at(2h)
-  expect group.next_step(1, 2h + 10m - 1us) == :wait
-  expect group.next_step(1, 2h + 10m) == :start(mild)
-  expect group.next_step(2, 2h + 10m) == :wait
-  expect group.next_step(2, 2h + 30m) == :start(mild)
+  expect group.next_step(first, 2h + 10m - 1us) == :wait
+  expect group.next_step(first, 2h + 10m) == :start(mild)
+  expect group.next_step(second, 2h + 10m) == :wait
+  expect group.next_step(second, 2h + 30m) == :start(mild)
 }
 
 test "another member takes over from one that left while setting the chamber" {
   var group = pair()
-  _ = group.next_step(1, 0s)
+  _ = group.next_step(first, 0s)
   group.remove(1, 1h)
-  expect group.next_step(2, 1h) == :set_chamber(mild)
+  expect group.next_step(second, 1h) == :set_chamber(mild)
 }
 
 test "the chamber stays set when the member that set it leaves" {
   var group = pair_set_at(0s)
   group.remove(1, 1h)
-  expect group.next_step(2, 1h) == :start(mild)
+  expect group.next_step(second, 1h) == :start(mild)
 }
 
-test "a test that isn't a member is given nothing to do" {
+test "a test that isn't a member is told to give up, even if it has a member's ticket" {
+  var group = each(pair(), pair_set_at(0s))
+  expect group.next_step(sample_test(each(1, 3), "-25", settle: 0s, duration: 1h), 1h) == :give_up
+}
+
+test "a stranger with the setter's ticket can't start the settling" {
   var group = pair()
-  expect group.next_step(3, 0s) == :wait
+  _ = group.next_step(first, 0s)
+  group.confirm_setting(Test { ..first, arrived: -1h }, 1m)
+  expect group.next_step(second, 24h) == :wait
 }
 
 test "there's time for a test that would end with the last member, and no later" {
@@ -66,7 +76,8 @@ test "a group that has overrun has time for nobody" {
 }
 
 fn Group.companion_tickets(self, ticket: Ticket) -> List<Ticket> {
-  @companions(@member(ticket) else panic("that's a member")).map(companion => companion.ticket)
+  member = @members.first_where(it => it.test.ticket == ticket) else panic("that's a member")
+  @companions(member).map(companion => companion.ticket)
 }
 
 test "companions include those who have left, unless they left first" {

@@ -6,7 +6,7 @@ import sockets
 import tasks
 import unix { Process }
 import server/scenarios {
-  HostProcess, process_with_pid, read_file, run_command, start_command, wait,
+  HostProcess, process_with_pid, read_file, remove_file, run_command, start_command, wait,
 }
 import ./climate { Level }
 
@@ -18,6 +18,7 @@ port Lab {
   begin_test(pid: Int, name: Str, range: Range, settle: Duration, now: MonotonicTime)
   end_test(pid: Int, name: Str)
   users() -> List<Int>
+  disown()
 }
 
 shared type FakeLab {
@@ -60,6 +61,9 @@ FakeLab is Lab {
   }
 
   fn users(self) -> List<Int> { @pids.keys() }
+
+  // Nothing protects the present users once their lock files have been removed.
+  fn disown(edit self) { @pids.clear() }
 }
 
 with Lab = FakeLab {}
@@ -268,6 +272,49 @@ test "a test whose record can't be written is refused at once" with scenarios {
   in_lab(() => {
     expect submit("nowhere/a", "25", 1).exit_code() == 125
     expect all_pass([submit("hot", "70", 1)]) and events() == "set 70.0, +hot, -hot"
+  })
+}
+
+// As somebody who is clearing out lock files would. Tickets then start again from 1.
+fn empty_the_folder() {
+  for name in ["schedule.json", "tickets/1", "tickets/2"] { remove_file("lab/{name}") }
+}
+
+test "a waiting test fails if the folder is emptied, even if its ticket is reused" with scenarios {
+  in_lab(() => {
+    hot = submit("hot", "55", 2)
+    cold = submit("cold", "-25", 1)
+    wait(6s)
+
+    // It's kept from looking until the newcomers have taken tickets 1 and 2.
+    cold.signal(:stop)
+    empty_the_folder()
+    newcomers = List.filled_by(each(0, 2), i => submit("t{i}", "0", 5 + i))
+    wait(each(0s, 7s))
+    cold.signal(:cont)
+
+    expect cold.wait_for_exit(1s) == 125 and not events().contains("cold")
+    expect record_of("cold").at("status").text() == "not_run"
+    expect record_of("cold").at("problem").text().contains("no longer has this test")
+    expect all_pass(newcomers) and hot.wait_for_exit(1m) == 125
+  })
+}
+
+test "a running test's record says if the folder was emptied under it" with scenarios {
+  in_lab(() => {
+    hot = submit("hot", "55", 4)
+    expect all_pass([submit("brief", "55", 1)])
+
+    // The newcomer takes ticket 1. It's setting the chamber when `hot` ends.
+    empty_the_folder()
+    newcomer = submit("new", "0", 1)
+    Lab.disown()
+    expect hot.wait_for_exit(1m) == 125 and newcomer.exit_code() is none
+
+    record = record_of("hot")
+    expect record.at("status").text() == "ended" and record.at("exit_code").int() == 0
+    expect record.at("problem").text().contains("may have been changed")
+    expect companions_of("hot") == "brief"
   })
 }
 

@@ -58,8 +58,8 @@ pub fn Record.to_json(self) -> Text { json.pretty(json.encode(self)) + "\n" }
 pub fn Record.file_name(self) -> Text { "{time.format(@arrived).replace(":", "")}-{@ticket}.json" }
 
 // `group` has just told this test to start.
-pub fn Record.note_start(edit self, group: Group, date: Moment) {
-  member = group.member(@ticket) else panic("a test that starts is a member")
+pub fn Record.note_start(edit self, test: Test, group: Group, date: Moment) {
+  member = group.member(test) else panic("a test that starts is a member")
   started = member.started else panic("the group has noted the start")
   :set(set_at) = group.phase else panic("no test starts before the chamber is set")
 
@@ -83,8 +83,8 @@ pub fn Record.note_end(edit self, ending: Ending, ran: Duration, was_interrupted
 }
 
 // Adds those who have joined since the start. The test still has its place in `group`.
-pub fn Record.note_companions(edit self, group: Group) {
-  @companions = group.companions(group.member(@ticket) else panic("the test is still a member"))
+pub fn Record.note_companions(edit self, test: Test, group: Group) {
+  @companions = group.companions(group.member(test) else panic("the test is still a member"))
 }
 
 pub fn Record.note_problem(edit self, problem: Str, since_arrival: Duration) {

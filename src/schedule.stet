@@ -84,20 +84,20 @@ pub fn Schedule.admit(edit self, now: Uptime) {
   if edit @group is some(group) { admit_latecomers(edit group, edit @waiting, now) }
 }
 
-pub fn Schedule.next_step(edit self, ticket: Ticket, now: Uptime) -> Step {
+pub fn Schedule.next_step(edit self, test: Test, now: Uptime) -> Step {
   claim if result is :start(setting) {
     @group is some(group)
       and setting == group.setting
       and group.phase is :set(at)
-      and group.member(ticket) is some(member)
-      and member.test.tolerance.allows(setting)
-      and now - at >= member.test.settle
+      and group.member(test) is not none
+      and test.tolerance.allows(setting)
+      and now - at >= test.settle
   }
 
   claim if old @group is some(group)
       and group.phase is :set(at)
-      and group.member(ticket) is some(member)
-      and now - at >= member.test.settle {
+      and group.member(test) is not none
+      and now - at >= test.settle {
     result is :start(_)
   }
 
@@ -107,11 +107,19 @@ pub fn Schedule.next_step(edit self, ticket: Ticket, now: Uptime) -> Step {
     }
   }
 
-  if edit @group is some(group) { group.next_step(ticket, now) } else { :wait }
+  // No test is left waiting for a turn that can't come.
+  claim (result is :give_up)
+    == not ((old @waiting).has(test) or (old self).members().any(member => member.test == test))
+
+  if @members().any(member => member.test == test) and edit @group is some(group) {
+    return group.next_step(test, now)
+  }
+
+  if @waiting.has(test) { :wait } else { :give_up }
 }
 
-pub fn Schedule.confirm_setting(edit self, ticket: Ticket, now: Uptime) {
-  if edit @group is some(group) { group.confirm_setting(ticket, now) }
+pub fn Schedule.confirm_setting(edit self, test: Test, now: Uptime) {
+  if edit @group is some(group) { group.confirm_setting(test, now) }
 }
 
 // The founders are the front of the queue, up to the first test that's incompatible with them.

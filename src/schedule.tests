@@ -17,8 +17,9 @@ fn occupied() -> Schedule {
   var schedule = Schedule.new()
   schedule.add("20..25", 1h)
   schedule.admit(0s)
-  _ = schedule.next_step(1, 0s)
-  schedule.confirm_setting(1, 0s)
+  setter = schedule.members()[0].test
+  _ = schedule.next_step(setter, 0s)
+  schedule.confirm_setting(setter, 0s)
   schedule
 }
 
@@ -83,7 +84,8 @@ test "the next group keeps an acceptable setting, but still sets the chamber" {
   schedule.remove(1, 1m)
   schedule.add("0..23", 1h)
   schedule.admit(1m)
-  expect schedule.next_step(2, 1m) == :set_chamber(Conditions { temperature: 22.5, humidity: 50.0 })
+  expect schedule.next_step(schedule.members()[0].test, 1m)
+    == :set_chamber(Conditions { temperature: 22.5, humidity: 50.0 })
 }
 
 test "an empty chamber waits a moment for tests that were launched together" {
@@ -122,7 +124,7 @@ data Lab {
   schedule: Schedule = Schedule.new(),
   setting: Conditions? = none,
   set_at: Uptime = 0s,  // This is in the future while the chamber is changing.
-  setter: Ticket? = none,
+  setter: Test? = none,
   present: List<Test> = [],
   ends: Map<Ticket, Uptime> = Map(),  // of the running tests
   finished: Int = 0,
@@ -141,12 +143,13 @@ fn Lab.play_minute(edit self, now: Uptime) {
   if @set_at == now and @setter.take() is some(setter) { @schedule.confirm_setting(setter, now) }
   @schedule.admit(now)
   for test in copy @present {
-    if @ends.has(test.ticket) or @setter == test.ticket { continue }
-    match @schedule.next_step(test.ticket, now) {
+    if @ends.has(test.ticket) or @setter == test { continue }
+    match @schedule.next_step(test, now) {
       :wait => {}
+      :give_up => panic("no test loses its place")
       :set_chamber(setting) => {
         expect @ends.is_empty() and @setter is none
-        (@setting, @set_at, @setter) = (setting, now + 2m, test.ticket)
+        (@setting, @set_at, @setter) = (setting, now + 2m, test)
       }
       :start(setting) => {
         expect @setting == setting and test.tolerance.allows(setting)

@@ -60,7 +60,7 @@ fn Session.visit(edit self) -> Ending {
   claim before Session.confirm_setting(_) { last Commands.set_chamber returned _ }
 
   setting = @wait_for_start()
-  @record.note_start(@own_group(), Clock.now())
+  @record.note_start(@place.test, @own_group(), Clock.now())
   @save_record()
   @log("starting at {setting}")
 
@@ -68,7 +68,7 @@ fn Session.visit(edit self) -> Ending {
   ending = @commands.run_test(setting, io.real_path(@record_path), @place.lock)
   @record.note_end(ending, uptime() - started, was_interrupted: tasks.is_canceled())
   @log("the test {ending}")
-  @record.note_companions(tasks.uncanceled(forever, () => @own_group()))
+  @record.note_companions(@place.test, tasks.uncanceled(forever, () => @own_group()))
   @save_record()
   ending
 }
@@ -87,6 +87,7 @@ fn Session.wait_for_start(self) -> Conditions {
         @confirm_setting()
       }
       :start(setting) => return setting
+      :give_up => fail error.other("the schedule no longer has this test. Was its folder emptied?")
     }
   }
 }
@@ -94,19 +95,19 @@ fn Session.wait_for_start(self) -> Conditions {
 // Also returns how many tests are in the schedule.
 fn Session.next_step(self) -> (Step, Size) {
   @folder.take_turn((edit schedule, now) => {
-    (schedule.next_step(@place.test.ticket, now), schedule.tickets().size)
+    (schedule.next_step(@place.test, now), schedule.tickets().size)
   })
 }
 
 fn Session.confirm_setting(self) {
-  @folder.take_turn((edit schedule, now) => schedule.confirm_setting(@place.test.ticket, now))
+  @folder.take_turn((edit schedule, now) => schedule.confirm_setting(@place.test, now))
 }
 
 // Only for a test that has been admitted.
 fn Session.own_group(self) -> Group {
   group = @folder.take_turn((edit schedule, _) => copy schedule.group)
-  if group is some(own) and own.member(@place.test.ticket) is not none { return own }
-  fail error.other("the schedule no longer has this test in the chamber")
+  if group is some(own) and own.member(@place.test) is not none { return own }
+  fail error.other("the schedule no longer has this test, so its conditions may have been changed")
 }
 
 // An interrupted test gets its record too.

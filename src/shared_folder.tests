@@ -71,3 +71,16 @@ test "tests from another boot are refused while they live, and forgotten afterwa
   _hot = shared.join_at("70")
   expect shared.members() == [2]
 }
+
+test "a test finds itself in the saved schedule, whatever it declared" (declared: Test) {
+  shared = SharedFolder.open("lab")
+  place = shared.join((ticket, arrived) => Test { ..declared, ticket, arrived })
+  expect shared.take_turn((edit schedule, _) => copy schedule.waiting) == [place.test]
+}
+
+test "the longest times are saved exactly" {
+  time = (1 << 60) * 1us - each(0us, 1us, 123_457us)
+  shared = SharedFolder.open("lab")
+  place = shared.join((ticket, _) => sample_test(ticket, "20", settle: time, duration: time))
+  expect shared.take_turn((edit schedule, _) => copy schedule.waiting) == [place.test]
+}
