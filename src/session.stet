@@ -21,18 +21,19 @@ type Session {
   commands: Commands,
   record: Record,
   record_path: Path,
+  records_folder: Path?,  // if the record is in the shared folder
 }
 
 // The record goes in the shared folder, unless `record_file` names another place.
 pub fn run(dir: Path, record_file: Path?, request: Request, take commands: Commands) -> Ending {
   Request { name, tolerance, settle, duration } = request
   folder = SharedFolder.open(dir)
-  if record_file is none { io.make_folders("{dir}/records") }
   place =
     folder.join((ticket, arrived) => Test { ticket, name, tolerance, settle, duration, arrived })
   record = Record.new(place.test, Clock.now())
   record_path: Path = record_file else "{dir}/records/{record.file_name()}"
-  var session = Session { folder, place, commands, record, record_path }
+  records_folder: Path? = if record_file is none { "{dir}/records" } else { none }
+  var session = Session { folder, place, commands, record, record_path, records_folder }
 
   // Saving it now finds a bad path before the wait, and not after it.
   session.save_record()
@@ -110,9 +111,12 @@ fn Session.own_group(self) -> Group {
   fail error.other("the schedule no longer has this test, so its conditions may have been changed")
 }
 
-// An interrupted test gets its record too.
+// An interrupted test gets its record too, and so does one whose shared folder was emptied.
 fn Session.save_record(self) {
-  tasks.uncanceled(forever, () => io.save(@record_path, @record.to_json()))
+  tasks.uncanceled(forever, () => {
+    if @records_folder is some(folder) { io.make_folders(folder) }
+    io.save(@record_path, @record.to_json())
+  })
 }
 
 fn Session.log(self, message: LogLine) { Log.line("chamber: {@place.test.name}: {message}") }

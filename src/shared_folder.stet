@@ -16,7 +16,7 @@ import ./schedule { Schedule }
 const schedule_file = "schedule.json"
 const tickets_folder = "tickets"
 
-pub type SharedFolder { folder: io.Folder, boot_id: Text }
+pub type SharedFolder { path: Path, folder: io.Folder, boot_id: Text }
 
 // The schedule's times are uptimes, so they only have a meaning during the boot that it names.
 data Saved { boot_id: Text, schedule: Schedule }
@@ -29,7 +29,7 @@ pub type Place { pub readonly test: Test, pub readonly lock: io.File }
 pub fn SharedFolder.open(path: Path) -> SharedFolder {
   folder = io.Folder.open_or_create(path)
   folder.make_folders(tickets_folder)
-  SharedFolder { folder, boot_id: read_boot_id() }
+  SharedFolder { path, folder, boot_id: read_boot_id() }
 }
 
 fn read_boot_id() -> Text { io.read_text("/proc/sys/kernel/random/boot_id").trim() }
@@ -54,6 +54,7 @@ pub fn SharedFolder.take_turn<T: Owned, E>(
   act: fn(edit Schedule, Uptime) -> T fails E | io.Error,
 ) -> T {
   _lock = @folder.lock()
+  @check_not_moved()
   saved = @load()
   var schedule = copy saved.schedule
 
@@ -77,7 +78,7 @@ pub fn SharedFolder.take_turn<T: Owned, E>(
 
 // Returns the schedule without the tests that have gone, and the time. It changes nothing.
 pub fn look(path: Path) -> (Schedule, Uptime) {
-  shared = SharedFolder { folder: io.Folder.open_to_read(path), boot_id: read_boot_id() }
+  shared = SharedFolder { path, folder: io.Folder.open_to_read(path), boot_id: read_boot_id() }
   _lock = shared.folder.lock(shared: true)
   saved = shared.load()
   var schedule = copy saved.schedule
@@ -119,6 +120,16 @@ fn SharedFolder.remove_departed(self, edit schedule: Schedule, now: Uptime) -> L
   }
 
   released
+}
+
+// New tests would make another folder at the same path, and then the chamber would have two
+// schedules.
+fn SharedFolder.check_not_moved(self) {
+  if io.stat(@path) is some(named) and @folder.stat() is some(own) and named.is_same_file(own) {
+    return
+  }
+
+  fail error.other("{@folder.name} was moved or removed while this test was using it")
 }
 
 // No test outlives a restart, so live tests from another boot are on another machine.

@@ -49,6 +49,14 @@ test "nobody is let in if a live test's files were removed" {
   expect shared.join_at("70") fails error.Error(_)
 }
 
+test "a folder that was moved aside isn't used, since new tests can't see it" {
+  shared = SharedFolder.open("lab")
+  _cold = shared.join_at("-10")
+  io.rename("lab", "lab.old")
+  if each(false, true) { _ = SharedFolder.open("lab") }
+  expect shared.members() fails error.Error(_)
+}
+
 test "a damaged schedule is left alone, and removing it starts afresh" {
   shared = SharedFolder.open("lab")
   _ = shared.join_at("-10")
