@@ -40,6 +40,8 @@ pub fn Commands.check(self) {
 
 // Fails unless the set command reports that the chamber has reached the setting.
 pub fn Commands.set_chamber(self, setting: Conditions, place_lock: io.File) {
+  claim if succeeds { last wait_for returned :exited(0) }
+
   // Standard output belongs to the test, so this prints on standard error, if there is one.
   output: exec.Stdio = if Exec.standard_stream(:error) is :ok(errors) {
     :conn(errors)

@@ -4,9 +4,18 @@ import io
 import sockets
 import ./climate { Range, Tolerance }
 import ./commands { Commands }
+import ./schedule { Schedule }
 import ./session { Request }
-import ./shared_folder
+import ./shared_folder { uptime }
 import ./status
+
+// The schedule goes by the latest reading of the clock.
+claim before Schedule.next_step(_, _, now) { last uptime() returned time and time == now }
+claim before Schedule.confirm_setting(_, _, now) { last uptime() returned time and time == now }
+claim before Schedule.admit(_, now) { last uptime() returned time and time == now }
+
+// Only a session's visit runs anything, so its claims cover every command.
+claim never uses programs except [session.Session.visit, Commands.check]
 
 // Shares one climate chamber among independent meter tests.
 type Chamber =
@@ -47,6 +56,25 @@ type TestDuration = Duration where it > 0s, "must be more than 0s"
 const own_failure: u8 = 125
 
 fn run(command: cli.Setting, arguments: cli.Rest, options: Run) -> u8 {
+  // The test runs only within the ranges on its own command line.
+  claim before Commands.run_test(_, setting, _, _) {
+    options.temperature.low <= setting.temperature <= options.temperature.high
+      and options.humidity.low <= setting.humidity <= options.humidity.high
+  }
+
+  // The schedule has just found that the settling time on its own command line is over.
+  claim before Commands.run_test(_, _, _, _) {
+    last Schedule.next_step(_, test, _) returned :start(_) and test.settle == options.settle
+  }
+
+  // Its place in the queue is decided by what it declared.
+  claim before Schedule.enqueue(_, test) {
+    test.tolerance.temperature == options.temperature
+      and test.tolerance.humidity == options.humidity
+      and test.settle == options.settle
+      and test.duration == options.duration
+  }
+
   commands = Commands {
     set_program: options.set.setting(),
     test_program: command.setting(),

@@ -59,6 +59,13 @@ pub fn Schedule.admit(edit self, now: Uptime) {
     @members().any(member => member.test == first)
   }
 
+  // A new group sets the chamber and settles afresh.
+  claim if (old self).members().is_empty() and not @members().is_empty() {
+    @group?.phase == :unset
+  } else {
+    @group?.phase == (old @group)?.phase
+  }
+
   // Nobody is lost, and no member is put out.
   claim @members().size + @waiting.size == (old self).members().size + old @waiting.size
   claim every member in (old self).members() { @members().has(member) }
@@ -102,9 +109,15 @@ pub fn Schedule.next_step(edit self, test: Test, now: Uptime) -> Step {
   }
 
   claim if result is :set_chamber(setting) {
-    every member in @members() {
+    test.tolerance.allows(setting) and every member in @members() {
       member.started is none and member.test.tolerance.allows(setting)
     }
+  }
+
+  // Only `confirm_setting` starts the settling.
+  claim result is :set_chamber(_) or @group?.phase == (old @group)?.phase
+  claim if result is :set_chamber(_) {
+    (old @group)?.phase == :unset and @group?.phase == :changing(test.ticket)
   }
 
   // No test is left waiting for a turn that can't come.
@@ -119,6 +132,14 @@ pub fn Schedule.next_step(edit self, test: Test, now: Uptime) -> Step {
 }
 
 pub fn Schedule.confirm_setting(edit self, test: Test, now: Uptime) {
+  claim if old @group is some(was)
+      and was.phase == :changing(test.ticket)
+      and was.member(test) is not none {
+    @group?.phase == :set(now)
+  } else {
+    @group == old @group
+  }
+
   if edit @group is some(group) { group.confirm_setting(test, now) }
 }
 

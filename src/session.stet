@@ -57,6 +57,10 @@ fn Session.visit(edit self) -> Ending {
     last Session.next_step returned (step, _) and step == :set_chamber(setting)
   }
 
+  // Its set command only ever asks for a setting that this test accepts.
+  claim before Commands.set_chamber(_, setting, _) { (old @place.test).tolerance.allows(setting) }
+  claim never uses programs except [Commands.set_chamber, Commands.run_test]
+
   // Settling never starts after a set command that failed.
   claim before Session.confirm_setting(_) { last Commands.set_chamber returned _ }
 
