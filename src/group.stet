@@ -127,6 +127,16 @@ pub fn Group.next_step(edit self, test: Test, now: Uptime) -> Step {
     setting == @setting and @member(test) is not none and test.tolerance.allows(setting)
   }
 
+  // The start is noted, and nothing else about any member changes.
+  claim @members.size == old @members.size and every i, member in @members {
+    member == (old @members)[i]
+      or (result is :start(_)
+        and member.test == test
+        and member == Member { ..(old @members)[i], started: now })
+  }
+
+  claim if result is :start(_) { @member(test)?.started == now }
+
   // The set command goes to one member at a time, and only while no member is running.
   claim if result is :set_chamber(setting) {
     setting == @setting
@@ -155,6 +165,7 @@ pub fn Group.confirm_setting(edit self, test: Test, now: Uptime) {
   spec is_setter =
     old @phase == :changing(test.ticket) and (old @members).any(member => member.test == test)
   claim @phase == if is_setter { :set(now) } else { old @phase }
+  claim @members == old @members
 
   if @phase == :changing(test.ticket) and @member(test) is not none { @phase = :set(now) }
 }

@@ -50,6 +50,39 @@ pub fn Schedule.remove(edit self, ticket: Ticket, now: Uptime) {
   if edit @group is some(group) { group.remove(ticket, now) }
 }
 
+// When a test that joined the group now would end by its declaration, counted from when the chamber
+// is set. It can start neither before now nor before it has settled.
+spec fn declared_end(group: Group, test: Test, now: Uptime) -> Duration {
+  earliest_start = if group.phase is :set(at) and now - at > test.settle {
+    now - at
+  } else {
+    test.settle
+  }
+
+  earliest_start + test.duration
+}
+
+// The rule for latecomers.
+spec fn may_join(group: Group, queue: [Test], test: Test, now: Uptime) -> Bool {
+  test.tolerance.allows(group.setting)
+    and (queue.all(other => other.tolerance.allows(group.setting))
+      or group.members.any(member => declared_end(group, test, now) <= member.due))
+}
+
+spec fn took_latecomers(
+  was: Group,
+  queue: [Test],
+  group: Group,
+  left: [Test],
+  now: Uptime,
+) -> Bool {
+  joiners = queue.filter(test => may_join(was, queue, test, now))
+  left == queue.filter(test => not may_join(was, queue, test, now))
+    and group.members
+      == was.members
+        + joiners.map(test => Member { test, admitted: now, due: declared_end(was, test, now) })
+}
+
 // Lets in every test that may go in now.
 pub fn Schedule.admit(edit self, now: Uptime) {
   // An empty chamber goes to the test that has waited longest.
@@ -80,6 +113,11 @@ pub fn Schedule.admit(edit self, now: Uptime) {
       and not was.members.is_empty()
       and (old @waiting).any(test => not test.tolerance.allows(was.setting)) {
     every member in @members() { was.members.any(earlier => member.due <= earlier.due) }
+  }
+
+  // An existing group takes in exactly those who may join it, and the others stay in their order.
+  claim if old @group is some(was) and not was.members.is_empty() {
+    @group is some(group) and took_latecomers(was, old @waiting, group, @waiting, now)
   }
 
   if @members().is_empty() {
@@ -187,6 +225,7 @@ fn choose_setting(waiting: [Test], previous: Conditions?) -> Conditions {
 // The next group forms when this one ends, so the longest-waiting incompatible test is delayed by
 // just those latecomers who would make this one last longer.
 fn admit_latecomers(edit group: Group, edit waiting: List<Test>, now: Uptime) {
+  claim took_latecomers(old group, old waiting, group, waiting, now)
   claim group.members.size + waiting.size == old group.members.size + old waiting.size
   claim waiting.is_empty() or waiting.any(test => not test.tolerance.allows(group.setting))
 
@@ -194,11 +233,28 @@ fn admit_latecomers(edit group: Group, edit waiting: List<Test>, now: Uptime) {
   var left_waiting = List<Test>()
   for at, test in waiting {
     invariant group.members.size + left_waiting.size == old group.members.size + at
+    invariant group.setting == old group.setting and group.phase == old group.phase
+    invariant left_waiting == waiting[..at].filter(it => not may_join(old group, waiting, it, now))
+    invariant group.members
+      == old group.members
+        + waiting[..at]
+          .filter(it => may_join(old group, waiting, it, now))
+          .map(it => Member { test: it, admitted: now, due: declared_end(old group, it, now) })
+    invariant if has_rival {
+      every member in group.members {
+        (old group.members).any(earlier => member.due <= earlier.due)
+      }
+    }
+
     invariant has_rival or left_waiting.is_empty()
     invariant every earlier in waiting[..at] {
       earlier.tolerance.allows(group.setting) or left_waiting.has(earlier)
     }
 
+    prove group.due_for(test, now) == declared_end(old group, test, now)
+    prove (test.tolerance.allows(group.setting)
+        and (not has_rival or group.has_time_for(test, now)))
+      == may_join(old group, waiting, test, now)
     if test.tolerance.allows(group.setting) and (not has_rival or group.has_time_for(test, now)) {
       group.admit(test, now)
     } else {
