@@ -14,6 +14,10 @@ pub type Schedule {
   // The latest group. It has no members once they've all left.
   pub readonly group: Group? = none,
 }
+  // The queue is in order of arrival, and no ticket is given out twice.
+  claim every at in 1..@waiting.size { @waiting[at - 1].ticket < @waiting[at].ticket }
+  claim every test in @waiting { test.ticket < @next_ticket }
+  claim every method { @next_ticket >= old @next_ticket }
   // While a group has members, no other group or setting takes its place.
   claim every method {
     if old @group is some(was) and not was.members.is_empty() {
@@ -22,6 +26,18 @@ pub type Schedule {
   }
 
 pub Schedule is Json
+
+spec fn in_arrival_order(tests: [Test]) -> Bool {
+  every later in 0..tests.size {
+    every earlier in 0..later { tests[earlier].ticket < tests[later].ticket }
+  }
+}
+
+// The type's claim only compares neighbors, since it's tested each time that the schedule is read.
+proof fn neighbors_give_order(tests: [Test]) {
+  require every at in 1..tests.size { tests[at - 1].ticket < tests[at].ticket }
+  claim in_arrival_order(tests)
+}
 
 pub fn Schedule.new() -> Schedule { Schedule {} }
 
@@ -37,6 +53,10 @@ pub fn Schedule.tickets(self) -> List<Ticket> {
 pub fn Schedule.enqueue(edit self, take test: Test) {
   require test.ticket == @next_ticket
 
+  // It goes behind everyone who is waiting, and nobody else is moved.
+  claim @waiting == old @waiting + [old test]
+  claim @group == old @group
+
   @next_ticket += 1
   @waiting.push(test)
 }
@@ -46,6 +66,7 @@ pub fn Schedule.remove(edit self, ticket: Ticket, now: Uptime) {
   claim @waiting == (old @waiting).filter(test => test.ticket != ticket)
   claim @members() == (old self).members().filter(member => member.test.ticket != ticket)
 
+  proof neighbors_give_order(@waiting)
   @waiting.retain(test => test.ticket != ticket)
   if edit @group is some(group) { group.remove(ticket, now) }
 }
@@ -90,6 +111,7 @@ pub fn Schedule.admit(edit self, now: Uptime) {
       and (old @waiting).first() is some(first)
       and now - first.arrived >= 2s {
     @members().any(member => member.test == first)
+      and every test in old @waiting { first.ticket <= test.ticket }
   }
 
   // A new group sets the chamber and settles afresh.
@@ -120,6 +142,7 @@ pub fn Schedule.admit(edit self, now: Uptime) {
     @group is some(group) and took_latecomers(was, old @waiting, group, @waiting, now)
   }
 
+  proof neighbors_give_order(@waiting)
   if @members().is_empty() {
     first = @waiting.first() else return
     if now - first.arrived < gathering_time { return }
@@ -186,11 +209,18 @@ pub fn Schedule.confirm_setting(edit self, test: Test, now: Uptime) {
 fn found_group(edit waiting: List<Test>, previous: Group?, now: Uptime) -> Group {
   require not waiting.is_empty()
   claim result.members.first() is some(member) and member.test == (old waiting)[0]
+  claim result.phase == :unset
+  claim result.members.size <= old waiting.size and waiting == (old waiting)[result.members.size..]
+  claim every at, member in result.members { member.test == (old waiting)[at] }
 
   number = (previous?.number else 0) + 1
   var group = Group.new(number, choose_setting(waiting, previous?.setting))
   group.admit(waiting.remove(0), now)
   while not waiting.is_empty() and waiting[0].tolerance.allows(group.setting) {
+    invariant 1 <= group.members.size <= old waiting.size
+      and waiting == (old waiting)[group.members.size..]
+    invariant every at, member in group.members { member.test == (old waiting)[at] }
+
     group.admit(waiting.remove(0), now)
   }
 
@@ -226,6 +256,16 @@ fn choose_setting(waiting: [Test], previous: Conditions?) -> Conditions {
 // just those latecomers who would make this one last longer.
 fn admit_latecomers(edit group: Group, edit waiting: List<Test>, now: Uptime) {
   claim took_latecomers(old group, old waiting, group, waiting, now)
+  claim group.number == old group.number
+    and group.setting == old group.setting
+    and group.phase == old group.phase
+  claim if in_arrival_order(old waiting) { in_arrival_order(waiting) }
+  claim if (old waiting).any(test => not test.tolerance.allows(group.setting)) {
+    every member in group.members {
+      (old group.members).any(earlier => member.due <= earlier.due)
+    }
+  }
+
   claim group.members.size + waiting.size == old group.members.size + old waiting.size
   claim waiting.is_empty() or waiting.any(test => not test.tolerance.allows(group.setting))
 

@@ -69,6 +69,16 @@ test "a damaged schedule is left alone, and removing it starts afresh" {
   expect shared.members() == [1]
 }
 
+test "a saved queue that's out of order counts as damaged" {
+  shared = SharedFolder.open("lab")
+  _places = [shared.join_at("-10"), shared.join_at("70")]
+  saved = io.read_text("lab/schedule.json")
+  swapped =
+    saved.replace(`"ticket":1`, "@").replace(`"ticket":2`, `"ticket":1`).replace("@", `"ticket":2`)
+  io.save("lab/schedule.json", swapped)
+  expect shared.members() fails error.Error(_)
+}
+
 test "tests from another boot are refused while they live, and forgotten afterward" {
   cold = SharedFolder.open("lab").join_at("-10")
   Fs.files[boot_id_file] = copy "second\n".bytes
