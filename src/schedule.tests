@@ -79,6 +79,31 @@ test "a new group's setting suits the short tests behind an incompatible one, an
   expect schedule.admitted(0s) == [1, 4]
 }
 
+test "a long test behind an incompatible one stays out of a new group, though it suits the setting" {
+  var schedule = Schedule.new()
+  schedule.add("20..30", 1h)
+  schedule.add("70", 1h)
+  schedule.add("20..30", each(1h + 1us, 9h))
+  expect schedule.admitted(0s) == [1]
+}
+
+test "a test that takes too long to settle has no say in a new group's setting" {
+  var schedule = Schedule.new()
+  schedule.add("20..30", 1h)
+  schedule.add("70", 1h)
+  schedule.add("20..21", 30m, settle: 31m)
+  schedule.add("29..30", 1h)
+  expect schedule.admitted(0s) == [1, 4] and schedule.group?.setting.temperature == 29.5
+}
+
+test "a founder's settling time leaves room for a latecomer" {
+  var schedule = Schedule.new()
+  schedule.add("20..30", 1h, settle: 1h)
+  schedule.add("70", 1h)
+  schedule.add("29..30", 2h)
+  expect schedule.admitted(0s) == [1, 3]
+}
+
 test "the next group keeps an acceptable setting, but still sets the chamber" {
   var schedule = occupied()
   schedule.remove(1, 1m)
@@ -116,6 +141,43 @@ fn Plan.test(self, ticket: Ticket, now: Uptime) -> Test {
     settle: 1m * @settle,
     duration: 1m * (@duration + 1),
     arrived: now - gathering_time,
+  }
+}
+
+// Every setting that could tell one Plan from another.
+fn plan_settings() -> List<Conditions> {
+  var settings = List<Conditions>()
+  for degrees in 0..=8 {
+    for humidity in [Level.units(0), 70.0, 90.0] {
+      settings.push(Conditions { temperature: Level.units(degrees * 10), humidity })
+    }
+  }
+
+  settings
+}
+
+test "a new group is the one that trying every setting finds" (first: Plan, others: List<Plan>) {
+  var schedule = Schedule.new()
+  for plan in [first] + others { schedule.enqueue(plan.test(schedule.next_ticket, 0s)) }
+
+  // Each test in turn goes in if a setting is left for it, and it holds up nobody who came before.
+  var settings = plan_settings(), members = List<Test>(), is_anyone_left = false
+  for test in schedule.waiting {
+    suitable = settings.filter(setting => test.tolerance.allows(setting))
+    ends_last = members.all(member => test.settle + test.duration > member.settle + member.duration)
+    if suitable.is_empty() or (is_anyone_left and ends_last) {
+      is_anyone_left = true
+    } else {
+      settings = suitable
+      members.push(test)
+    }
+  }
+
+  expect schedule.admitted(0s) == members.map(member => member.ticket)
+  (low, high) = (settings[0], settings[settings.size - 1])
+  expect schedule.group?.setting == Conditions {
+    temperature: Level.units((low.temperature.units + high.temperature.units) / 2),
+    humidity: Level.units((low.humidity.units + high.humidity.units) / 2),
   }
 }
 
