@@ -1,7 +1,7 @@
 // Who is in the chamber, who waits for it, and who is let in next. It uses no ports: every process
 // applies these same rules to the shared state.
 import json { Json }
-import ./climate { Conditions }
+import ./climate { Conditions, Tolerance }
 import ./group { Group, Member, Step, Test, Ticket, Uptime }
 
 // A group's setting is fixed when it forms. So a test that finds the chamber empty gives others
@@ -104,6 +104,56 @@ spec fn took_latecomers(
         + joiners.map(test => Member { test, admitted: now, due: declared_end(was, test, now) })
 }
 
+spec fn tests_of(members: [Member]) -> [Test] { members.map(member => member.test) }
+
+spec fn time_needed(test: Test) -> Duration { test.settle + test.duration }
+
+spec fn all_accept(tests: [Test], setting: Conditions) -> Bool {
+  every test in tests { test.tolerance.allows(setting) }
+}
+
+// Each test of the queue either goes in or is left waiting.
+spec fn is_split(queue: [Test], picked: [Test], left: [Test]) -> Bool {
+  picked.size + left.size == queue.size
+    and every test in queue { picked.has(test) or left.has(test) }
+    and every test in picked { queue.has(test) }
+    and every test in left { queue.has(test) }
+}
+
+// Nobody waits longer for a new group than they would for just those who arrived before them.
+spec fn delays_nobody(picked: [Test], left: [Test]) -> Bool {
+  every test in left {
+    every member in picked {
+      any earlier in picked {
+        earlier.ticket < test.ticket and time_needed(member) <= time_needed(earlier)
+      }
+    }
+  }
+}
+
+// If some setting suits both a test and the members who arrived before it, then it's only left out
+// because it would outlast the whole group, and so delay an earlier test.
+spec fn leaves_nobody_needlessly(picked: [Test], left: [Test]) -> Bool {
+  every at, test in left {
+    (at > 0 and every member in picked { time_needed(member) < time_needed(test) })
+      or every setting: Conditions {
+        if test.tolerance.allows(setting) {
+          any member in picked {
+            member.ticket < test.ticket and not member.tolerance.allows(setting)
+          }
+        }
+      }
+  }
+}
+
+spec fn is_new_group(queue: [Test], group: Group, left: [Test]) -> Bool {
+  picked = tests_of(group.members)
+  is_split(queue, picked, left)
+    and delays_nobody(picked, left)
+    and leaves_nobody_needlessly(picked, left)
+    and every member in group.members { member.due == time_needed(member.test) }
+}
+
 // Lets in every test that may go in now.
 pub fn Schedule.admit(edit self, now: Uptime) {
   // An empty chamber goes to the test that has waited longest.
@@ -142,14 +192,21 @@ pub fn Schedule.admit(edit self, now: Uptime) {
     @group is some(group) and took_latecomers(was, old @waiting, group, @waiting, now)
   }
 
+  // A new group delays nobody, and leaves nobody out needlessly.
+  claim if (old self).members().is_empty()
+      and @group is some(group)
+      and not group.members.is_empty() {
+    is_new_group(old @waiting, group, @waiting)
+  }
+
   proof neighbors_give_order(@waiting)
   if @members().is_empty() {
     first = @waiting.first() else return
     if now - first.arrived < gathering_time { return }
     @group = found_group(edit @waiting, @group, now)
+  } else if edit @group is some(group) {
+    admit_latecomers(edit group, edit @waiting, now)
   }
-
-  if edit @group is some(group) { admit_latecomers(edit group, edit @waiting, now) }
 }
 
 pub fn Schedule.next_step(edit self, test: Test, now: Uptime) -> Step {
@@ -204,52 +261,83 @@ pub fn Schedule.confirm_setting(edit self, test: Test, now: Uptime) {
   if edit @group is some(group) { group.confirm_setting(test, now) }
 }
 
-// The founders are the front of the queue, up to the first test that's incompatible with them.
-// Anyone behind that test is a latecomer.
+// Takes a new group's tests out of the queue, and returns them with the conditions that they all
+// accept. The founders are the front of the queue, up to the first test that's incompatible with
+// them. Anyone behind that test is a latecomer. Where those conflict, the earlier arrival wins.
+fn pick_members(edit waiting: List<Test>) -> (List<Test>, Tolerance) {
+  require not waiting.is_empty()
+  proved require in_arrival_order(waiting)
+  claim is_split(old waiting, result.0, waiting)
+  claim result.0.first() == (old waiting)[0]
+  claim in_arrival_order(waiting)
+  claim every setting: Conditions { result.1.allows(setting) == all_accept(result.0, setting) }
+  claim delays_nobody(result.0, waiting)
+  claim leaves_nobody_needlessly(result.0, waiting)
+  claim if waiting.first() is some(rival) {
+    every setting: Conditions {
+      not (result.1.allows(setting) and rival.tolerance.allows(setting))
+    }
+  }
+
+  var picked: List<Test> = [waiting[0]], left = List<Test>()
+  var common = waiting[0].tolerance, longest = waiting[0].settle + waiting[0].duration
+  for at in 1..waiting.size {
+    invariant is_split(waiting[..at], picked, left)
+    invariant picked.first() == waiting[0]
+    invariant in_arrival_order(left)
+    invariant every test in picked { test.ticket <= waiting[at - 1].ticket }
+    invariant every test in left { test.ticket <= waiting[at - 1].ticket }
+    invariant every setting: Conditions { common.allows(setting) == all_accept(picked, setting) }
+    invariant every test in picked { time_needed(test) <= longest }
+    invariant any founder in picked {
+      time_needed(founder) == longest and every test in left { founder.ticket < test.ticket }
+    }
+
+    invariant leaves_nobody_needlessly(picked, left)
+    invariant if left.first() is some(rival) {
+      every setting: Conditions {
+        not (common.allows(setting) and rival.tolerance.allows(setting))
+      }
+    }
+
+    test = waiting[at]
+    due = test.settle + test.duration
+    if (left.is_empty() or due <= longest) and common.overlap(test.tolerance) is some(narrower) {
+      common = narrower
+      longest = max(longest, due)
+      picked.push(test)
+    } else {
+      left.push(test)
+    }
+  }
+
+  waiting = left
+  (picked, common)
+}
+
 fn found_group(edit waiting: List<Test>, previous: Group?, now: Uptime) -> Group {
   require not waiting.is_empty()
+  proved require in_arrival_order(waiting)
   claim result.members.first() is some(member) and member.test == (old waiting)[0]
   claim result.phase == :unset
-  claim result.members.size <= old waiting.size and waiting == (old waiting)[result.members.size..]
-  claim every at, member in result.members { member.test == (old waiting)[at] }
+  claim in_arrival_order(waiting)
+  claim is_new_group(old waiting, result, waiting)
+  claim if waiting.first() is some(rival) { not rival.tolerance.allows(result.setting) }
+  claim if previous is some(was) and all_accept(tests_of(result.members), was.setting) {
+    result.setting == was.setting
+  }
 
-  number = (previous?.number else 0) + 1
-  var group = Group.new(number, choose_setting(waiting, previous?.setting))
-  group.admit(waiting.remove(0), now)
-  while not waiting.is_empty() and waiting[0].tolerance.allows(group.setting) {
-    invariant 1 <= group.members.size <= old waiting.size
-      and waiting == (old waiting)[group.members.size..]
-    invariant every at, member in group.members { member.test == (old waiting)[at] }
+  (picked, common) = pick_members(edit waiting)
+  var group = Group.new((previous?.number else 0) + 1, common.choose(previous?.setting))
+  for at, test in picked {
+    invariant group.phase == :unset and group.setting == common.choose(previous?.setting)
+    invariant tests_of(group.members) == picked[..at]
+    invariant every member in group.members { member.due == time_needed(member.test) }
 
-    group.admit(waiting.remove(0), now)
+    group.admit(test, now)
   }
 
   group
-}
-
-// Finds a setting that suits the founders, and also the latecomers who would be let in with them.
-// Where those conflict, the earlier arrival wins.
-fn choose_setting(waiting: [Test], previous: Conditions?) -> Conditions {
-  require not waiting.is_empty()
-  claim waiting[0].tolerance.allows(result)
-
-  var common = waiting[0].tolerance, founders_due = 0s, is_past_founders = false
-  for test in waiting {
-    invariant every setting: Conditions {
-      if common.allows(setting) { waiting[0].tolerance.allows(setting) }
-    }
-
-    due = test.settle + test.duration
-    if is_past_founders and due > founders_due { continue }
-    if common.overlap(test.tolerance) is some(narrower) {
-      common = narrower
-      founders_due = max(founders_due, due)
-    } else {
-      is_past_founders = true
-    }
-  }
-
-  common.choose(previous)
 }
 
 // The next group forms when this one ends, so the longest-waiting incompatible test is delayed by
