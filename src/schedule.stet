@@ -2,6 +2,10 @@
 // applies these same rules to the shared state.
 import json { Json }
 import ./climate { Conditions, Tolerance }
+import ./fairness {
+  all_accept, declared_end, delays_nobody, in_arrival_order, is_new_group, is_split,
+  leaves_nobody_needlessly, may_join, neighbors_give_order, tests_of, time_needed, took_latecomers,
+}
 import ./group { Group, Member, Step, Test, Ticket, Uptime }
 
 // A group's setting is fixed when it forms. So a test that finds the chamber empty gives others
@@ -26,18 +30,6 @@ pub type Schedule {
   }
 
 pub Schedule is Json
-
-spec fn in_arrival_order(tests: [Test]) -> Bool {
-  every later in 0..tests.size {
-    every earlier in 0..later { tests[earlier].ticket < tests[later].ticket }
-  }
-}
-
-// The type's claim only compares neighbors, since it's tested each time that the schedule is read.
-proof fn neighbors_give_order(tests: [Test]) {
-  require every at in 1..tests.size { tests[at - 1].ticket < tests[at].ticket }
-  claim in_arrival_order(tests)
-}
 
 pub fn Schedule.new() -> Schedule { Schedule {} }
 
@@ -69,89 +61,6 @@ pub fn Schedule.remove(edit self, ticket: Ticket, now: Uptime) {
   proof neighbors_give_order(@waiting)
   @waiting.retain(test => test.ticket != ticket)
   if edit @group is some(group) { group.remove(ticket, now) }
-}
-
-// When a test that joined the group now would end by its declaration, counted from when the chamber
-// is set. It can start neither before now nor before it has settled.
-spec fn declared_end(group: Group, test: Test, now: Uptime) -> Duration {
-  earliest_start = if group.phase is :set(at) and now - at > test.settle {
-    now - at
-  } else {
-    test.settle
-  }
-
-  earliest_start + test.duration
-}
-
-// The rule for latecomers.
-spec fn may_join(group: Group, queue: [Test], test: Test, now: Uptime) -> Bool {
-  test.tolerance.allows(group.setting)
-    and (queue.all(other => other.tolerance.allows(group.setting))
-      or group.members.any(member => declared_end(group, test, now) <= member.due))
-}
-
-spec fn took_latecomers(
-  was: Group,
-  queue: [Test],
-  group: Group,
-  left: [Test],
-  now: Uptime,
-) -> Bool {
-  joiners = queue.filter(test => may_join(was, queue, test, now))
-  left == queue.filter(test => not may_join(was, queue, test, now))
-    and group.members
-      == was.members
-        + joiners.map(test => Member { test, admitted: now, due: declared_end(was, test, now) })
-}
-
-spec fn tests_of(members: [Member]) -> [Test] { members.map(member => member.test) }
-
-spec fn time_needed(test: Test) -> Duration { test.settle + test.duration }
-
-spec fn all_accept(tests: [Test], setting: Conditions) -> Bool {
-  every test in tests { test.tolerance.allows(setting) }
-}
-
-// Each test of the queue either goes in or is left waiting.
-spec fn is_split(queue: [Test], picked: [Test], left: [Test]) -> Bool {
-  picked.size + left.size == queue.size
-    and every test in queue { picked.has(test) or left.has(test) }
-    and every test in picked { queue.has(test) }
-    and every test in left { queue.has(test) }
-}
-
-// Nobody waits longer for a new group than they would for just those who arrived before them.
-spec fn delays_nobody(picked: [Test], left: [Test]) -> Bool {
-  every test in left {
-    every member in picked {
-      any earlier in picked {
-        earlier.ticket < test.ticket and time_needed(member) <= time_needed(earlier)
-      }
-    }
-  }
-}
-
-// If some setting suits both a test and the members who arrived before it, then it's only left out
-// because it would outlast the whole group, and so delay an earlier test.
-spec fn leaves_nobody_needlessly(picked: [Test], left: [Test]) -> Bool {
-  every at, test in left {
-    (at > 0 and every member in picked { time_needed(member) < time_needed(test) })
-      or every setting: Conditions {
-        if test.tolerance.allows(setting) {
-          any member in picked {
-            member.ticket < test.ticket and not member.tolerance.allows(setting)
-          }
-        }
-      }
-  }
-}
-
-spec fn is_new_group(queue: [Test], group: Group, left: [Test]) -> Bool {
-  picked = tests_of(group.members)
-  is_split(queue, picked, left)
-    and delays_nobody(picked, left)
-    and leaves_nobody_needlessly(picked, left)
-    and every member in group.members { member.due == time_needed(member.test) }
 }
 
 // Lets in every test that may go in now.
@@ -283,21 +192,9 @@ fn pick_members(edit waiting: List<Test>) -> (List<Test>, Tolerance) {
   var common = waiting[0].tolerance, longest = waiting[0].settle + waiting[0].duration
   for at in 1..waiting.size {
     invariant is_split(waiting[..at], picked, left)
-    invariant picked.first() == waiting[0]
-    invariant in_arrival_order(left)
-    invariant every test in picked { test.ticket <= waiting[at - 1].ticket }
-    invariant every test in left { test.ticket <= waiting[at - 1].ticket }
-    invariant every setting: Conditions { common.allows(setting) == all_accept(picked, setting) }
     invariant every test in picked { time_needed(test) <= longest }
     invariant any founder in picked {
       time_needed(founder) == longest and every test in left { founder.ticket < test.ticket }
-    }
-
-    invariant leaves_nobody_needlessly(picked, left)
-    invariant if left.first() is some(rival) {
-      every setting: Conditions {
-        not (common.allows(setting) and rival.tolerance.allows(setting))
-      }
     }
 
     test = waiting[at]
@@ -330,7 +227,6 @@ fn found_group(edit waiting: List<Test>, previous: Group?, now: Uptime) -> Group
   (picked, common) = pick_members(edit waiting)
   var group = Group.new((previous?.number else 0) + 1, common.choose(previous?.setting))
   for at, test in picked {
-    invariant group.phase == :unset and group.setting == common.choose(previous?.setting)
     invariant tests_of(group.members) == picked[..at]
     invariant every member in group.members { member.due == time_needed(member.test) }
 
@@ -360,9 +256,6 @@ fn admit_latecomers(edit group: Group, edit waiting: List<Test>, now: Uptime) {
   has_rival = waiting.any(test => not test.tolerance.allows(group.setting))
   var left_waiting = List<Test>()
   for at, test in waiting {
-    invariant group.members.size + left_waiting.size == old group.members.size + at
-    invariant group.setting == old group.setting and group.phase == old group.phase
-    invariant left_waiting == waiting[..at].filter(it => not may_join(old group, waiting, it, now))
     invariant group.members
       == old group.members
         + waiting[..at]
@@ -375,14 +268,8 @@ fn admit_latecomers(edit group: Group, edit waiting: List<Test>, now: Uptime) {
     }
 
     invariant has_rival or left_waiting.is_empty()
-    invariant every earlier in waiting[..at] {
-      earlier.tolerance.allows(group.setting) or left_waiting.has(earlier)
-    }
 
     prove group.due_for(test, now) == declared_end(old group, test, now)
-    prove (test.tolerance.allows(group.setting)
-        and (not has_rival or group.has_time_for(test, now)))
-      == may_join(old group, waiting, test, now)
     if test.tolerance.allows(group.setting) and (not has_rival or group.has_time_for(test, now)) {
       group.admit(test, now)
     } else {

@@ -1,0 +1,101 @@
+// Rules 4 and 5 of NOTES.md, on who may go before whom, in the terms that the schedule's claims
+// use. None of this runs. Keep it apart from the code that it judges, so that one slip can't change
+// both.
+import ./climate { Conditions }
+import ./group { Group, Member, Test, Uptime }
+
+pub spec fn in_arrival_order(tests: [Test]) -> Bool {
+  every later in 0..tests.size {
+    every earlier in 0..later { tests[earlier].ticket < tests[later].ticket }
+  }
+}
+
+// The Schedule's claim only compares neighbors, since it's tested each time that one is read.
+pub proof fn neighbors_give_order(tests: [Test]) {
+  require every at in 1..tests.size { tests[at - 1].ticket < tests[at].ticket }
+  claim in_arrival_order(tests)
+}
+
+// When a test that joined the group now would end by its declaration, counted from when the chamber
+// is set. It can start neither before now nor before it has settled.
+pub spec fn declared_end(group: Group, test: Test, now: Uptime) -> Duration {
+  earliest_start = if group.phase is :set(at) and now - at > test.settle {
+    now - at
+  } else {
+    test.settle
+  }
+
+  earliest_start + test.duration
+}
+
+// The rule for latecomers.
+pub spec fn may_join(group: Group, queue: [Test], test: Test, now: Uptime) -> Bool {
+  test.tolerance.allows(group.setting)
+    and (queue.all(other => other.tolerance.allows(group.setting))
+      or group.members.any(member => declared_end(group, test, now) <= member.due))
+}
+
+// `group` and `left` are what's right for `was` and `queue` once the latecomers have been let in.
+pub spec fn took_latecomers(
+  was: Group,
+  queue: [Test],
+  group: Group,
+  left: [Test],
+  now: Uptime,
+) -> Bool {
+  joiners = queue.filter(test => may_join(was, queue, test, now))
+  left == queue.filter(test => not may_join(was, queue, test, now))
+    and group.members
+      == was.members
+        + joiners.map(test => Member { test, admitted: now, due: declared_end(was, test, now) })
+}
+
+pub spec fn tests_of(members: [Member]) -> [Test] { members.map(member => member.test) }
+
+pub spec fn time_needed(test: Test) -> Duration { test.settle + test.duration }
+
+pub spec fn all_accept(tests: [Test], setting: Conditions) -> Bool {
+  every test in tests { test.tolerance.allows(setting) }
+}
+
+// Each test of the queue either goes in or is left waiting.
+pub spec fn is_split(queue: [Test], picked: [Test], left: [Test]) -> Bool {
+  picked.size + left.size == queue.size
+    and every test in queue { picked.has(test) or left.has(test) }
+    and every test in picked { queue.has(test) }
+    and every test in left { queue.has(test) }
+}
+
+// Nobody waits longer for a new group than they would for just those who arrived before them.
+pub spec fn delays_nobody(picked: [Test], left: [Test]) -> Bool {
+  every test in left {
+    every member in picked {
+      any earlier in picked {
+        earlier.ticket < test.ticket and time_needed(member) <= time_needed(earlier)
+      }
+    }
+  }
+}
+
+// If some setting suits both a test and the members who arrived before it, then it's only left out
+// because it would outlast the whole group, and so delay an earlier test.
+pub spec fn leaves_nobody_needlessly(picked: [Test], left: [Test]) -> Bool {
+  every at, test in left {
+    (at > 0 and every member in picked { time_needed(member) < time_needed(test) })
+      or every setting: Conditions {
+        if test.tolerance.allows(setting) {
+          any member in picked {
+            member.ticket < test.ticket and not member.tolerance.allows(setting)
+          }
+        }
+      }
+  }
+}
+
+pub spec fn is_new_group(queue: [Test], group: Group, left: [Test]) -> Bool {
+  picked = tests_of(group.members)
+  is_split(queue, picked, left)
+    and delays_nobody(picked, left)
+    and leaves_nobody_needlessly(picked, left)
+    and every member in group.members { member.due == time_needed(member.test) }
+}
