@@ -6,13 +6,18 @@ import ./climate { Range, Tolerance }
 import ./commands { Commands }
 import ./schedule { Schedule }
 import ./session { Request }
-import ./shared_folder { uptime }
+import ./shared_folder { SharedFolder, uptime }
 import ./status
 
 // The schedule goes by the latest reading of the clock.
 claim before Schedule.next_step(_, _, now) { last uptime() returned time and time == now }
 claim before Schedule.confirm_setting(_, _, now) { last uptime() returned time and time == now }
 claim before Schedule.admit(_, now) { last uptime() returned time and time == now }
+
+// A test leaves the schedule only when its own lock has just been found free.
+claim before Schedule.remove(_, ticket, _) {
+  last SharedFolder.is_held(_, ticket, _) returned false
+}
 
 // Only a session's visit runs anything, so its claims cover every command.
 claim never uses programs except [session.Session.visit, Commands.check]

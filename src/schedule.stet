@@ -58,6 +58,13 @@ pub fn Schedule.remove(edit self, ticket: Ticket, now: Uptime) {
   claim @waiting == (old @waiting).filter(test => test.ticket != ticket)
   claim @members() == (old self).members().filter(member => member.test.ticket != ticket)
 
+  // If it was setting the chamber, that falls to another member.
+  claim if (old @group)?.phase == :changing(ticket) {
+    @group?.phase == :unset
+  } else {
+    @group?.phase == (old @group)?.phase
+  }
+
   proof neighbors_give_order(@waiting)
   @waiting.retain(test => test.ticket != ticket)
   if edit @group is some(group) { group.remove(ticket, now) }
@@ -83,6 +90,7 @@ pub fn Schedule.admit(edit self, now: Uptime) {
   // Nobody is lost, and no member is put out.
   claim @members().size + @waiting.size == (old self).members().size + old @waiting.size
   claim every member in (old self).members() { @members().has(member) }
+  claim if @members().is_empty() { self == old self }
 
   // If a group leaves anyone waiting, then some waiting test can't accept its setting.
   claim if not @members().is_empty() and not @waiting.is_empty() {
@@ -141,6 +149,12 @@ pub fn Schedule.next_step(edit self, test: Test, now: Uptime) -> Step {
     }
   }
 
+  // Nobody's place or due time changes.
+  claim @waiting == old @waiting and @members().size == (old self).members().size
+  claim every at, member in @members() {
+    member == Member { ..(old self).members()[at], started: member.started }
+  }
+
   // Only `confirm_setting` starts the settling.
   claim result is :set_chamber(_) or @group?.phase == (old @group)?.phase
   claim if result is :set_chamber(_) {
@@ -166,6 +180,8 @@ pub fn Schedule.confirm_setting(edit self, test: Test, now: Uptime) {
   } else {
     @group == old @group
   }
+
+  claim @waiting == old @waiting and @members() == (old self).members()
 
   if edit @group is some(group) { group.confirm_setting(test, now) }
 }

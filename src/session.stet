@@ -61,6 +61,10 @@ fn Session.visit(edit self) -> Ending {
   claim before Commands.set_chamber(_, setting, _) { (old @place.test).tolerance.allows(setting) }
   claim never uses programs except [Commands.set_chamber, Commands.run_test]
 
+  // Each command is given this test's lock, to hold for as long as any of its processes lives.
+  claim before Commands.run_test(_, _, _, lock) { identical(lock, old @place.lock) }
+  claim before Commands.set_chamber(_, _, lock) { identical(lock, old @place.lock) }
+
   // Settling never starts after a set command that failed.
   claim before Session.confirm_setting(_) { last Commands.set_chamber returned _ }
 
@@ -99,6 +103,9 @@ fn Session.wait_for_start(self) -> Conditions {
 
 // Also returns how many tests are in the schedule.
 fn Session.next_step(self) -> (Step, Size) {
+  // Nobody acts on a step that the others can't see.
+  claim if succeeds { io.Folder.save never failed }
+
   @folder.take_turn((edit schedule, now) => {
     (schedule.next_step(@place.test, now), schedule.tickets().size)
   })

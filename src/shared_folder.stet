@@ -101,6 +101,10 @@ fn SharedFolder.load(self) -> Saved {
 // Takes out the tests whose locks are free, and returns their tickets. If the lock files and the
 // schedule disagree, there's no telling who is in the chamber, so it fails.
 fn SharedFolder.remove_departed(self, edit schedule: Schedule, now: Uptime) -> List<Ticket> {
+  claim after SharedFolder.is_held(_, ticket, _) returned false {
+    Schedule.remove(_, ticket, _) called
+  }
+
   scheduled = Set.of(schedule.tickets())
   names = @folder.list_names(tickets_folder) catch io.Error { reason: :missing, .. } { [] }
   with_files = Set.of(names.filter_map(name => name.to_int()))
