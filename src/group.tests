@@ -96,3 +96,24 @@ test "a group that never ends forgets those whom no member met" {
 
   expect group.departures.size == 2 and group.companion_tickets(98) == [96, 97, 99]
 }
+
+type Seat = Int where 0 <= it <= 3
+
+// Each move fills a seat with a new test, or empties it.
+test "companions are exactly those who were ever in the group together" (moves: List<Seat>) {
+  var group = Group.new(1, mild), seated = Map<Seat, Ticket>(), met = Set<(Ticket, Ticket)>()
+  for step, seat in moves {
+    if seated.swap_remove(seat) is some(ticket) {
+      group.remove(ticket, 1m * step)
+    } else {
+      for _, other in seated { met.extend([(step, other), (other, step)]) }
+      seated[seat] = step
+      group.admit(sample_test(step, "23", settle: 0s, duration: 1m), 1m * step)
+    }
+
+    for _, ticket in seated {
+      everyone = List.filled_by(moves.size, other => other)
+      expect group.companion_tickets(ticket) == everyone.filter(other => met.has((ticket, other)))
+    }
+  }
+}

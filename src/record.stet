@@ -59,6 +59,15 @@ pub fn Record.file_name(self) -> Text { "{time.format(@arrived).replace(":", "")
 
 // `group` has just told this test to start.
 pub fn Record.note_start(edit self, test: Test, group: Group, date: Moment) {
+  // The conditions are the group's, and the wait runs from the test's arrival to its start.
+  claim @status == :running and @conditions == group.setting and @group == group.number
+  claim group.member(test) is some(member)
+    and member.started is some(started)
+    and group.phase is :set(at)
+    and @waited_seconds == started - test.arrived
+    and @settled_seconds == started - at
+    and @companions == group.companions(member)
+
   member = group.member(test) else panic("a test that starts is a member")
   started = member.started else panic("the group has noted the start")
   :set(set_at) = group.phase else panic("no test starts before the chamber is set")
@@ -73,6 +82,8 @@ pub fn Record.note_start(edit self, test: Test, group: Group, date: Moment) {
 }
 
 pub fn Record.note_end(edit self, ending: Ending, ran: Duration, was_interrupted: Bool) {
+  claim @conditions == old @conditions and @waited_seconds == old @waited_seconds
+
   @status = if was_interrupted { :interrupted } else { :ended }
   @ran_seconds = ran
   @overran = ran > @declared.duration_seconds
@@ -84,6 +95,9 @@ pub fn Record.note_end(edit self, ending: Ending, ran: Duration, was_interrupted
 
 // Adds those who have joined since the start. The test still has its place in `group`.
 pub fn Record.note_companions(edit self, test: Test, group: Group) {
+  claim group.member(test) is some(member)
+    and self == Record { ..old self, companions: group.companions(member) }
+
   @companions = group.companions(group.member(test) else panic("the test is still a member"))
 }
 

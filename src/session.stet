@@ -65,6 +65,13 @@ fn Session.visit(edit self) -> Ending {
   claim before Commands.run_test(_, _, _, lock) { identical(lock, old @place.lock) }
   claim before Commands.set_chamber(_, _, lock) { identical(lock, old @place.lock) }
 
+  // A test only ends well if it still had its place after its command had ended.
+  claim if succeeds {
+    Session.own_group never failed and Session.save_record never failed
+  }
+
+  claim after Commands.run_test(_, _, _, _) returned _ { Session.own_group called }
+
   // Settling never starts after a set command that failed.
   claim before Session.confirm_setting(_) { last Commands.set_chamber returned _ }
 
@@ -117,6 +124,8 @@ fn Session.confirm_setting(self) {
 
 // Only for a test that has been admitted.
 fn Session.own_group(self) -> Group {
+  claim if succeeds { result.members.any(member => member.test == @place.test) }
+
   group = @folder.take_turn((edit schedule, _) => copy schedule.group)
   if group is some(own) and own.member(@place.test) is not none { return own }
   fail error.other("the schedule no longer has this test, so its conditions may have been changed")
