@@ -4,7 +4,7 @@ import exec { Exec }
 import json
 import sockets
 import tasks
-import unix { Process }
+import unix { Process, SignalKind }
 import server/scenarios {
   HostProcess, process_with_pid, read_file, remove_file, run_command, start_command, wait,
 }
@@ -72,7 +72,8 @@ fn events() -> Text { Lab.events.join(", ") }
 
 fn seconds(argument: Str) -> Duration { 1s * (argument.to_int() else panic("that's a number")) }
 
-// `set` and `broken-set` take a setting, and `meter` takes NAME RANGE SETTLE DURATION EXIT_CODE.
+// `set`, `broken-set` and `polite-set`, which exits with 0 even if it's stopped, take a setting.
+// `meter` takes NAME RANGE SETTLE DURATION EXIT_CODE.
 fn lab_program(program: Str) -> u8 {
   sockets.until_signal([:term], forever, () => play(program)).0
 }
@@ -90,9 +91,9 @@ fn play(program: Str) -> u8 {
 
   expect Lab.users().all(user => process_with_pid(user).exit_code() is not none)
   Lab.begin_change(pid)
-  works = tasks.sleep(ramp_time) is :woke and program == "set"
+  works = tasks.sleep(ramp_time) is :woke and program != "broken-set"
   Lab.end_change(pid, if works { Level.read(arguments[0]) } else { none }, Clock.monotonic())
-  if works { 0 } else { 1 }
+  if works or program == "polite-set" { 0 } else { 1 }
 }
 
 fn in_lab(scene: fn()) {
@@ -190,11 +191,12 @@ test "a waiting test that's stopped no longer holds latecomers back" with scenar
 
 test "if the member that's setting the chamber is stopped, another starts over" with scenarios {
   in_lab(() => {
-    first = submit("a", "25", 1)
+    first = submit("a", "25", 1, set: each("set", "polite-set"))
     wait(2s)
     second = submit("b", "25", 1)
     first.signal(:term)
     expect all_pass([second]) and first.exit_code() == 143
+    expect record_of("a").at("problem").text() == "interrupted while setting the chamber"
     expect events() == "set failed, set 25.0, +b, -b"
   })
 }
@@ -204,8 +206,11 @@ test "a running test that's stopped ends before the conditions change" with scen
     first = submit("a", "25", 1000)
     wait(7s)
     hot = submit("hot", "70", 1)
-    first.signal(:int)
-    expect all_pass([hot]) and first.exit_code() == 130
+    (signal, exit_code) =
+      each<(SignalKind, Int)>((:int, 130), (:term, 143), (:hup, 129), (:quit, 131))
+    first.signal(signal)
+    expect all_pass([hot]) and first.exit_code() == exit_code
+    expect record_of("a").at("status").text() == "interrupted"
     expect events() == "set 25.0, +a, -a, set 70.0, +hot, -hot"
   })
 }

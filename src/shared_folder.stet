@@ -53,6 +53,10 @@ pub fn SharedFolder.take_turn<T: Owned, E>(
   self,
   act: fn(edit Schedule, Uptime) -> T fails E | io.Error,
 ) -> T {
+  // The folder is locked, against readers too, before the schedule or the clock is read.
+  claim before SharedFolder.load(_) { io.Folder.lock(_, _, false) returned _ } except [act]
+  claim before uptime() { io.Folder.lock(_, _, false) returned _ } except [act]
+
   _lock = @folder.lock()
   @check_not_moved()
   saved = @load()
@@ -78,6 +82,8 @@ pub fn SharedFolder.take_turn<T: Owned, E>(
 
 // Returns the schedule without the tests that have gone, and the time. It changes nothing.
 pub fn look(path: Path) -> (Schedule, Uptime) {
+  claim before SharedFolder.load(_) { io.Folder.lock returned _ }
+
   shared = SharedFolder { path, folder: io.Folder.open_to_read(path), boot_id: read_boot_id() }
   _lock = shared.folder.lock(shared: true)
   saved = shared.load()
@@ -144,6 +150,9 @@ fn SharedFolder.check_same_boot(self, saved_boot_id: Str, live: Schedule) {
 }
 
 fn SharedFolder.is_held(self, ticket: Ticket, wait: Duration) -> Bool {
+  // A lock counts as free only if it could be taken, and not because the attempt went wrong.
+  claim if succeeds and not result { io.File.lock returned _ }
+
   file = @folder.open(ticket_file(ticket))
   file.lock(wait, shared: true) catch io.Error { reason: :busy, .. } { return true }
   false

@@ -42,6 +42,29 @@ test "a test whose place couldn't be saved leaves nothing in the way" {
   expect shared.members() == [1]
 }
 
+test "a test that was killed while it joined is given a moment to let go of its ticket" {
+  shared = SharedFolder.open("lab")
+  tickets = tasks.map_index(2, role => {
+    if role == 0 {
+      _dying = io.lock("lab/tickets/1")
+      _ = tasks.sleep(900ms)
+      return 0
+    }
+
+    _ = tasks.sleep(100ms)
+    shared.join_at("70").test.ticket
+  })
+
+  expect tickets == [0, 1]
+}
+
+test "a schedule that can't be read isn't taken for an empty one" {
+  shared = SharedFolder.open("lab")
+  _ = shared.join_at("-10")
+  Fs.read.answer_next(:failed(:denied))
+  expect shared.join_at("70") fails io.Error { reason: :denied, .. }
+}
+
 test "nobody is let in if a live test's files were removed" {
   shared = SharedFolder.open("lab")
   _cold = shared.join_at("-10")
@@ -84,6 +107,7 @@ test "tests from another boot are refused while they live, and forgotten afterwa
   Fs.files[boot_id_file] = copy "second\n".bytes
   shared = SharedFolder.open("lab")
   expect shared.join_at("70") fails error.Error(_)
+  expect look("lab") fails error.Error(_)
 
   _ = take cold
   _hot = shared.join_at("70")

@@ -40,6 +40,16 @@ kill -TERM $patient
 expect_exit 143 wait $patient
 expect_events "set 23.0 50.0,started,cleaned"
 
+echo "SIGTERM reaches a test that's suspended."
+"$PROGRAM" run $usual --temperature 23 sh -c \
+  'trap "echo stopped >> events; exit" TERM; echo $$ > pid; kill -STOP $$' &
+suspended=$!
+wait_for sh -c 'test -s pid && grep -q "^State:.T" /proc/$(cat pid)/status'
+kill -TERM $suspended
+wait_for grep -q stopped events
+expect_exit 143 wait $suspended
+expect_events "set 23.0 50.0,stopped"
+
 echo "After SIGKILL, a second set command waits for the last process of the first."
 "$PROGRAM" run $usual --temperature 23 --set ./slow-to-stop true &
 first=$!
