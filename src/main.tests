@@ -254,6 +254,7 @@ test "a record names latecomers, but not those who had already left" with scenar
     expect all_pass([submit("early", "25", 1)])
     expect all_pass([submit("late", "25", 1), submit("hot", "70", 1), first])
     expect companions_of("a") == "early late" and companions_of("hot") == ""
+    expect record_of("late").at("group").int() == 1 and record_of("hot").at("group").int() == 2
     expect companions_of("early") == "a" and companions_of("late") == "a"
   })
 }

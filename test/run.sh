@@ -16,6 +16,11 @@ chamber: sh: the test exited with 0
 END
 expect_events "set -20.0 50.0"
 
+echo "The humidity is the test's own too."
+"$PROGRAM" run $usual --dir damp --temperature 40 --humidity 92..95 \
+  sh -c 'echo "$CHAMBER_HUMIDITY" >> events'
+expect_events "set 40.0 93.5,93.5"
+
 echo "The test can read its record from any folder, and the record is finished afterward."
 "$PROGRAM" run $usual --temperature 23 sh -c 'cd / && cat "$CHAMBER_RECORD"' > out
 grep -q '"status": "running"' out
