@@ -145,6 +145,15 @@ test "compatible tests share one setting, and each has its own settling time" wi
   })
 }
 
+test "setting the date neither shortens the settling nor changes the wait" with scenarios {
+  in_lab(() => {
+    process = submit("a", "25", 1, settle: 10)
+    wait(7s)
+    scenarios.move_clock(each(1h, -1h))
+    expect all_pass([process]) and record_of("a").at("waited_seconds").float().floor() == 15.0
+  })
+}
+
 test "a short latecomer overtakes an incompatible test, and a long one doesn't" with scenarios {
   in_lab(() => {
     first = submit("a", "20..30", 10)
