@@ -14,6 +14,9 @@ claim before Schedule.next_step(_, _, now) { last uptime() returned time and tim
 claim before Schedule.confirm_setting(_, _, now) { last uptime() returned time and time == now }
 claim before Schedule.admit(_, now) { last uptime() returned time and time == now }
 
+// Settling starts only where a session's visit says that it may.
+claim never uses Schedule.confirm_setting except [session.Session.confirm_setting]
+
 // A test leaves the schedule only when its own lock has just been found free.
 claim before Schedule.remove(_, ticket, _) {
   last SharedFolder.is_held(_, ticket, _) returned false
@@ -79,6 +82,9 @@ fn run(command: cli.Setting, arguments: cli.Rest, options: Run) -> u8 {
       and test.settle == options.settle
       and test.duration == options.duration
   }
+
+  // The test's exit code never hides a problem with its visit.
+  claim if succeeds { session.Session.visit returned _ }
 
   commands = Commands {
     set_program: options.set.setting(),

@@ -65,6 +65,9 @@ fn Session.visit(edit self) -> Ending {
   claim before Commands.run_test(_, _, _, lock) { identical(lock, old @place.lock) }
   claim before Commands.set_chamber(_, _, lock) { identical(lock, old @place.lock) }
 
+  // The record has its conditions and its wait before the test runs.
+  claim before Commands.run_test(_, _, _, _) { Record.note_start called }
+
   // A test only ends well if it still had its place after its command had ended.
   claim if succeeds {
     Session.own_group never failed and Session.save_record never failed
