@@ -11,6 +11,7 @@ import server/scenarios {
 import ./climate { Level }
 
 const ramp_time = 3s
+const hottest: Level = 180.0  // The set command fails for anything above this.
 
 port Lab {
   begin_change(pid: Int)
@@ -91,8 +92,9 @@ fn play(program: Str) -> u8 {
 
   expect Lab.users().all(user => process_with_pid(user).exit_code() is not none)
   Lab.begin_change(pid)
-  works = tasks.sleep(ramp_time) is :woke and program != "broken-set"
-  Lab.end_change(pid, if works { Level.read(arguments[0]) } else { none }, Clock.monotonic())
+  target = Level.read(arguments[0]) else panic("that's a temperature")
+  works = tasks.sleep(ramp_time) is :woke and program != "broken-set" and target <= hottest
+  Lab.end_change(pid, if works { target } else { none }, Clock.monotonic())
   if works or program == "polite-set" { 0 } else { 1 }
 }
 
@@ -183,6 +185,15 @@ test "a test whose set command fails doesn't run, and another member tries" with
     expect all_pass([submit("b", "25", 1)])
     expect first.exit_code() == 125 and first.stderr().contains("the set command exited with 1")
     expect events() == "set failed, set 25.0, +b, -b"
+  })
+}
+
+test "a setting that the chamber couldn't reach isn't tried again for the next test"
+    with scenarios {
+  in_lab(() => {
+    expect submit("too-hot", "190", 1).wait_for_exit(1m) == 125
+    expect all_pass([submit("warm", "100..200", 1)])
+    expect events() == "set failed, set 150.0, +warm, -warm"
   })
 }
 
