@@ -181,6 +181,36 @@ test "a new group is the one that trying every setting finds" (first: Plan, othe
   }
 }
 
+// How far a group's set command got before its last member left.
+type Progress = not_begun | unfinished | succeeded
+
+test "a setting is kept only if the chamber got there, and is otherwise the middle" (
+  history: List<(Plan, Progress)>,
+) {
+  var schedule = Schedule.new(), reached: Conditions? = none
+  for (plan, progress) in history {
+    test = plan.test(schedule.next_ticket, 0s)
+    schedule.enqueue(test)
+    schedule.admit(0s)
+    setting = Conditions {
+      temperature: expected_level(test.tolerance.temperature, reached?.temperature),
+      humidity: expected_level(test.tolerance.humidity, reached?.humidity),
+    }
+
+    expect schedule.group?.setting == setting
+
+    if progress is not :not_begun { _ = schedule.next_step(test, 0s) }
+    if progress is :succeeded { schedule.confirm_setting(test, 0s) }
+    reached = if progress is :succeeded { setting } else { none }
+    schedule.remove(test.ticket, 0s)
+  }
+}
+
+fn expected_level(range: Range, reached: Level?) -> Level {
+  if reached is some(level) and range.low <= level <= range.high { return level }
+  Level.units((range.low.units + range.high.units) / 2)
+}
+
 // A chamber and honest tests, which know only what they're told to do.
 data Lab {
   schedule: Schedule = Schedule.new(),
