@@ -23,7 +23,8 @@
 ## Other rules that a user would notice
 
 - Temperature and humidity each stay where the last group had them if the new group accepts that.
-  Otherwise they go to the middle of the group's common range.
+  Otherwise, or if the last group's set command never succeeded, they go to the middle of the
+  group's common range.
 - A test is incompatible with a group if it doesn't accept the group's *setting*, even if its ranges
   overlap every member's.
 - A group doesn't form until its first test has waited 2 s, so that tests launched together share it.

@@ -71,7 +71,7 @@ pub fn Tolerance.overlap(self, other: Tolerance) -> Tolerance? {
   }
 }
 
-// Picks the setting for a group, given that of the group before it.
+// Picks the setting for a group, given the one that the chamber is at, if that's known.
 pub fn Tolerance.choose(self, previous: Conditions?) -> Conditions {
   claim @allows(result)
   claim if previous is some(setting) and @allows(setting) { result == setting }

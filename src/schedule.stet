@@ -236,12 +236,17 @@ fn found_group(edit waiting: List<Test>, previous: Group?, now: Uptime) -> Group
   claim in_arrival_order(waiting)
   claim is_new_group(old waiting, result, waiting)
   claim if waiting.first() is some(rival) { not rival.tolerance.allows(result.setting) }
-  claim if previous is some(was) and all_accept(tests_of(result.members), was.setting) {
+  claim if previous is some(was)
+      and was.phase is :set(_)
+      and all_accept(tests_of(result.members), was.setting) {
     result.setting == was.setting
   }
 
   (picked, common) = pick_members(edit waiting)
-  var group = Group.new((previous?.number else 0) + 1, common.choose(previous?.setting))
+
+  // A setting that was never reached saves no time, and may be more than the chamber can do.
+  reached = if previous?.phase is some(:set(_)) { previous?.setting } else { none }
+  var group = Group.new((previous?.number else 0) + 1, common.choose(reached))
   for at, test in picked {
     invariant tests_of(group.members) == picked[..at]
     invariant every member in group.members { member.due == time_needed(member.test) }
