@@ -43,8 +43,18 @@ chmod +x hasty
 expect_exit 125 "$PROGRAM" run $usual --temperature 23 --set ./hasty sh -c 'echo ran >> events'
 expect_events ""
 
+echo "A test that leaves its work in the background is told that it was stopped."
+expect_exit 0 "$PROGRAM" run $usual --temperature 23 --record record.json \
+  sh -c '(sleep 60; echo measured >> events) &' 2> err
+grep -q 'the test left processes running, which were stopped' err || fail "it wasn't logged"
+grep -q '"problem": "the test left processes running, which were stopped"' record.json
+grep -q '"status": "ended"' record.json
+expect_events "set 23.0 50.0"
+
 echo "A helper that ends just after its script isn't cut off."
 printf '#!/bin/sh\n(sleep 0.3; echo set >> events) &\n' > logging
 chmod +x logging
-"$PROGRAM" run $usual --temperature 23 --set ./logging sh -c '(sleep 0.3; echo ran >> events) &'
+"$PROGRAM" run $usual --temperature 23 --set ./logging --record record.json \
+  sh -c '(sleep 0.3; echo ran >> events) &'
+expect_exit 1 grep '"problem"' record.json
 expect_events "set,ran"
