@@ -41,6 +41,7 @@ pub fn Commands.check(self) {
 // Fails unless the set command reports that the chamber has reached the setting.
 pub fn Commands.set_chamber(self, setting: Conditions, place_lock: io.File) {
   claim if succeeds { last wait_for returned :exited(0) }
+  claim if succeeds { Exec.killed_leftovers called }
 
   // Standard output belongs to the test, so this prints on standard error, if there is one.
   output: exec.Stdio = if Exec.standard_stream(:error) is :ok(errors) {
@@ -63,6 +64,9 @@ pub fn Commands.set_chamber(self, setting: Conditions, place_lock: io.File) {
 }
 
 pub fn Commands.run_test(self, setting: Conditions, record: Str, place_lock: io.File) -> Ending {
+  // It always finds out whether any of the test's processes had to be stopped.
+  claim if succeeds { Exec.killed_leftovers called }
+
   options = exec.Start {
     // The test is in the terminal's background, where a read would suspend it.
     input: if Terminal.is_terminal(:input) { :discard } else { :inherit },

@@ -1,5 +1,6 @@
 // One test's visit to the chamber, from joining the queue to its final record.
 import error
+import exec { Exec }
 import io
 import tasks
 import ./climate { Conditions, Tolerance }
@@ -26,6 +27,9 @@ type Session {
 
 // The record goes in the shared folder, unless `record_file` names another place.
 pub fn run(dir: Path, record_file: Path?, request: Request, take commands: Commands) -> Ending {
+  // No command's processes are stopped without a word in the record.
+  claim after Exec.killed_leftovers(_) returned true { Record.note_problem called }
+
   Request { name, tolerance, settle, duration } = request
   folder = SharedFolder.open(dir)
   place =
