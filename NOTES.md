@@ -33,7 +33,8 @@
 - If a set command fails, the test that supplied it isn't run, and another member tries its own.
 - The set command has no time limit, and its output goes to standard error.
 - What a command leaves running gets 2 s to end, then SIGTERM, and SIGKILL 10 s later. A set command
-  whose processes had to be stopped counts as failed.
+  whose processes had to be stopped counts as failed. A test keeps its exit code, and its record has
+  a `problem`.
 - After Ctrl-C or SIGTERM a command has as long as it needs to stop, and `chamber` then ends by that
   signal. After a second Ctrl-C or SIGKILL the command has 10 s, and the record isn't finished.
 - A test that's suspended, as by Ctrl-Z, keeps its place, and so can hold the others up.

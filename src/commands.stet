@@ -21,6 +21,13 @@ pub Ending is Shown {
   }
 }
 
+// Why this program had to stop a command's processes.
+pub table Trouble | message: LogLine {
+  leftovers       | "left processes running, which were stopped"
+}
+
+pub data Outcome { ending: Ending, trouble: Trouble? }
+
 // The processes that a command leaves behind, such as a `tee` of its output, have this long to end
 // by themselves. Then they get SIGTERM, and after the grace period, SIGKILL.
 const linger = 2s
@@ -40,7 +47,10 @@ pub fn Commands.check(self) {
 
 // Fails unless the set command reports that the chamber has reached the setting.
 pub fn Commands.set_chamber(self, setting: Conditions, place_lock: io.File) {
-  claim if succeeds { last wait_for returned :exited(0) }
+  claim if succeeds {
+    last wait_for returned Outcome { ending: :exited(0), trouble: none }
+  }
+
   claim if succeeds { Exec.killed_leftovers called }
 
   // Standard output belongs to the test, so this prints on standard error, if there is one.
@@ -51,19 +61,15 @@ pub fn Commands.set_chamber(self, setting: Conditions, place_lock: io.File) {
   }
 
   arguments: List<Text> = ["{setting.temperature}", "{setting.humidity}"]
-  child = start(@set_program, arguments, exec.Start { output }, place_lock)
-
-  // What it left running may have been in the middle of changing the conditions.
-  was_cut_short = exec.wait_and_kill_leftovers(child) == true
-  ending = wait_for(child)
+  outcome = wait_for(start(@set_program, arguments, exec.Start { output }, place_lock))
   if tasks.is_canceled() { fail error.other("interrupted while setting the chamber") }
-  if ending is not :exited(0) { fail error.other("the set command {ending}") }
-  if was_cut_short {
-    fail error.other("the set command left processes running, which were stopped")
-  }
+  if outcome.ending is not :exited(0) { fail error.other("the set command {outcome.ending}") }
+
+  // What was stopped may have been in the middle of changing the conditions.
+  if outcome.trouble is some(trouble) { fail error.other("the set command {trouble.message}") }
 }
 
-pub fn Commands.run_test(self, setting: Conditions, record: Str, place_lock: io.File) -> Ending {
+pub fn Commands.run_test(self, setting: Conditions, record: Str, place_lock: io.File) -> Outcome {
   // It always finds out whether any of the test's processes had to be stopped.
   claim if succeeds { Exec.killed_leftovers called }
 
@@ -105,27 +111,32 @@ fn start(program: Setting, arguments: [Text], options: exec.Start, lock: io.File
 
 // If this program is asked to stop, it asks the child to, and gives it as long as it needs: a test
 // may have to ramp down a load.
-fn wait_for(child: exec.Child) -> Ending {
-  if ending_of(exec.wait_for_end(child)) is some(ending) { return ending }
+fn wait_for(child: exec.Child) -> Outcome {
+  has_ended = Exec.wait_without_reaping(child) is :exited
   tasks.uncanceled(forever, () => {
-    // A suspended child has to go on to see the signal.
-    for signal in [unix.SignalKind.term, :cont] {
-      while Exec.signal(child, signal, group: true) is :failed(cause)
-          and not Exec.has_ended(child) {
-        Log.line("chamber: can't signal the command, and will try again: {cause}")
-        _ = tasks.sleep(5s)
-      }
+    if not has_ended {
+      // A suspended child has to go on to see the signal.
+      for signal in [unix.SignalKind.term, :cont] { send(child, signal) }
+      _ = Exec.wait_without_reaping(child)
     }
 
-    ending_of(exec.wait_for_end(child)) else panic("nothing cuts this wait short")
+    trouble: Trouble? = if Exec.killed_leftovers(child) { :leftovers } else { none }
+    Outcome { ending: collect(child), trouble }
   })
 }
 
-fn ending_of(result: exec.StopResult) -> Ending? {
-  match result {
+fn send(child: exec.Child, signal: unix.SignalKind) {
+  while Exec.signal(child, signal, group: true) is :failed(cause) and not Exec.has_ended(child) {
+    Log.line("chamber: can't signal the command, and will try again: {cause}")
+    _ = tasks.sleep(5s)
+  }
+}
+
+fn collect(child: exec.Child) -> Ending {
+  match exec.wait_for_end(child) {
     :exited(code) => :exited(code)
     :killed(signal) => :killed(signal)
-    :timed_out => none
-    :gone => panic("a child is waited for only until it ends")
+    :timed_out => panic("nothing cuts this wait short")
+    :gone => panic("a child is collected only once")
   }
 }

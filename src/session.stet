@@ -4,7 +4,7 @@ import exec { Exec }
 import io
 import tasks
 import ./climate { Conditions, Tolerance }
-import ./commands { Commands, Ending }
+import ./commands { Commands, Ending, Outcome }
 import ./group { Group, Step, Test }
 import ./record { Record }
 import ./shared_folder { Place, SharedFolder, uptime }
@@ -88,9 +88,14 @@ fn Session.visit(edit self) -> Ending {
   @log("starting at {setting}")
 
   started = uptime()
-  ending = @commands.run_test(setting, io.real_path(@record_path), @place.lock)
+  Outcome { ending, trouble } = @commands.run_test(setting, io.real_path(@record_path), @place.lock)
   @record.note_end(ending, uptime() - started, was_interrupted: tasks.is_canceled())
   @log("the test {ending}")
+  if trouble is some(cause) {
+    @log("the test {cause.message}")
+    @record.note_problem("the test {cause.message}", uptime() - @place.test.arrived)
+  }
+
   @record.note_companions(@place.test, tasks.uncanceled(forever, () => @own_group()))
   @save_record()
   ending
