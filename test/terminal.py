@@ -3,11 +3,14 @@
 
 They're in its background, where the kernel suspends them, and mustn't keep the chamber for ever.
 """
+import itertools
 import json
 import os
 import pty
 import subprocess
 import tempfile
+import termios
+from concurrent.futures import ThreadPoolExecutor
 
 
 def write_script(path, line):
@@ -16,12 +19,16 @@ def write_script(path, line):
     os.chmod(path, 0o755)
 
 
-def run_on_terminal(set_line, test_line):
+def run_on_terminal(set_line, test_line, tostop=False):
     """Returns the exit code and the record."""
     folder = tempfile.mkdtemp(dir=".")
     write_script(f"{folder}/set", set_line)
     write_script(f"{folder}/test", test_line)
     keyboard, terminal = pty.openpty()
+    if tostop:
+        modes = termios.tcgetattr(terminal)
+        modes[3] |= termios.TOSTOP
+        termios.tcsetattr(terminal, termios.TCSANOW, modes)
     process = subprocess.Popen(
         ["setsid", "--ctty", os.environ["PROGRAM"], "run", "--dir", "lab", "--set", "./set",
          "--temperature", "23", "--humidity", "50", "--settle", "0s", "--duration", "1m",
@@ -36,7 +43,33 @@ def run_on_terminal(set_line, test_line):
     return code, json.load(open(f"{folder}/record.json"))
 
 
-print("A test that asks for a password is stopped, and its record says why.")
-code, record = run_on_terminal("true", "read password < /dev/tty")
-assert code == 125 and record["status"] == "ended", (code, record)
-assert record["problem"] == "the test tried to use the terminal, and was stopped", record
+def check_is_stopped(command, use, on_term):
+    line = f"trap '{on_term}' TERM; {use}"
+    set_line, test_line = (line, "true") if command == "set command" else ("true", line)
+    code, record = run_on_terminal(set_line, test_line, tostop=use.startswith("echo"))
+    assert code == 125, (command, line, code)
+    assert record["status"] == ("ended" if command == "test" else "not_run"), (line, record)
+    assert record["problem"] == f"the {command} tried to use the terminal, and was stopped", record
+
+
+def check_is_left_alone(line):
+    code, record = run_on_terminal(line, line)
+    assert code == 0 and "problem" not in record, (line, code, record)
+
+
+uses = [
+    "read password < /dev/tty",
+    "head -n 1 /dev/tty; true",
+    "stty -echo < /dev/tty",
+    "echo measuring",  # with `stty tostop`
+]
+answers_to_term = ["-", "", "exit 0", "stty echo < /dev/tty"]
+harmless = ["echo measuring", "cat", "(sleep 1; kill -CONT $$) & kill -STOP $$"]
+
+with ThreadPoolExecutor(40) as pool:
+    cases = itertools.product(["test", "set command"], uses, answers_to_term)
+    checks = [pool.submit(check_is_stopped, *case) for case in cases]
+    checks += [pool.submit(check_is_left_alone, line) for line in harmless]
+
+failures = [check.exception() for check in checks if check.exception()]
+assert not failures, f"{len(failures)} of {len(checks)} cases failed, the first with {failures[0]!r}"
