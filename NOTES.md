@@ -37,6 +37,8 @@
   a `problem`.
 - After Ctrl-C or SIGTERM a command has as long as it needs to stop, and `chamber` then ends by that
   signal. After a second Ctrl-C or SIGKILL the command has 10 s, and the record isn't finished.
+- A command that the kernel suspends for using the terminal gets SIGTERM, and SIGKILL if it tries
+  again. That isn't seen of a process in a group of its own, as under `timeout`.
 - A test that's suspended, as by Ctrl-Z, keeps its place, and so can hold the others up.
 - A command has its ticket's lock as descriptor 100. It may close that, but mustn't unlock it.
 - If the schedule is damaged, or it and the lock files disagree, arriving and waiting tests fail and

@@ -24,6 +24,7 @@ pub Ending is Shown {
 // Why this program had to stop a command's processes.
 pub table Trouble | message: LogLine {
   leftovers       | "left processes running, which were stopped"
+  terminal        | "tried to use the terminal, and was stopped"
 }
 
 pub data Outcome { ending: Ending, trouble: Trouble? }
@@ -63,7 +64,9 @@ pub fn Commands.set_chamber(self, setting: Conditions, place_lock: io.File) {
   arguments: List<Text> = ["{setting.temperature}", "{setting.humidity}"]
   outcome = wait_for(start(@set_program, arguments, exec.Start { output }, place_lock))
   if tasks.is_canceled() { fail error.other("interrupted while setting the chamber") }
-  if outcome.ending is not :exited(0) { fail error.other("the set command {outcome.ending}") }
+  if outcome.ending is not :exited(0) and outcome.trouble != :terminal {
+    fail error.other("the set command {outcome.ending}")
+  }
 
   // What was stopped may have been in the middle of changing the conditions.
   if outcome.trouble is some(trouble) { fail error.other("the set command {trouble.message}") }
@@ -110,19 +113,41 @@ fn start(program: Setting, arguments: [Text], options: exec.Start, lock: io.File
 }
 
 // If this program is asked to stop, it asks the child to, and gives it as long as it needs: a test
-// may have to ramp down a load.
+// may have to ramp down a load. A child that needs the terminal is asked to stop too, since it can
+// never go on, and would keep the chamber for ever.
 fn wait_for(child: exec.Child) -> Outcome {
-  has_ended = Exec.wait_without_reaping(child) is :exited
+  Exec.defer_reaping(child, true)  // Leftovers can only be asked about until it's collected.
+  event = watch(child)
   tasks.uncanceled(forever, () => {
-    if not has_ended {
+    var needs_terminal = event is :needs_terminal
+    if event is not :ended {
       // A suspended child has to go on to see the signal.
       for signal in [unix.SignalKind.term, :cont] { send(child, signal) }
-      _ = Exec.wait_without_reaping(child)
+      while watch(child) is :needs_terminal {
+        needs_terminal = true
+        send(child, :kill)
+      }
     }
 
-    trouble: Trouble? = if Exec.killed_leftovers(child) { :leftovers } else { none }
-    Outcome { ending: collect(child), trouble }
+    leftovers: Trouble? = if Exec.killed_leftovers(child) { :leftovers } else { none }
+    Outcome { ending: collect(child), trouble: if needs_terminal { :terminal } else { leftovers } }
   })
+}
+
+type Event = ended | needs_terminal | interrupted
+
+// A command is in the terminal's background, so the kernel suspends it if it uses the terminal.
+// One that a person has suspended may still be resumed.
+fn watch(child: exec.Child) -> Event {
+  loop {
+    match Exec.wait(child) {
+      :exited(_) | :killed(_) | :closed => return :ended
+      :stopped(signal) => if unix.SignalKind.of_number(signal) is some(:ttin | :ttou) {
+        return :needs_terminal
+      }
+      :timed_out | :canceled | :malformed => return :interrupted
+    }
+  }
 }
 
 fn send(child: exec.Child, signal: unix.SignalKind) {
@@ -133,6 +158,7 @@ fn send(child: exec.Child, signal: unix.SignalKind) {
 }
 
 fn collect(child: exec.Child) -> Ending {
+  Exec.defer_reaping(child, false)
   match exec.wait_for_end(child) {
     :exited(code) => :exited(code)
     :killed(signal) => :killed(signal)

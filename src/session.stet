@@ -4,7 +4,7 @@ import exec { Exec }
 import io
 import tasks
 import ./climate { Conditions, Tolerance }
-import ./commands { Commands, Ending, Outcome }
+import ./commands { Commands, Ending, Outcome, Trouble }
 import ./group { Group, Step, Test }
 import ./record { Record }
 import ./shared_folder { Place, SharedFolder, uptime }
@@ -91,12 +91,16 @@ fn Session.visit(edit self) -> Ending {
   Outcome { ending, trouble } = @commands.run_test(setting, io.real_path(@record_path), @place.lock)
   @record.note_end(ending, uptime() - started, was_interrupted: tasks.is_canceled())
   @log("the test {ending}")
-  if trouble is some(cause) {
-    @log("the test {cause.message}")
-    @record.note_problem("the test {cause.message}", uptime() - @place.test.arrived)
+  if trouble is some(:leftovers) {
+    problem: LogLine = "the test {Trouble.leftovers.message}"
+    @log(problem)
+    @record.note_problem("{problem}", uptime() - @place.test.arrived)
   }
 
   @record.note_companions(@place.test, tasks.uncanceled(forever, () => @own_group()))
+
+  // It didn't get to finish, so its exit code says nothing about the meter.
+  if trouble is some(:terminal) { fail error.other("the test {Trouble.terminal.message}") }
   @save_record()
   ending
 }
