@@ -14,18 +14,21 @@ count = int(sys.argv[1]) if len(sys.argv) > 1 else 60
 rng = random.Random(1)
 
 with open("set-chamber", "w") as script:
-    script.write("""#!/bin/sh
-echo "change $(date +%s.%N)" >> events
+    script.write("""#!/bin/bash
+LC_ALL=C
+echo "change $EPOCHREALTIME" >> events
 sleep 0.2
-echo "set $(date +%s.%N) $1 $2" >> events
+echo "set $EPOCHREALTIME $1 $2" >> events
 """)
 os.chmod("set-chamber", 0o755)
 
+# SIGTERM may come at any moment, and would kill a `date`, so the shell reads the clock itself.
 meter = """
-trap 'echo "end $(date +%s.%N) $0" >> events' EXIT
-trap exit TERM
-echo "start $(date +%s.%N) $0" >> events
+LC_ALL=C
+trap : TERM
+echo "start $EPOCHREALTIME $0" >> events
 sleep $1
+echo "end $EPOCHREALTIME $0" >> events
 """
 
 tests = {}
@@ -39,7 +42,7 @@ for number in range(count):
         [os.environ["PROGRAM"], "run", "--dir", "lab", "--set", "./set-chamber", "--name", name,
          "--temperature", f"{low}..{high}", "--humidity", f"{dry}..{damp}",
          "--settle", f"{settle}s", "--duration", f"{duration}s", "--record", f"{name}.json",
-         "sh", "-c", meter, name, str(duration)],
+         "bash", "-c", meter, name, str(duration)],
         stdin=subprocess.DEVNULL, stderr=open("log", "a"))
     tests[name] = dict(low=low, high=high, dry=dry, damp=damp, settle=settle, process=process)
 
