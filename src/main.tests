@@ -7,6 +7,7 @@ import tasks
 import unix { Process, SignalKind }
 import server/scenarios {
   HostProcess, process_with_pid, read_file, remove_file, run_command, start_command, wait,
+  write_file,
 }
 import ./climate { Level }
 
@@ -341,6 +342,17 @@ test "a running test's record says if the folder was emptied under it" with scen
     expect record.at("status").text() == "ended" and record.at("exit_code").int() == 0
     expect record.at("problem").text().contains("may have been changed")
     expect companions_of("hot") == "brief"
+  })
+}
+
+test "a running test's record says if an older schedule was put back under it" with scenarios {
+  in_lab(() => {
+    process = submit("a", "25", 10)
+    older = read_file("lab/schedule.json") else panic("the test has joined")
+    wait(9s)
+    write_file("lab/schedule.json", older)
+    expect process.wait_for_exit(1m) == 125
+    expect record_of("a").at("problem").text().contains("may have been changed")
   })
 }
 
