@@ -59,6 +59,8 @@ pub fn Record.file_name(self) -> Text { "{time.format(@arrived).replace(":", "")
 
 // `group` has just told this test to start.
 pub fn Record.note_start(edit self, test: Test, group: Group, date: Moment) {
+  proved require group.member(test)?.started is not none
+
   // The conditions are the group's, and the wait runs from the test's arrival to its start.
   claim @status == :running and @conditions == group.setting and @group == group.number
   claim group.member(test) is some(member)
@@ -95,6 +97,7 @@ pub fn Record.note_end(edit self, ending: Ending, ran: Duration, was_interrupted
 
 // Adds those who have joined since the start. The test still has its place in `group`.
 pub fn Record.note_companions(edit self, test: Test, group: Group) {
+  proved require group.member(test)?.started is not none
   claim group.member(test) is some(member)
     and self == Record { ..old self, companions: group.companions(member) }
 

@@ -141,6 +141,7 @@ fn Session.confirm_setting(self) {
 // Only for a test that has been admitted.
 fn Session.own_group(self) -> Group {
   claim if succeeds { result.members.any(member => member.test == @place.test) }
+  claim if succeeds { result.member(@place.test)?.started is not none }
 
   group = @folder.take_turn((edit schedule, _) => copy schedule.group)
   if group is some(own) and own.member(@place.test) is not none { return own }
