@@ -43,7 +43,7 @@
 - A command has its ticket's lock as descriptor 100. It may close that, but mustn't unlock it.
 - If the schedule is damaged, or it and the lock files disagree, arriving and waiting tests fail and
   running ones go on. Removing schedule.json when no test is running starts afresh.
-- A test that outlives its place in the schedule ends with 125 and not its own exit code, which is
-  still in its record, since its conditions may have been changed.
+- A test that outlives its place in the schedule, or finds a copy there from before its start, ends
+  with 125, since its conditions may have been changed. Its own exit code is still in its record.
 - A folder whose live tests are on another machine is refused. That's a safety net for a mistake,
   and can't be relied on, since a network disk may not share locks.

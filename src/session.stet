@@ -138,13 +138,14 @@ fn Session.confirm_setting(self) {
   @folder.take_turn((edit schedule, now) => schedule.confirm_setting(@place.test, now))
 }
 
-// Only for a test that has been admitted.
+// The group that told this test to start. If an older schedule was put back, the test may have
+// been admitted again, but that group never started it.
 fn Session.own_group(self) -> Group {
   claim if succeeds { result.members.any(member => member.test == @place.test) }
   claim if succeeds { result.member(@place.test)?.started is not none }
 
   group = @folder.take_turn((edit schedule, _) => copy schedule.group)
-  if group is some(own) and own.member(@place.test) is not none { return own }
+  if group is some(own) and own.member(@place.test)?.started is not none { return own }
   fail error.other("the schedule no longer has this test, so its conditions may have been changed")
 }
 
