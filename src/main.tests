@@ -282,6 +282,7 @@ test "a record names latecomers, but not those who had already left" with scenar
 
 test "a record says if its test was interrupted, or never ran" with scenarios {
   in_lab(() => {
+    wait(1h)  // A wait counts from the test's arrival, and not from the machine's start.
     running = submit("a", "25", 100)
     waiting = submit("hot", "70", 1)
     wait(9700ms)

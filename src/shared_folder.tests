@@ -58,6 +58,23 @@ test "a test that was killed while it joined is given a moment to let go of its 
   expect tickets == [0, 1]
 }
 
+test "nobody can take a turn while the folder is being looked at" {
+  shared = SharedFolder.open("lab")
+  _dying = io.lock("lab/tickets/1")  // The look waits a second for this.
+  was_busy = tasks.map_index(2, role => {
+    if role == 0 {
+      _ = look("lab") catch _ { return false }
+      return false
+    }
+
+    _ = tasks.sleep(500ms)
+    _ = shared.folder.lock(wait: 0s) catch io.Error { reason: :busy, .. } { return true }
+    false
+  })
+
+  expect was_busy[1]
+}
+
 test "a schedule that can't be read isn't taken for an empty one" {
   shared = SharedFolder.open("lab")
   _ = shared.join_at("-10")

@@ -27,6 +27,10 @@ grep -q '"status": "running"' out
 grep -q '"status": "ended"' lab/records/*-2.json
 expect_events "set 23.0 50.0"
 
+echo "The test has the caller's other descriptors too."
+"$PROGRAM" run $usual --temperature 23 sh -c 'echo reading >&7' 7>> events
+expect_events "set 23.0 50.0,reading"
+
 echo "The test's exit code or signal is passed on."
 expect_exit 7 "$PROGRAM" run $usual --temperature 23 -- sh -c 'exit 7'
 expect_exit 139 "$PROGRAM" run $usual --temperature 23 -- sh -c 'ulimit -c 0; kill -SEGV $$'
@@ -58,3 +62,9 @@ chmod +x logging
   sh -c '(sleep 0.3; echo ran >> events) &'
 expect_exit 1 grep '"problem"' record.json
 expect_events "set,ran"
+
+echo "A helper that ignores SIGTERM is killed, wherever it has gone, and the chamber is free again."
+expect_exit 0 timeout -s KILL 40 "$PROGRAM" run $usual --temperature 23 \
+  sh -c 'trap "" TERM; setsid sleep 60 &'
+"$PROGRAM" status --dir lab | grep -q 'The chamber is free'
+expect_events "set 23.0 50.0"
