@@ -34,7 +34,8 @@ pub data Outcome { ending: Ending, trouble: Trouble? }
 const linger = 2s
 const grace = 10s
 
-// Above the descriptors that scripts commonly use.
+// Above the descriptors that scripts commonly use. The command gets none of the caller's between
+// this and the standard streams.
 const lock_descriptor = 100
 
 // Finds a mistyped command now, and not after hours in the queue.

@@ -27,8 +27,9 @@ grep -q '"status": "running"' out
 grep -q '"status": "ended"' lab/records/*-2.json
 expect_events "set 23.0 50.0"
 
-echo "The test has the caller's other descriptors too."
-"$PROGRAM" run $usual --temperature 23 sh -c 'echo reading >&7' 7>> events
+echo "The test has the caller's descriptors above 100 too."
+bash -c '"$@" 101>> events' bash \
+  "$PROGRAM" run $usual --temperature 23 bash -c 'echo reading >&101'
 expect_events "set 23.0 50.0,reading"
 
 echo "The test's exit code or signal is passed on."
