@@ -2,26 +2,8 @@
 
 ## Open questions about the spec
 
-- **Who is a latecomer?** Certainly a test that asks to join a group that has already formed. We
-  also count one that is in the queue when a group forms, but *behind* an incompatible test, so that
-  it can't delay that test either. The other reading would make larger groups and longer waits.
-- **What happens to a test that outruns its declared duration?** It isn't stopped, since that could
-  spoil hours of measurements. It keeps its conditions, and the others wait.
-- **May a group reuse the settling time of the one before it?** No. Somebody may have opened the
-  door or used the panel in between, so every group runs the set command and settles afresh.
-- **Must a running test be safe from someone who deletes the lock files?** It isn't: a new test
-  changes its conditions, and it's told when it ends. Preventing that takes a lock outside the folder.
-- **Should a latecomer give way if the member that it joined beside ends early?** It doesn't, even
-  if it's still settling. Sending it back to the queue would let the incompatible test go sooner.
-- **Should a refused latecomer join once it's at the front of the queue?** That happens if the test
-  that kept it out gives up. It stays out while a later incompatible test waits, and then leads the
-  next group. Joining could save both a change of conditions, but delays the other if they could share.
 - **Should a group try another setting if its set command fails?** It doesn't, so one member's
   impossible range fails the whole group. The others could go back to the queue instead.
-- **Should a suspended test lose its turn?** It doesn't, so one Ctrl-Z can leave the chamber idle.
-  Passing over it would need a time limit, and a slow machine could then cost a test its place.
-- **Has a test failed if processes that it left running had to be stopped?** It keeps its exit code,
-  since they may only have been loggers, and its record has a `problem`. It could end with 125 instead.
 
 ## Rules that must always hold
 
@@ -40,13 +22,19 @@
   group's common range.
 - A test is incompatible with a group if it doesn't accept the group's *setting*, even if its ranges
   overlap every member's.
+- A test that's queued behind an incompatible one is a latecomer, even to a group that's only forming.
+- A latecomer that was let in stays in, even if the member that it joined beside ends early. One that
+  was refused gets no favor at the front of the queue.
+- Every group runs the set command and settles afresh, even at the last group's setting.
+- A test that overruns its declared duration isn't stopped. It keeps its conditions, and the others wait.
 - A group doesn't form until its first test has waited 2 s, so that tests launched together share it.
 - A waiting test looks every 0.2 s, or with over 20 tests every 10 ms for each, so it may start that late.
 - A latecomer is credited with the time that the chamber has already settled.
 - If a set command fails, the test that supplied it isn't run, and another member tries its own.
 - The set command has no time limit, and its output goes to standard error.
 - What a command leaves running gets 2 s to end, then SIGTERM, and SIGKILL 10 s later. A set command
-  whose processes had to be stopped counts as failed.
+  whose processes had to be stopped counts as failed. Such a test keeps its exit code, and its record
+  has a `problem`.
 - After Ctrl-C or SIGTERM a command has as long as it needs to stop, and `chamber` then ends by that
   signal. But if the command ends first, as a plain shell script does, the programs that it started
   are killed about 70 s after the signal. After a second Ctrl-C or SIGKILL the command has 10 s, and
@@ -54,7 +42,7 @@
 - A command that the kernel suspends for using the terminal gets SIGTERM, and SIGKILL if it tries
   again. That isn't seen of a process in a group of its own, as under `timeout`.
 - A test that's suspended, as by Ctrl-Z, or whose standard error is full and unread, keeps its
-  place, and so can hold the others up.
+  place and its turn, and so can hold the others up.
 - A script needs a `#!` line. One without is only refused when its turn comes.
 - A command has its ticket's lock as descriptor 100. It may close that, but mustn't unlock it.
 - If the schedule is damaged, or it and the lock files disagree, arriving and waiting tests fail and
