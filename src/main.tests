@@ -12,10 +12,13 @@ import server/scenarios {
 import ./climate { Level }
 
 const ramp_time = 3s
-const hottest: Level = 180.0  // The set command fails for anything above this.
+
+// The set command fails for anything above these.
+const hottest: Level = 180.0
+const dampest: Level = 98.0
 
 port Lab {
-  begin_change(pid: Int)
+  begin_change(pid: Int, setting: Str) -> Size  // Returns how many there have been.
   end_change(pid: Int, temperature: Level?, now: MonotonicTime)
   begin_test(pid: Int, name: Str, range: Range, settle: Duration, now: MonotonicTime)
   end_test(pid: Int, name: Str)
@@ -29,12 +32,15 @@ shared type FakeLab {
   // The set commands and the tests that have begun and not ended. Some may have been killed.
   pids: Set<Int> = Set(),
   events: List<Text> = [],
+  set_log: List<Text> = [],  // each set command's arguments
 }
 
 FakeLab is Lab {
-  fn begin_change(edit self, pid: Int) {
+  fn begin_change(edit self, pid: Int, setting: Str) -> Size {
     @temperature = none
     @pids.add(pid)
+    @set_log.push(setting)
+    @set_log.size
   }
 
   fn end_change(edit self, pid: Int, temperature: Level?, now: MonotonicTime) {
@@ -72,9 +78,12 @@ with Lab = FakeLab {}
 
 fn events() -> Text { Lab.events.join(", ") }
 
+fn set_log() -> Text { Lab.set_log.join(", ") }
+
 fn seconds(argument: Str) -> Duration { 1s * (argument.to_int() else panic("that's a number")) }
 
-// `set`, `broken-set` and `polite-set`, which exits with 0 even if it's stopped, take a setting.
+// `set`, `broken-set`, `flaky-set`, which fails if it's the first to run, and `polite-set`, which
+// exits with 0 even if it's stopped, take a setting.
 // `meter` takes NAME RANGE SETTLE DURATION EXIT_CODE.
 fn lab_program(program: Str) -> u8 {
   sockets.until_signal([:term], forever, () => play(program)).0
@@ -92,9 +101,12 @@ fn play(program: Str) -> u8 {
   }
 
   expect Lab.users().all(user => process_with_pid(user).exit_code() is not none)
-  Lab.begin_change(pid)
+  count = Lab.begin_change(pid, "{arguments[0]} {arguments[1]}")
   target = Level.read(arguments[0]) else panic("that's a temperature")
-  works = tasks.sleep(ramp_time) is :woke and program != "broken-set" and target <= hottest
+  humidity = Level.read(arguments[1]) else panic("that's a humidity")
+  is_broken = program == "broken-set" or (program == "flaky-set" and count == 1)
+  can_reach = target <= hottest and humidity <= dampest
+  works = tasks.sleep(ramp_time) is :woke and not is_broken and can_reach
   Lab.end_change(pid, if works { target } else { none }, Clock.monotonic())
   if works or program == "polite-set" { 0 } else { 1 }
 }
@@ -118,9 +130,10 @@ fn submit(
   overrun: Int = 0,
   set: Str = "set",
   exit_code: Int = 0,
+  humidity: Str = "40..60",
 ) -> HostProcess {
   process = start_command(
-    "run --dir lab --set {set} --name {name} --temperature {range} --humidity 40..60 "
+    "run --dir lab --set {set} --name {name} --temperature {range} --humidity {humidity} "
       + "--record {name}.json --settle {settle}s --duration {duration}s "
       + "meter {name} {range} {settle} {duration + overrun} {exit_code}"
   )
@@ -195,6 +208,69 @@ test "a setting that the chamber couldn't reach isn't tried again for the next t
     expect submit("too-hot", "190", 1).wait_for_exit(1m) == 125
     expect all_pass([submit("warm", "100..200", 1)])
     expect events() == "set failed, set 150.0, +warm, -warm"
+  })
+}
+
+test "a colleague's impossible range doesn't fail my test" with scenarios {
+  in_lab(() => {
+    plain_at = each(0, 1)
+    tests = List.filled_by(2, at => {
+      (name, humidity) = if at == plain_at { ("plain", "0..100") } else { ("damp", "99..100") }
+      submit(name, "20..25", 2, settle: 0, humidity: humidity)
+    })
+
+    expect tests[plain_at].wait_for_exit(1m) == 0 and tests[1 - plain_at].exit_code() == 125
+    expect set_log() == "22.5 99.5, 22.5 99.5, 22.5 50.0"
+    expect tests[plain_at].stderr().contains("exited with 1, so the test returns to the queue")
+    expect record_of("damp").at("status").text() == "not_run"
+
+    record = record_of("plain")
+    expect record.at("ticket").int() == plain_at + 1 and companions_of("plain") == ""
+    expect record.at("conditions").at("temperature").float() == 22.5
+    expect record.at("conditions").at("humidity").float() == 50.0
+    expect read_file("plain.json")?.contains("problem") == false
+
+    // The group gathered for 2 s, and each of the three set commands took 3 s.
+    expect record.at("waited_seconds").float() >= 11.0 - 0.3 * F64(plain_at)
+  })
+}
+
+test "a test that returns to the queue goes before those who arrived after it" with scenarios {
+  in_lab(() => {
+    plain = submit("plain", "20..25", 2, settle: 0, humidity: "0..100")
+    damp = submit("damp", "20..25", 2, settle: 0, humidity: "99..100")
+    expect all_pass([plain, submit("cold", "-25..-20", 2, settle: 0)]) and damp.exit_code() == 125
+    expect set_log() == "22.5 99.5, 22.5 99.5, 22.5 50.0, -22.5 50.0"
+    expect events().ends_with("+plain, -plain, set -22.5, +cold, -cold")
+  })
+}
+
+test "a returned test joins its group again once another member has set it" with scenarios {
+  in_lab(() => {
+    expect all_pass([
+      submit("a", "20..25", 2, settle: 0, set: "flaky-set"),
+      submit("b", "22..30", 2, settle: 0, set: "flaky-set"),
+    ])
+
+    expect set_log() == "23.5 50.0, 23.5 50.0"
+    expect record_of("a").at("group").int() == 1 and record_of("b").at("group").int() == 1
+    expect companions_of("a") == "b" and companions_of("b") == "a"
+  })
+}
+
+test "a test fails once its set command has failed at its own middle" with scenarios {
+  in_lab(() => {
+    var tests: List<HostProcess> = [submit("a", "20..25", 2, settle: 0, set: "broken-set")]
+    is_alone = each(false, true)
+    if not is_alone {
+      tests.push(submit("b", "22..30", 2, settle: 0, set: "broken-set"))
+    }
+
+    expect tests.all(process => process.wait_for_exit(1m) == 125)
+    expect set_log()
+      == if is_alone { "22.5 50.0" } else { "23.5 50.0, 23.5 50.0, 22.5 50.0, 26.0 50.0" }
+    expect record_of("a").at("status").text() == "not_run"
+    expect is_alone or record_of("b").at("status").text() == "not_run"
   })
 }
 
