@@ -274,6 +274,40 @@ test "a test fails once its set command has failed at its own middle" with scena
   })
 }
 
+// The chamber can reach the middle of some of these, and the overlaps of fewer.
+table Wish | range: Str | has_reachable_middle: Bool {
+  any_heat | "0..200"   | true
+  warm     | "150..200" | true
+  at_limit | "170..190" | true
+  hot      | "170..200" | false
+  too_hot  | "190"      | false
+  cold     | "-25"      | true
+}
+
+type Seconds = Int where 0 <= it <= 6
+type Arrivals = List<(Wish, Seconds)> where it.size <= 4
+
+test "whoever else comes, a test runs if the chamber can reach its own middle" (arrivals: Arrivals)
+    with scenarios {
+  set_time_limit(120s)
+  in_lab(() => {
+    var tests = List<(Wish, HostProcess)>()
+    for at, (wish, pause) in arrivals {
+      tests.push((wish, submit("t{at}", wish.range, 1 + at % 2, settle: 0)))
+      wait(1s * pause)
+    }
+
+    for at, (wish, process) in tests {
+      exit_code = process.wait_for_exit(2m)
+      expect exit_code == 0 or (exit_code == 125 and not wish.has_reachable_middle)
+      expect process.stderr().count("setting the chamber to") <= 2
+      expect read_file("t{at}.json")?.contains("problem") == (exit_code != 0)
+      companions = companions_of("t{at}").words().list()
+      expect Set.of(companions).size == companions.size and not companions.has("t{at}")
+    }
+  })
+}
+
 test "a waiting test that's stopped no longer holds latecomers back" with scenarios {
   in_lab(() => {
     first = submit("a", "25", 10)
