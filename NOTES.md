@@ -2,8 +2,9 @@
 
 ## Open questions about the spec
 
-- **Should a group try another setting if its set command fails?** It doesn't, so one member's
-  impossible range fails the whole group. The others could go back to the queue instead.
+- **Should a returned test hold latecomers back from a group that's still being set?** It doesn't if
+  it accepts the setting, since it isn't incompatible. So later arrivals can join and try their set
+  commands while it waits, and run before it if an incompatible test then keeps it from joining.
 
 ## Rules that must always hold
 
@@ -14,15 +15,19 @@
 5. My test shares the chamber whenever those rules allow, and its turn comes in order of arrival.
 6. A test that crashes or is killed gives up its place, but not before its processes are gone.
 7. My test's record gives its true conditions, companions and wait.
+8. If my set command would reach the middle of my own ranges, no other test's ranges can make my
+   test fail.
+9. My set command runs twice at most, and a failed try never costs me my place in the order of arrival.
 
 ## Other rules that a user would notice
 
 - Temperature and humidity each stay where the last group had them if the new group accepts that.
   Otherwise, or if the last group's set command never succeeded, they go to the middle of the
-  group's common range.
+  group's common range. A returned test's group always goes to that test's own middle.
 - A test is incompatible with a group if it doesn't accept the group's *setting*, even if its ranges
   overlap every member's.
-- A test that's queued behind an incompatible one is a latecomer, even to a group that's only forming.
+- A test that's queued behind an incompatible or a returned one is a latecomer, even to a group
+  that's only forming.
 - A latecomer that was let in stays in, even if the member that it joined beside ends early. One that
   was refused gets no favor at the front of the queue.
 - Every group runs the set command and settles afresh, even at the last group's setting.
@@ -30,7 +35,7 @@
 - A group doesn't form until its first test has waited 2 s, so that tests launched together share it.
 - A waiting test looks every 0.2 s, or with over 20 tests every 10 ms for each, so it may start that late.
 - A latecomer is credited with the time that the chamber has already settled.
-- If a set command fails, the test that supplied it isn't run, and another member tries its own.
+- A test that left a group after its set command failed still counts as the other members' companion.
 - The set command has no time limit, and its output goes to standard error.
 - What a command leaves running gets 2 s to end, then SIGTERM, and SIGKILL 10 s later. A set command
   whose processes had to be stopped counts as failed. Such a test keeps its exit code, and its record

@@ -71,6 +71,15 @@ pub fn Tolerance.overlap(self, other: Tolerance) -> Tolerance? {
   }
 }
 
+// The setting that a test gets when nothing else has a say.
+pub fn Tolerance.middle(self) -> Conditions {
+  claim @allows(result)
+  claim result.temperature.units == (@temperature.low.units + @temperature.high.units) / 2
+  claim result.humidity.units == (@humidity.low.units + @humidity.high.units) / 2
+
+  @choose(none)
+}
+
 // Picks the setting for a group, given the one that the chamber is at, if that's known.
 pub fn Tolerance.choose(self, previous: Conditions?) -> Conditions {
   claim @allows(result)

@@ -47,10 +47,11 @@ pub fn Commands.check(self) {
   }
 }
 
-// Fails unless the set command reports that the chamber has reached the setting.
-pub fn Commands.set_chamber(self, setting: Conditions, place_lock: io.File) {
+// Returns the set command's exit code, which is 0 if the chamber has reached the setting. Fails if
+// the command was interrupted, was killed or had to be stopped.
+pub fn Commands.set_chamber(self, setting: Conditions, place_lock: io.File) -> Int {
   claim if succeeds {
-    last wait_for returned Outcome { ending: :exited(0), trouble: none }
+    last wait_for returned Outcome { ending: :exited(code), trouble: none } and code == result
   }
 
   claim if succeeds { Exec.killed_leftovers called }
@@ -65,12 +66,13 @@ pub fn Commands.set_chamber(self, setting: Conditions, place_lock: io.File) {
   arguments: List<Text> = ["{setting.temperature}", "{setting.humidity}"]
   outcome = wait_for(start(@set_program, arguments, exec.Start { output }, place_lock))
   if tasks.is_canceled() { fail error.other("interrupted while setting the chamber") }
-  if outcome.ending is not :exited(0) and outcome.trouble != :terminal {
-    fail error.other("the set command {outcome.ending}")
+  match (outcome.ending, outcome.trouble) {
+    (:exited(code), none) => code
+    // What was stopped may have been in the middle of changing the conditions.
+    (:exited(0), some(trouble)) => fail error.other("the set command {trouble.message}")
+    (_, some(:terminal)) => fail error.other("the set command {Trouble.terminal.message}")
+    (ending, _) => fail error.other("the set command {ending}")
   }
-
-  // What was stopped may have been in the middle of changing the conditions.
-  if outcome.trouble is some(trouble) { fail error.other("the set command {trouble.message}") }
 }
 
 pub fn Commands.run_test(self, setting: Conditions, record: Str, place_lock: io.File) -> Outcome {

@@ -2,7 +2,7 @@
 // use. None of this runs. Keep it apart from the code that it judges, so that one slip can't change
 // both.
 import ./climate { Conditions }
-import ./group { Group, Member, Test, Uptime }
+import ./group { Group, Member, Test, Ticket, Uptime }
 
 pub spec fn in_arrival_order(tests: [Test]) -> Bool {
   every later in 0..tests.size {
@@ -29,8 +29,15 @@ pub spec fn declared_end(group: Group, test: Test, now: Uptime) -> Duration {
 }
 
 // The rule for latecomers.
-pub spec fn may_join(group: Group, queue: [Test], test: Test, now: Uptime) -> Bool {
+pub spec fn may_join(
+  group: Group,
+  queue: [Test],
+  returned: [Ticket],
+  test: Test,
+  now: Uptime,
+) -> Bool {
   test.tolerance.allows(group.setting)
+    and (if returned.has(test.ticket) { group.phase is :set(_) })
     and (queue.all(other => other.tolerance.allows(group.setting))
       or group.members.any(member => declared_end(group, test, now) <= member.due))
 }
@@ -39,12 +46,13 @@ pub spec fn may_join(group: Group, queue: [Test], test: Test, now: Uptime) -> Bo
 pub spec fn took_latecomers(
   was: Group,
   queue: [Test],
+  returned: [Ticket],
   group: Group,
   left: [Test],
   now: Uptime,
 ) -> Bool {
-  joiners = queue.filter(test => may_join(was, queue, test, now))
-  left == queue.filter(test => not may_join(was, queue, test, now))
+  joiners = queue.filter(test => may_join(was, queue, returned, test, now))
+  left == queue.filter(test => not may_join(was, queue, returned, test, now))
     and group.members
       == was.members
         + joiners.map(test => Member { test, admitted: now, due: declared_end(was, test, now) })
@@ -78,10 +86,11 @@ pub spec fn delays_nobody(picked: [Test], left: [Test]) -> Bool {
 }
 
 // If some setting suits both a test and the members who arrived before it, then it's only left out
-// because it would outlast the whole group, and so delay an earlier test.
-pub spec fn leaves_nobody_needlessly(picked: [Test], left: [Test]) -> Bool {
+// because it has returned, or would outlast the whole group and so delay an earlier test.
+pub spec fn leaves_nobody_needlessly(picked: [Test], left: [Test], returned: [Ticket]) -> Bool {
   every at, test in left {
-    (at > 0 and every member in picked { time_needed(member) < time_needed(test) })
+    returned.has(test.ticket)
+      or (at > 0 and every member in picked { time_needed(member) < time_needed(test) })
       or every setting: Conditions {
         if test.tolerance.allows(setting) {
           any member in picked {
@@ -92,10 +101,16 @@ pub spec fn leaves_nobody_needlessly(picked: [Test], left: [Test]) -> Bool {
   }
 }
 
-pub spec fn is_new_group(queue: [Test], group: Group, left: [Test]) -> Bool {
+// A returned test is only in a new group as its leader, and then alone and at its own middle.
+pub spec fn is_new_group(queue: [Test], returned: [Ticket], group: Group, left: [Test]) -> Bool {
   picked = tests_of(group.members)
   is_split(queue, picked, left)
     and delays_nobody(picked, left)
-    and leaves_nobody_needlessly(picked, left)
+    and if queue.first() is some(leader) and returned.has(leader.ticket) {
+      picked == [leader] and group.setting == leader.tolerance.middle()
+    } else {
+      leaves_nobody_needlessly(picked, left, returned)
+        and every test in picked { not returned.has(test.ticket) }
+    }
     and every member in group.members { member.due == time_needed(member.test) }
 }

@@ -87,8 +87,10 @@ pub fn Group.member(self, test: Test) -> read Member? {
 pub fn Group.companions(self, member: Member) -> List<Companion> {
   present = @members.filter(other => other.test.ticket != member.test.ticket)
   departed = @departures.filter(departure => departure.at > member.admitted)
-  companions = present.map(other => other.test.as_companion()) + departed.map(gone => gone.who)
-  companions.sorted_by(companion => companion.ticket)
+  var companions = present.map(other => other.test.as_companion()) + departed.map(gone => gone.who)
+  companions.sort_by(companion => companion.ticket)
+  companions.dedup()  // A test that returned to the queue may have joined again.
+  companions
 }
 
 // When the test would be due if it joined now. The chamber has been settling for it too.

@@ -87,6 +87,15 @@ test "companions include those who have left, unless they left first" {
   expect group.companion_tickets(2) == [1, 3] and group.companion_tickets(3) == [2]
 }
 
+test "a companion that left and joined again is listed once, and doesn't list itself" {
+  var group = pair()
+  group.remove(1, 1m)
+  group.admit(first, each(1m, 2m))
+  expect group.companion_tickets(2) == [1] and group.companion_tickets(1) == [2]
+  group.remove(1, 3m)
+  expect group.companion_tickets(2) == [1]
+}
+
 test "a group that never ends forgets those whom no member met" {
   var group = pair()
   for ticket in 3..100 {

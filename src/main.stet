@@ -12,6 +12,7 @@ import ./status
 // The schedule goes by the latest reading of the clock.
 claim before Schedule.next_step(_, _, now) { last uptime() returned time and time == now }
 claim before Schedule.confirm_setting(_, _, now) { last uptime() returned time and time == now }
+claim before Schedule.return_to_queue(_, _, now) { last uptime() returned time and time == now }
 claim before Schedule.admit(_, now) { last uptime() returned time and time == now }
 
 // Settling starts only where a session's visit says that it may.

@@ -17,10 +17,21 @@ pub type Schedule {
   pub readonly waiting: List<Test> = [],  // in order of arrival
   // The latest group. It has no members once they've all left.
   pub readonly group: Group? = none,
+  // The tests that have returned to the queue after a failed set command, and are still here.
+  pub readonly returned: List<Ticket> = [],
 }
   // The queue is in order of arrival, and no ticket is given out twice.
   claim every at in 1..@waiting.size { @waiting[at - 1].ticket < @waiting[at].ticket }
   claim every test in @waiting { test.ticket < @next_ticket }
+  claim if @group is some(group) {
+    every member in group.members { member.test.ticket < @next_ticket }
+  }
+  // A returned test is never in a group that has yet to be set to anything but its own middle.
+  claim if @group is some(group) and group.phase is not :set(_) {
+    every member in group.members {
+      if @returned.has(member.test.ticket) { group.setting == member.test.tolerance.middle() }
+    }
+  }
   claim every method { @next_ticket >= old @next_ticket }
   // While a group has members, no other group or setting takes its place.
   claim every method {
@@ -47,7 +58,7 @@ pub fn Schedule.enqueue(edit self, take test: Test) {
 
   // It goes behind everyone who is waiting, and nobody else is moved.
   claim @waiting == old @waiting + [old test]
-  claim @group == old @group
+  claim @group == old @group and @returned == old @returned
 
   @next_ticket += 1
   @waiting.push(test)
@@ -57,6 +68,7 @@ pub fn Schedule.remove(edit self, ticket: Ticket, now: Uptime) {
   // Everyone else keeps their place.
   claim @waiting == (old @waiting).filter(test => test.ticket != ticket)
   claim @members() == (old self).members().filter(member => member.test.ticket != ticket)
+  claim @returned == (old @returned).filter(other => other != ticket)
 
   // If it was setting the chamber, that falls to another member.
   claim if (old @group)?.phase == :changing(ticket) {
@@ -67,7 +79,36 @@ pub fn Schedule.remove(edit self, ticket: Ticket, now: Uptime) {
 
   proof neighbors_give_order(@waiting)
   @waiting.retain(test => test.ticket != ticket)
+  @returned.retain(other => other != ticket)
   if edit @group is some(group) { group.remove(ticket, now) }
+}
+
+// Takes the member that was setting the chamber out of its group, and puts it back in the queue.
+pub fn Schedule.return_to_queue(edit self, test: Test, now: Uptime) {
+  // It goes behind just those who arrived before it, and the set command falls to another member.
+  claim if old @group is some(was)
+      and was.phase == :changing(test.ticket)
+      and was.member(test) is not none {
+    @waiting
+        == (old @waiting).filter(other => other.ticket < test.ticket)
+          + [test]
+          + (old @waiting).filter(other => other.ticket > test.ticket)
+      and @members() == was.members.filter(member => member.test.ticket != test.ticket)
+      and @returned == old @returned + [test.ticket]
+      and @group?.phase == :unset
+  } else {
+    self == old self
+  }
+
+  edit group = @group else return
+  if group.phase != :changing(test.ticket) or group.member(test) is none { return }
+  group.remove(test.ticket, now)
+
+  proof neighbors_give_order(@waiting)
+  earlier = @waiting.filter(other => other.ticket < test.ticket)
+  later = @waiting.filter(other => other.ticket > test.ticket)
+  @waiting = earlier + [test] + later
+  @returned.push(test.ticket)
 }
 
 // Lets in every test that may go in now.
@@ -91,9 +132,13 @@ pub fn Schedule.admit(edit self, now: Uptime) {
   claim @members().size + @waiting.size == (old self).members().size + old @waiting.size
   claim every member in (old self).members() { @members().has(member) }
   claim if @members().is_empty() { self == old self }
+  claim @returned == old @returned
 
-  // If a group leaves anyone waiting, then some waiting test can't accept its setting.
-  claim if not @members().is_empty() and not @waiting.is_empty() {
+  // If a group leaves anyone waiting, then some waiting test can't accept its setting, unless the
+  // queue had a returned test.
+  claim if not @members().is_empty()
+      and not @waiting.is_empty()
+      and every test in old @waiting { not @returned.has(test.ticket) } {
     @group is some(group) and @waiting.any(test => not test.tolerance.allows(group.setting))
   }
 
@@ -106,23 +151,23 @@ pub fn Schedule.admit(edit self, now: Uptime) {
 
   // An existing group takes in exactly those who may join it, and the others stay in their order.
   claim if old @group is some(was) and not was.members.is_empty() {
-    @group is some(group) and took_latecomers(was, old @waiting, group, @waiting, now)
+    @group is some(group) and took_latecomers(was, old @waiting, @returned, group, @waiting, now)
   }
 
   // A new group delays nobody, and leaves nobody out needlessly.
   claim if (old self).members().is_empty()
       and @group is some(group)
       and not group.members.is_empty() {
-    is_new_group(old @waiting, group, @waiting)
+    is_new_group(old @waiting, @returned, group, @waiting)
   }
 
   proof neighbors_give_order(@waiting)
   if @members().is_empty() {
     first = @waiting.first() else return
     if now - first.arrived < gathering_time { return }
-    @group = found_group(edit @waiting, @group, now)
+    @group = found_group(edit @waiting, @returned, @group, now)
   } else if edit @group is some(group) {
-    admit_latecomers(edit group, edit @waiting, now)
+    admit_latecomers(edit group, edit @waiting, @returned, now)
   }
 }
 
@@ -149,7 +194,13 @@ pub fn Schedule.next_step(edit self, test: Test, now: Uptime) -> Step {
     }
   }
 
+  // So a returned test's second try is its last.
+  claim if result is :set_chamber(setting) and @returned.has(test.ticket) {
+    setting == test.tolerance.middle()
+  }
+
   // Nobody's place or due time changes.
+  claim @returned == old @returned
   claim @waiting == old @waiting and @members().size == (old self).members().size
   claim every at, member in @members() {
     member == Member { ..(old self).members()[at], started: member.started }
@@ -182,14 +233,16 @@ pub fn Schedule.confirm_setting(edit self, test: Test, now: Uptime) {
   }
 
   claim @waiting == old @waiting and @members() == (old self).members()
+  claim @returned == old @returned
 
   if edit @group is some(group) { group.confirm_setting(test, now) }
 }
 
 // Takes a new group's tests out of the queue, and returns them with the conditions that they all
 // accept. The founders are the front of the queue, up to the first test that's incompatible with
-// them. Anyone behind that test is a latecomer. Where those conflict, the earlier arrival wins.
-fn pick_members(edit waiting: List<Test>) -> (List<Test>, Tolerance) {
+// them or has returned. Anyone behind that test is a latecomer. Where those conflict, the earlier
+// arrival wins. A returned leader goes in alone.
+fn pick_members(edit waiting: List<Test>, returned: [Ticket]) -> (List<Test>, Tolerance) {
   require not waiting.is_empty()
   proved require in_arrival_order(waiting)
   claim is_split(old waiting, result.0, waiting)
@@ -197,13 +250,22 @@ fn pick_members(edit waiting: List<Test>) -> (List<Test>, Tolerance) {
   claim in_arrival_order(waiting)
   claim every setting: Conditions { result.1.allows(setting) == all_accept(result.0, setting) }
   claim delays_nobody(result.0, waiting)
-  claim leaves_nobody_needlessly(result.0, waiting)
-  claim if waiting.first() is some(rival) {
+  claim if returned.has((old waiting)[0].ticket) {
+    result.0.size == 1 and result.1 == (old waiting)[0].tolerance
+  } else {
+    leaves_nobody_needlessly(result.0, waiting, returned)
+      and every test in result.0 { not returned.has(test.ticket) }
+  }
+
+  claim if waiting.first() is some(rival)
+      and not returned.has(rival.ticket)
+      and not returned.has((old waiting)[0].ticket) {
     every setting: Conditions {
       not (result.1.allows(setting) and rival.tolerance.allows(setting))
     }
   }
 
+  goes_alone = returned.has(waiting[0].ticket)
   var picked: List<Test> = [waiting[0]], left = List<Test>()
   var common = waiting[0].tolerance, longest = waiting[0].settle + waiting[0].duration
   for at in 1..waiting.size {
@@ -215,7 +277,10 @@ fn pick_members(edit waiting: List<Test>) -> (List<Test>, Tolerance) {
 
     test = waiting[at]
     due = test.settle + test.duration
-    if (left.is_empty() or due <= longest) and common.overlap(test.tolerance) is some(narrower) {
+    has_say = not goes_alone and not returned.has(test.ticket)
+    if has_say
+        and (left.is_empty() or due <= longest)
+        and common.overlap(test.tolerance) is some(narrower) {
       common = narrower
       longest = max(longest, due)
       picked.push(test)
@@ -228,25 +293,36 @@ fn pick_members(edit waiting: List<Test>) -> (List<Test>, Tolerance) {
   (picked, common)
 }
 
-fn found_group(edit waiting: List<Test>, previous: Group?, now: Uptime) -> Group {
+fn found_group(
+  edit waiting: List<Test>,
+  returned: [Ticket],
+  previous: Group?,
+  now: Uptime,
+) -> Group {
   require not waiting.is_empty()
   proved require in_arrival_order(waiting)
   claim result.members.first() is some(member) and member.test == (old waiting)[0]
   claim result.phase == :unset
   claim in_arrival_order(waiting)
-  claim is_new_group(old waiting, result, waiting)
-  claim if waiting.first() is some(rival) { not rival.tolerance.allows(result.setting) }
+  claim is_new_group(old waiting, returned, result, waiting)
+  claim if waiting.first() is some(rival)
+      and every test in old waiting { not returned.has(test.ticket) } {
+    not rival.tolerance.allows(result.setting)
+  }
+
   claim if previous is some(was)
+      and not returned.has((old waiting)[0].ticket)
       and was.phase is :set(_)
       and all_accept(tests_of(result.members), was.setting) {
     result.setting == was.setting
   }
 
-  (picked, common) = pick_members(edit waiting)
+  (picked, common) = pick_members(edit waiting, returned)
 
   // A setting that was never reached saves no time, and may be more than the chamber can do.
   reached = if previous?.phase is some(:set(_)) { previous?.setting } else { none }
-  var group = Group.new((previous?.number else 0) + 1, common.choose(reached))
+  setting = if returned.has(picked[0].ticket) { common.middle() } else { common.choose(reached) }
+  var group = Group.new((previous?.number else 0) + 1, setting)
   for at, test in picked {
     invariant tests_of(group.members) == picked[..at]
     invariant every member in group.members { member.due == time_needed(member.test) }
@@ -259,8 +335,8 @@ fn found_group(edit waiting: List<Test>, previous: Group?, now: Uptime) -> Group
 
 // The next group forms when this one ends, so the longest-waiting incompatible test is delayed by
 // just those latecomers who would make this one last longer.
-fn admit_latecomers(edit group: Group, edit waiting: List<Test>, now: Uptime) {
-  claim took_latecomers(old group, old waiting, group, waiting, now)
+fn admit_latecomers(edit group: Group, edit waiting: List<Test>, returned: [Ticket], now: Uptime) {
+  claim took_latecomers(old group, old waiting, returned, group, waiting, now)
   claim group.number == old group.number
     and group.setting == old group.setting
     and group.phase == old group.phase
@@ -272,7 +348,8 @@ fn admit_latecomers(edit group: Group, edit waiting: List<Test>, now: Uptime) {
   }
 
   claim group.members.size + waiting.size == old group.members.size + old waiting.size
-  claim waiting.is_empty() or waiting.any(test => not test.tolerance.allows(group.setting))
+  claim waiting.all(test => returned.has(test.ticket) and group.phase is not :set(_))
+    or waiting.any(test => not test.tolerance.allows(group.setting))
 
   has_rival = waiting.any(test => not test.tolerance.allows(group.setting))
   var left_waiting = List<Test>()
@@ -280,7 +357,7 @@ fn admit_latecomers(edit group: Group, edit waiting: List<Test>, now: Uptime) {
     invariant group.members
       == old group.members
         + waiting[..at]
-          .filter(it => may_join(old group, waiting, it, now))
+          .filter(it => may_join(old group, waiting, returned, it, now))
           .map(it => Member { test: it, admitted: now, due: declared_end(old group, it, now) })
     invariant if has_rival {
       every member in group.members {
@@ -288,10 +365,14 @@ fn admit_latecomers(edit group: Group, edit waiting: List<Test>, now: Uptime) {
       }
     }
 
-    invariant has_rival or left_waiting.is_empty()
+    invariant has_rival
+      or left_waiting.all(it => returned.has(it.ticket) and group.phase is not :set(_))
 
     prove group.due_for(test, now) == declared_end(old group, test, now)
-    if test.tolerance.allows(group.setting) and (not has_rival or group.has_time_for(test, now)) {
+    awaits_setting = returned.has(test.ticket) and group.phase is not :set(_)
+    if test.tolerance.allows(group.setting)
+        and not awaits_setting
+        and (not has_rival or group.has_time_for(test, now)) {
       group.admit(test, now)
     } else {
       left_waiting.push(test)

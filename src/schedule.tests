@@ -126,6 +126,67 @@ test "an empty queue forms no group" {
   expect schedule.admitted(0s) == [] and schedule.group is none
 }
 
+// That member is told to set the chamber, and its set command fails.
+fn Schedule.fail_to_set(edit self, ticket: Ticket) {
+  test = copy (@members().first_where(it => it.test.ticket == ticket) else panic("a member")).test
+  expect @next_step(test, 0s) is :set_chamber(_)
+  @return_to_queue(test, 0s)
+}
+
+fn Schedule.set_by_first_member(edit self) {
+  setter = copy @members()[0].test
+  expect @next_step(setter, 0s) is :set_chamber(_)
+  @confirm_setting(setter, 0s)
+}
+
+test "a returned test joins only a group that has been set, and only as a latecomer" {
+  var schedule = Schedule.new()
+  duration = each(1h, 2h)
+  schedule.add("20..30", duration)
+  schedule.add("28..40", 1h)
+  schedule.add("70", 1h)
+  schedule.admit(0s)
+  schedule.fail_to_set(1)
+  expect schedule.admitted(0s) == [2] and schedule.waiting.map(test => test.ticket) == [1, 3]
+
+  schedule.set_by_first_member()
+  expect schedule.admitted(0s) == if duration == 1h { [2, 1][..] } else { [2][..] }
+}
+
+test "a returned test leads at its own middle, though the chamber is at a setting that suits it" {
+  var schedule = Schedule.new()
+  schedule.add("20..30", 2h)
+  schedule.add("28..40", 1h)
+  schedule.add("70", 1h)
+  schedule.admit(0s)
+  schedule.fail_to_set(1)
+  schedule.set_by_first_member()
+  schedule.remove(2, 0s)
+
+  // The first of these has no say in the setting, and the second joins as a latecomer.
+  schedule.add("26..30", 1h)
+  schedule.add("0..25", 1h)
+  expect schedule.admitted(0s) == [1] and schedule.group?.setting.temperature == 25.0
+  expect schedule.admitted(0s) == [1, 5]
+}
+
+test "a returned test has no say in an earlier test's group, and later ones don't delay it" {
+  var schedule = Schedule.new()
+  schedule.add("20", 1h)
+  schedule.admit(0s)
+  schedule.add("21..31", 1h)
+  schedule.add("20..22", 1h)
+  expect schedule.admitted(0s) == [1, 3]
+  schedule.fail_to_set(3)
+  schedule.remove(1, 0s)
+
+  schedule.add("21..31", 2h)
+  expect schedule.admitted(0s) == [2] and schedule.group?.setting.temperature == 26.0
+  expect schedule.admitted(0s) == [2]
+  schedule.remove(2, 1h)
+  expect schedule.admitted(1h) == [3]
+}
+
 type Few = Int where 0 <= it <= 4
 
 // A test in whole minutes and degrees, which are few so that ties and overlaps are common.

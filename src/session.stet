@@ -80,7 +80,7 @@ fn Session.visit(edit self) -> Ending {
   claim after Commands.run_test(_, _, _, _) returned _ { Session.own_group called }
 
   // Settling never starts after a set command that failed.
-  claim before Session.confirm_setting(_) { last Commands.set_chamber returned _ }
+  claim before Session.confirm_setting(_) { last Commands.set_chamber returned 0 }
 
   setting = @wait_for_start()
   @record.note_start(@place.test, @own_group(), Clock.now())
@@ -113,15 +113,40 @@ fn Session.wait_for_start(self) -> Conditions {
       :wait => if tasks.sleep(poll_interval(test_count)) is not :woke {
         fail error.other("interrupted while waiting")
       }
-      :set_chamber(setting) => {
-        @log("setting the chamber to {setting}")
-        @commands.set_chamber(setting, @place.lock)
-        @confirm_setting()
-      }
+      :set_chamber(setting) => @set_chamber(setting)
       :start(setting) => return setting
       :give_up => fail error.other("the schedule no longer has this test. Was its folder emptied?")
     }
   }
+}
+
+// A failure only ends this test if it can't be put down to the other tests' ranges.
+fn Session.set_chamber(self, setting: Conditions) {
+  // It returns to the queue exactly when its set command has refused any setting but its own
+  // middle.
+  claim after Commands.set_chamber(_, _, _) returned code {
+    code == 0 or setting == @place.test.tolerance.middle() or Session.return_to_queue called
+  }
+
+  claim before Session.return_to_queue(_) {
+    last Commands.set_chamber returned code
+      and code != 0
+      and setting != @place.test.tolerance.middle()
+  }
+
+  // If it stays in the group, then the chamber has been set.
+  claim if succeeds {
+    Session.confirm_setting called or Session.return_to_queue called
+  }
+
+  @log("setting the chamber to {setting}")
+  code = @commands.set_chamber(setting, @place.lock)
+  if code == 0 { return @confirm_setting() }
+
+  problem: LogLine = "the set command {Ending.exited(code)}"
+  if setting == @place.test.tolerance.middle() { fail error.other(problem) }
+  @log("{problem}, so the test returns to the queue")
+  @return_to_queue()
 }
 
 // Also returns how many tests are in the schedule.
@@ -136,6 +161,10 @@ fn Session.next_step(self) -> (Step, Size) {
 
 fn Session.confirm_setting(self) {
   @folder.take_turn((edit schedule, now) => schedule.confirm_setting(@place.test, now))
+}
+
+fn Session.return_to_queue(self) {
+  @folder.take_turn((edit schedule, now) => schedule.return_to_queue(@place.test, now))
 }
 
 // The group that told this test to start. If an older schedule was put back, the test may have
