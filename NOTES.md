@@ -5,6 +5,11 @@
 - **Should a returned test hold latecomers back from a group that's still being set?** It doesn't if
   it accepts the setting, since it isn't incompatible. So later arrivals can join and try their set
   commands while it waits, and run before it if an incompatible test then keeps it from joining.
+- **Is a process group known well enough by its number, its session and its leader's start?** Linux
+  shows no more of it, so two rare cases remain after SIGKILL to both `chamber` and its helper. If the
+  group's number goes to another job of the same session before any test has looked, and that job's
+  first process ends before its others, they keep the place until they end. And if the kill comes in
+  the instant between a command's start and the noting of its group, the place is kept for just 15 s.
 
 ## Rules that must always hold
 
@@ -18,6 +23,8 @@
 8. If my set command would reach the middle of my own ranges, no other test's ranges can make my
    test fail.
 9. My set command runs twice at most, and a failed try never costs me my place in the order of arrival.
+10. Killing `chamber` and its helper never frees the chamber while a process in the command's group
+    lives, and an unrelated process never keeps a place (but see the question above).
 
 ## Other rules that a user would notice
 

@@ -2,7 +2,7 @@ stet 55 sha384:26ddffcae810c9e652173bd82c143449b901fbec22662ef3d37be99e9c436ea6b
 
 // All that this program may access. It runs whichever set command and test its caller names.
 limits src/main.stet
-  may read /proc/sys/kernel/random/boot_id
+  may read /proc
   may edit $--dir, $--record
   may run anything
   only src/commands may use programs

@@ -6,6 +6,7 @@ import system
 import tasks
 import unix { Terminal }
 import ./climate { Conditions }
+import ./footprint { Footprint }
 
 pub data Commands { set_program: Setting, test_program: Setting, test_arguments: List<Text> }
 
@@ -64,7 +65,7 @@ pub fn Commands.set_chamber(self, setting: Conditions, place_lock: io.File) -> I
   }
 
   arguments: List<Text> = ["{setting.temperature}", "{setting.humidity}"]
-  outcome = wait_for(start(@set_program, arguments, exec.Start { output }, place_lock))
+  outcome = run(@set_program, arguments, exec.Start { output }, place_lock)
   if tasks.is_canceled() { fail error.other("interrupted while setting the chamber") }
   match (outcome.ending, outcome.trouble) {
     (:exited(code), none) => code
@@ -91,7 +92,31 @@ pub fn Commands.run_test(self, setting: Conditions, record: Str, place_lock: io.
     ],
   }
 
-  wait_for(start(@test_program, @test_arguments, options, place_lock))
+  run(@test_program, @test_arguments, options, place_lock)
+}
+
+fn run(program: Setting, arguments: [Text], options: exec.Start, lock: io.File) -> Outcome {
+  // The ticket's file says so before a command starts, and names its group before it's left to run.
+  claim before start(_, _, _, _) { Footprint.begin returned _ }
+  claim before wait_for(_) { Footprint.follow returned _ }
+
+  var footprint = Footprint.begin(lock)
+  child = start(program, arguments, options, lock) catch e {
+    erase(footprint, lock)
+    fail e
+  }
+
+  tasks.uncanceled(forever, () => footprint.follow(Exec.pid(child), lock))
+  outcome = wait_for(child)
+  erase(footprint, lock)
+  outcome
+}
+
+// A footprint that stays is checked by the next test, so this isn't worth losing a result for.
+fn erase(footprint: Footprint, lock: io.File) {
+  tasks.uncanceled(forever, () => footprint.end(lock)) catch e {
+    Log.line("chamber: can't note that the command has ended: {e}")
+  }
 }
 
 // A tree ends only when all of the command's descendants have, and keeps its copy of the lock until

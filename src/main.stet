@@ -2,11 +2,12 @@
 import cli
 import io
 import sockets
+import ./boot { uptime }
 import ./climate { Range, Tolerance }
 import ./commands { Commands }
 import ./schedule { Schedule }
 import ./session { Request }
-import ./shared_folder { SharedFolder, uptime }
+import ./shared_folder { SharedFolder }
 import ./status
 
 // The schedule goes by the latest reading of the clock.
@@ -18,9 +19,10 @@ claim before Schedule.admit(_, now) { last uptime() returned time and time == no
 // Settling starts only where a session's visit says that it may.
 claim never uses Schedule.confirm_setting except [session.Session.confirm_setting]
 
-// A test leaves the schedule only when its own lock has just been found free.
+// A test leaves the schedule only when its own lock has just been found free, with nothing left of
+// its command.
 claim before Schedule.remove(_, ticket, _) {
-  last SharedFolder.is_held(_, ticket, _) returned false
+  last SharedFolder.is_held(_, ticket, _, _) returned false
 }
 
 // Only a session's visit runs anything, so its claims cover every command.

@@ -3,11 +3,12 @@ import error
 import exec { Exec }
 import io
 import tasks
+import ./boot { uptime }
 import ./climate { Conditions, Tolerance }
 import ./commands { Commands, Ending, Outcome, Trouble }
 import ./group { Group, Step, Test }
 import ./record { Record }
-import ./shared_folder { Place, SharedFolder, uptime }
+import ./shared_folder { Place, SharedFolder }
 
 // What a script declares about its test.
 pub data Request { name: Text, tolerance: Tolerance, settle: Duration, duration: Duration }
@@ -65,7 +66,7 @@ fn Session.visit(edit self) -> Ending {
   claim before Commands.set_chamber(_, setting, _) { (old @place.test).tolerance.allows(setting) }
   claim never uses programs except [Commands.set_chamber, Commands.run_test]
 
-  // Each command is given this test's lock, to hold for as long as any of its processes lives.
+  // Each command is tied to this test's ticket, to keep its place while its processes live.
   claim before Commands.run_test(_, _, _, lock) { identical(lock, old @place.lock) }
   claim before Commands.set_chamber(_, _, lock) { identical(lock, old @place.lock) }
 

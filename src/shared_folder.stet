@@ -2,14 +2,16 @@
 //
 //     ./             Whoever reads or changes the schedule holds this folder's lock.
 //     schedule.json  The group and the queue.
-//     tickets/N      Test N holds this file's lock for as long as any of its processes lives.
+//     tickets/N      Test N holds this file's lock, and keeps its command's footprint in it.
 //
-// There's just one way to leave the schedule, which is to let go of the ticket's lock. The kernel
-// does that however a test ends, so a crash is no special case, and no lock is ever stale.
+// There's just one way to leave the schedule, which is to let go of the ticket's lock and leave no
+// command running. Both are the kernel's word, so a crash is no special case, and no lock is ever
+// stale.
 import error
 import io
 import json { Json }
-import unix { Process }
+import ./boot { read_boot_id, uptime }
+import ./footprint
 import ./group { Test, Ticket, Uptime }
 import ./schedule { Schedule }
 
@@ -23,7 +25,8 @@ data Saved { boot_id: Text, schedule: Schedule }
 
 Saved is Json { is_saved = true }
 
-// A test's place in the schedule. It lasts until every copy of `lock` is closed.
+// A test's place in the schedule. It lasts until every copy of `lock` is closed, and its command
+// has gone.
 pub type Place { pub readonly test: Test, pub readonly lock: io.File }
 
 pub fn SharedFolder.open(path: Path) -> SharedFolder {
@@ -31,10 +34,6 @@ pub fn SharedFolder.open(path: Path) -> SharedFolder {
   folder.make_folders(tickets_folder)
   SharedFolder { path, folder, boot_id: read_boot_id() }
 }
-
-fn read_boot_id() -> Text { io.read_text("/proc/sys/kernel/random/boot_id").trim() }
-
-pub fn uptime() -> Uptime { 1us * (Process.read_clock(:since_boot) / 1000) }
 
 // Puts a test at the back of the queue. `describe` is given its ticket and its time of arrival.
 pub fn SharedFolder.join(self, describe: fn(Ticket, Uptime) -> Test) -> Place {
@@ -104,10 +103,10 @@ fn SharedFolder.load(self) -> Saved {
   json.decode_saved<Saved>(saved) catch e { fail @damaged("the schedule can't be read: {e}") }
 }
 
-// Takes out the tests whose locks are free, and returns their tickets. If the lock files and the
+// Takes out the tests that have gone, and returns their tickets. If the lock files and the
 // schedule disagree, there's no telling who is in the chamber, so it fails.
 fn SharedFolder.remove_departed(self, edit schedule: Schedule, now: Uptime) -> List<Ticket> {
-  claim after SharedFolder.is_held(_, ticket, _) returned false {
+  claim after SharedFolder.is_held(_, ticket, _, _) returned false {
     Schedule.remove(_, ticket, _) called
   }
 
@@ -121,7 +120,7 @@ fn SharedFolder.remove_departed(self, edit schedule: Schedule, now: Uptime) -> L
   var released = List<Ticket>()
   for ticket in with_files {
     // A process that was killed while it joined may take a moment to let go of its new ticket.
-    if not @is_held(ticket, wait: if scheduled.has(ticket) { 0s } else { 1s }) {
+    if not @is_held(ticket, now, wait: if scheduled.has(ticket) { 0s } else { 1s }) {
       schedule.remove(ticket, now)
       released.push(ticket)
     } else if not scheduled.has(ticket) {
@@ -149,13 +148,15 @@ fn SharedFolder.check_same_boot(self, saved_boot_id: Str, live: Schedule) {
   }
 }
 
-fn SharedFolder.is_held(self, ticket: Ticket, wait: Duration) -> Bool {
+fn SharedFolder.is_held(self, ticket: Ticket, now: Uptime, wait: Duration) -> Bool {
   // A lock counts as free only if it could be taken, and not because the attempt went wrong.
   claim if succeeds and not result { io.File.lock returned _ }
+  claim if succeeds and not result { footprint.has_remains returned false }
+  claim before footprint.has_remains(_, _) { io.File.lock returned _ }
 
   file = @folder.open(ticket_file(ticket))
   file.lock(wait, shared: true) catch io.Error { reason: :busy, .. } { return true }
-  false
+  footprint.has_remains(file, now)
 }
 
 fn SharedFolder.damaged(self, problem: LogLine) -> error.Error {

@@ -1,0 +1,119 @@
+// How to find a command's processes once nobody holds its ticket's lock for them, as after SIGKILL
+// to both this program and its helper. It's kept in the ticket's file while the command runs.
+import error
+import io
+import json { Json }
+import unix { Process }
+import ./boot { read_boot_id, uptime }
+import ./group { Uptime }
+
+// A command's group isn't known until just after it has started. If this program is killed in
+// between, the command counts as running for this long, in which its helper can stop it.
+const blind_time = 15s
+
+pub type Footprint {
+  boot_id: Text,
+  began: Uptime,
+  session: Int,
+  group: Int? = none,
+  leader_start: Int? = none,  // It's none if the command's first process had already gone.
+}
+
+Footprint is Json { is_saved = true }
+
+// Says that a command is about to start.
+pub fn Footprint.begin(ticket_file: io.File) -> Footprint {
+  footprint = Footprint {
+    boot_id: read_boot_id(),
+    began: uptime(),
+    session: Process.identity().session,
+  }
+
+  footprint.save(ticket_file)
+  footprint
+}
+
+// Says that the command has started as that process, which leads a new group.
+pub fn Footprint.follow(edit self, pid: Int, ticket_file: io.File) {
+  @group = pid
+  @leader_start = read_process(pid)?.start
+  @save(ticket_file)
+}
+
+// Erases it, unless the command has left something behind, as it can if only its helper was killed.
+pub fn Footprint.end(self, ticket_file: io.File) {
+  if not @has_live_group() { ticket_file.resize(0) }
+}
+
+// It's only read once the lock is free, so nobody sees it half written. It needn't outlast a power
+// cut, since the processes won't.
+fn Footprint.save(self, ticket_file: io.File) {
+  text = json.encode(self)
+  ticket_file.write_at(0, text)
+  ticket_file.resize(text.size)
+}
+
+// Whether anything may be left of the last command of a test that has let go of this file's lock.
+pub fn has_remains(ticket_file: io.File, now: Uptime) -> Bool {
+  // The file is empty between commands, and may be garbled after a power cut.
+  footprint = json.decode_saved<Footprint>(ticket_file.read_all()) catch json.Error(_) {
+    return false
+  }
+
+  if footprint.boot_id != read_boot_id() { return false }
+  if footprint.group is none {
+    now - footprint.began < blind_time
+  } else {
+    footprint.has_live_group()
+  }
+}
+
+fn Footprint.has_live_group(self) -> Bool {
+  group = @group else return false
+
+  // Linux only gives a group's number to a new process once the whole group has gone.
+  if read_process(group) is some(leader) and leader.start != @leader_start { return false }
+
+  // A process may start another and end during the search, so it goes on until there are no new
+  // ones.
+  var seen = Set<Int>()
+  loop {
+    pids = io.list_names("/proc").filter_map(name => name.to_int()).filter(pid => not seen.has(pid))
+    if pids.is_empty() { return false }
+
+    // Every waiting test does this with the folder locked, so the likeliest come first.
+    for pid in pids.sorted_by(it => (it < group, it)) {
+      process = read_process(pid) else continue
+      if process.is_live and process.group == group and process.session == @session { return true }
+    }
+
+    seen.extend(pids)
+  }
+}
+
+// `start` tells apart the processes that have had one number. A zombie isn't live.
+data ProcessStat { group: Int, session: Int, start: Int, is_live: Bool }
+
+// Returns none if it has gone, or if /proc hides it from this user.
+fn read_process(pid: Int) -> ProcessStat? {
+  line = io.read("/proc/{pid}/stat") catch e {
+    // One that goes in the middle of the read gives another error.
+    if e.reason is :missing | :denied or not io.exists("/proc/{pid}") { return none }
+    fail e
+  }
+
+  parse_stat(line) else fail error.other("can't make sense of /proc/{pid}/stat")
+}
+
+// See proc_pid_stat(5). The fields from the third on follow the name, which may contain anything.
+fn parse_stat(line: [u8]) -> ProcessStat? {
+  fields = (try line.cut_last(')').1).words().list()
+  if fields.size < 20 { return none }
+  threads = try fields[17].to_int()
+  ProcessStat {
+    group: try fields[2].to_int(),
+    session: try fields[3].to_int(),
+    start: try fields[19].to_int(),
+    is_live: fields[0][0] is not 'Z' | 'X' or threads > 1,  // The state is just the first thread's.
+  }
+}
