@@ -42,6 +42,21 @@ expect_exit 125 "$PROGRAM" run $usual --temperature 23 ./missing
 expect_exit 125 "$PROGRAM" run $usual --temperature 23 --set ./missing true
 expect_events ""
 
+echo "So is a script that can't start, and it's told what's wrong."
+printf 'echo hi\n' > bare
+printf '#!/usr/bin/python9\n' > future
+printf '#!/bin/sh\r\n' > windows
+chmod +x bare future windows
+for case in 'bare:#!' future:/usr/bin/python9 'windows:Windows line endings'; do
+  script=${case%%:*}
+  for command in "./$script" "--set ./$script true"; do
+    expect_exit 125 timeout 1 "$PROGRAM" run $usual --temperature 23 --record refused.json $command 2> err
+    grep -q "$script.*${case#*:}" err || fail "$command: $(cat err)"
+    [ ! -e refused.json ] || fail "$command has a record"
+  done
+done
+expect_events ""
+
 echo "A set command that leaves its work in the background hasn't set the chamber."
 printf '#!/bin/sh\nsleep 60 &\n' > hasty
 chmod +x hasty
