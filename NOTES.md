@@ -55,7 +55,9 @@
   again. That isn't seen of a process in a group of its own, as under `timeout`.
 - A test that's suspended, as by Ctrl-Z, or whose standard error is full and unread, keeps its
   place and its turn, and so can hold the others up.
-- A script needs a `#!` line. One without is only refused when its turn comes.
+- A `#!` line is also refused if its program isn't executable, or if `/usr/bin/env NAME` wouldn't find
+  NAME. What follows an option of env's, a line of over 255 bytes, and a file with a NUL in its first
+  line, which counts as compiled, aren't judged.
 - A command has its ticket's lock as descriptor 100. It may close that, but mustn't unlock it.
 - If the schedule is damaged, or it and the lock files disagree, arriving and waiting tests fail and
   running ones go on. Removing schedule.json when no test is running starts afresh.

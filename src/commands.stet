@@ -6,6 +6,7 @@ import system
 import tasks
 import unix { Terminal }
 import ./climate { Conditions }
+import ./first_line
 import ./footprint { Footprint }
 
 pub data Commands { set_program: Setting, test_program: Setting, test_arguments: List<Text> }
@@ -39,11 +40,35 @@ const grace = 10s
 // this and the standard streams.
 const lock_descriptor = 100
 
-// Finds a mistyped command now, and not after hours in the queue.
+// Finds a command that can't start now, and not after hours in the queue.
 pub fn Commands.check(self) {
   for program in [@set_program, @test_program] {
     exec.check_exists(exec.any_program(program)) catch e {
       fail error.other("can't run {program}: {e}")
+    }
+
+    if script_fault(program) is some(fault) { fail error.other("can't run {program}: {fault}") }
+  }
+}
+
+// A file that can't be read or judged is left to its turn, since it may well run.
+fn script_fault(program: Setting) -> LogLine? {
+  path = try exec.which(program)
+  var start = [u8(0); first_line.max_bytes]
+  size = io.open(path).read_at(0, edit start) catch _ { return none }
+  match first_line.read(start[..size]) {
+    :unknown => none
+    :no_interpreter => "it doesn't begin with a #! line that names a program"
+    :needs(programs) => {
+      for needed in programs {
+        exec.check_exists(exec.any_program(needed)) catch e {
+          if e is not :missing | :not_folder | :denied { continue }
+          hint: LogLine = if needed.ends_with("\r") { ". It has Windows line endings" } else { "" }
+          return "its #! line names {needed}: {e}{hint}"
+        }
+      }
+
+      none
     }
   }
 }
