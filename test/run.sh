@@ -32,6 +32,21 @@ bash -c '"$@" 101>> events' bash \
   "$PROGRAM" run $usual --temperature 23 bash -c 'echo reading >&101'
 expect_events "set 23.0 50.0,reading"
 
+echo "And it has the lower ones, whatever they're open on."
+[ "$(bash -c '"$@" cat <(echo loads)' bash "$PROGRAM" run $usual --temperature 23)" = loads ]
+"$PROGRAM" run $usual --temperature 23 sh -c 'echo x >&3' 3> log
+[ "$(cat log)" = x ]
+expect_events "set 23.0 50.0,set 23.0 50.0"
+
+bash -c '"$@" 3< /dev/null 4< . 100> log' bash "$PROGRAM" run $usual --temperature 23 bash -ec '
+  [ /dev/fd/3 -ef /dev/null ]; [ /dev/fd/4 -ef . ]; [ /dev/fd/100 -ef log ]
+  echo started >> events; sleep 4; echo ended >> events' &
+first=$!
+wait_for grep -q started events
+"$PROGRAM" run $usual --temperature -20 true
+wait $first
+expect_events "set 23.0 50.0,started,ended,set -20.0 50.0"
+
 echo "The test's exit code or signal is passed on."
 expect_exit 7 "$PROGRAM" run $usual --temperature 23 -- sh -c 'exit 7'
 expect_exit 139 "$PROGRAM" run $usual --temperature 23 -- sh -c 'ulimit -c 0; kill -SEGV $$'
