@@ -31,6 +31,17 @@ stop_a_test() {
 stop_a_test TERM 143
 stop_a_test KILL 137
 
+echo "That holds outside the test's process group, even if the caller has left no room for the lock."
+"$PROGRAM" run $usual --temperature -10 setsid --fork --wait ./slow-to-stop 3< /dev/null &
+cold=$!
+wait_for grep -q started events
+"$PROGRAM" run $usual --temperature 70 sh -c 'echo hot >> events' &
+hot=$!
+sleep 2
+kill -KILL $cold
+wait $hot
+expect_events "set -10.0 50.0,started,stopped,set 70.0 50.0,hot"
+
 echo "After SIGTERM, a test has as long as it needs to clean up."
 "$PROGRAM" run $usual --temperature 23 sh -c \
   'trap "sleep 11; echo cleaned >> events; exit" TERM; echo started >> events; sleep 60 & wait' &
