@@ -58,7 +58,10 @@
 - A `#!` line is also refused if its program isn't executable, or if `/usr/bin/env NAME` wouldn't find
   NAME. What follows an option of env's, a line of over 255 bytes, and a file with a NUL in its first
   line, which counts as compiled, aren't judged.
-- A command has its ticket's lock as descriptor 100. It may close that, but mustn't unlock it.
+- A command has its ticket's lock as descriptor 100, or for a test, just below the caller's lowest if
+  that's 100 or less. The test has none if that would be under 10. It may close the lock, but mustn't
+  unlock it.
+- The set command gets none of the caller's descriptors but standard error.
 - If the schedule is damaged, or it and the lock files disagree, arriving and waiting tests fail and
   running ones go on. Removing schedule.json when no test is running starts afresh.
 - A test that outlives its place in the schedule, or finds a copy there from before its start, ends

@@ -6,6 +6,7 @@ import system
 import tasks
 import unix { Terminal }
 import ./climate { Conditions }
+import ./descriptors
 import ./first_line
 import ./footprint { Footprint }
 
@@ -35,10 +36,6 @@ pub data Outcome { ending: Ending, trouble: Trouble? }
 // by themselves. Then they get SIGTERM, and after the grace period, SIGKILL.
 const linger = 2s
 const grace = 10s
-
-// Above the descriptors that scripts commonly use. The command gets none of the caller's between
-// this and the standard streams.
-const lock_descriptor = 100
 
 // Finds a command that can't start now, and not after hours in the queue.
 pub fn Commands.check(self) {
@@ -145,17 +142,19 @@ fn erase(footprint: Footprint, lock: io.File) {
 }
 
 // A tree ends only when all of the command's descendants have, and keeps its copy of the lock until
-// then, even if this process is killed.
+// then, even if this process is killed. It gets none if that would cost it a caller's descriptor.
 fn start(program: Setting, arguments: [Text], options: exec.Start, lock: io.File) -> exec.Child {
   :ok(lock_copy) = Exec.from_file(lock.handle, 0) else fail error.other("can't pass on the lock")
+  to_pass = if options.passes_inherited_fds { descriptors.inherited() } else { [] }
+  lock_number = descriptors.room_for_lock(to_pass)
   in_tree = exec.Start {
     ..options,
     error: :inherit,
     group: :tree(linger),
     ends_group: :after(grace),
     parent_death_signal: :term,
-    extra_fds: [lock_copy.id()],
-    first_extra_fd: lock_descriptor,
+    extra_fds: if lock_number is none { [] } else { [lock_copy.id()] },
+    first_extra_fd: lock_number else options.first_extra_fd,
   }
 
   match exec.start(exec.any_program(program, arguments), in_tree) {

@@ -1,5 +1,6 @@
 // How to find a command's processes once nobody holds its ticket's lock for them, as after SIGKILL
-// to both this program and its helper. It's kept in the ticket's file while the command runs.
+// to both this program and its helper, or to this program if the command had no room for the lock.
+// It's kept in the ticket's file while the command runs.
 import error
 import io
 import json { Json }
@@ -7,8 +8,8 @@ import unix { Process }
 import ./boot { read_boot_id, uptime }
 import ./group { Uptime }
 
-// A command's group isn't known until just after it has started. If this program is killed in
-// between, the command counts as running for this long, in which its helper can stop it.
+// A command's helper isn't known until just after the start, or at all if the command ends at once.
+// Until it's known, the command counts as running for this long, in which the helper can stop it.
 const blind_time = 15s
 
 pub type Footprint {
@@ -17,7 +18,11 @@ pub type Footprint {
   session: Int,
   group: Int? = none,
   leader_start: Int? = none,  // It's none if the command's first process had already gone.
+  helper: Helper? = none,
 }
+
+// The process that tracks the command's tree. Unless it's killed, it outlives all of the others.
+data Helper { pid: Int, start: Int }
 
 Footprint is Json { is_saved = true }
 
@@ -36,13 +41,23 @@ pub fn Footprint.begin(ticket_file: io.File) -> Footprint {
 // Says that the command has started as that process, which leads a new group.
 pub fn Footprint.follow(edit self, pid: Int, ticket_file: io.File) {
   @group = pid
-  @leader_start = read_process(pid)?.start
+  if read_process(pid) is some(leader) {
+    @leader_start = leader.start
+
+    // If the helper has been killed already, the leader's parent is some other process.
+    if read_process(leader.parent) is some(parent) and parent.parent == Process.pid() {
+      @helper = Helper { pid: leader.parent, start: parent.start }
+    }
+  }
+
   @save(ticket_file)
 }
 
 // Erases it, unless the command has left something behind, as it can if only its helper was killed.
 pub fn Footprint.end(self, ticket_file: io.File) {
-  if not @has_live_group() { ticket_file.resize(0) }
+  if @has_live_group() { return }
+  ticket_file.resize(0)
+  ticket_file.sync()  // The test may now leave the schedule for good, so this mustn't come back.
 }
 
 // It's only read once the lock is free, so nobody sees it half written. It needn't outlast a power
@@ -61,11 +76,12 @@ pub fn has_remains(ticket_file: io.File, now: Uptime) -> Bool {
   }
 
   if footprint.boot_id != read_boot_id() { return false }
-  if footprint.group is none {
-    now - footprint.began < blind_time
-  } else {
-    footprint.has_live_group()
-  }
+  footprint.may_have_helper(now) or footprint.has_live_group()
+}
+
+fn Footprint.may_have_helper(self, now: Uptime) -> Bool {
+  helper = @helper else return now - @began < blind_time
+  read_process(helper.pid) is some(process) and process.start == helper.start and process.is_live
 }
 
 fn Footprint.has_live_group(self) -> Bool {
@@ -92,7 +108,7 @@ fn Footprint.has_live_group(self) -> Bool {
 }
 
 // `start` tells apart the processes that have had one number. A zombie isn't live.
-data ProcessStat { group: Int, session: Int, start: Int, is_live: Bool }
+data ProcessStat { parent: Int, group: Int, session: Int, start: Int, is_live: Bool }
 
 // Returns none if it has gone, or if /proc hides it from this user.
 fn read_process(pid: Int) -> ProcessStat? {
@@ -111,6 +127,7 @@ fn parse_stat(line: [u8]) -> ProcessStat? {
   if fields.size < 20 { return none }
   threads = try fields[17].to_int()
   ProcessStat {
+    parent: try fields[1].to_int(),
     group: try fields[2].to_int(),
     session: try fields[3].to_int(),
     start: try fields[19].to_int(),

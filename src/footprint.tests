@@ -12,12 +12,19 @@ fn booted_disk() -> FakeDisk {
 
 with Fs, Disk, FileInfo, FileControl = booted_disk(), Process = FakeProcess.new()
 
-fn add_process(pid: Int, group: Int, start: Int, state: Str = "S", other_session: Bool = false) {
+fn add_process(
+  pid: Int,
+  group: Int,
+  start: Int,
+  state: Str = "S",
+  other_session: Bool = false,
+  parent: Int = 1,
+) {
   session = Process.identity().session + if other_session { 1 } else { 0 }
   io.make_folders("/proc/{pid}")
   io.save(
     "/proc/{pid}/stat",
-    "{pid} (a) b) {state} 1 {group} {session} 0 -1 0 0 0 0 0 0 0 0 0 20 0 1 0 {start} 0 0\n",
+    "{pid} (a) b) {state} {parent} {group} {session} 0 -1 0 0 0 0 0 0 0 0 0 20 0 1 0 {start} 0 0\n",
   )
 }
 
@@ -72,6 +79,22 @@ test "a process that can't be read isn't taken to have gone" {
   add_process(501, group: 500, start: 71)
   io.save("/proc/501/stat", "501 (a) S")
   expect has_remains(file, uptime() + 1h) fails error.Error(_)
+}
+
+test "the helper keeps the place while it lives, and no other parent or namesake does" {
+  file = io.open_to_write("ticket")
+  var footprint = Footprint.begin(file)
+  is_helper = each(true, false)
+  parent = if is_helper { Process.pid() } else { 1 }
+  add_process(499, group: 499, start: 69, parent: parent)
+  add_process(500, group: 500, start: 70, parent: 499)
+  footprint.follow(500, file)
+  io.remove_tree("/proc/500")
+  expect has_remains(file, uptime() + 1h) == is_helper
+
+  (start, state) = each<(Int, Str)>((69, "Z"), (9000, "S"))
+  add_process(499, group: 499, start: start, state: state, parent: parent)
+  expect has_remains(file, uptime()) == not is_helper
 }
 
 test "a command whose group was never noted counts as running while its helper stops it" {

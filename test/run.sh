@@ -27,7 +27,7 @@ grep -q '"status": "running"' out
 grep -q '"status": "ended"' lab/records/*-2.json
 expect_events "set 23.0 50.0"
 
-echo "The test has the caller's descriptors above 100 too."
+echo "The test has the caller's descriptors above 100."
 bash -c '"$@" 101>> events' bash \
   "$PROGRAM" run $usual --temperature 23 bash -c 'echo reading >&101'
 expect_events "set 23.0 50.0,reading"
