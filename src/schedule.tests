@@ -281,6 +281,25 @@ data Lab {
   present: List<Test> = [],
   ends: Map<Ticket, Uptime> = Map(),  // of the running tests
   finished: Int = 0,
+  dampest: Level = 100.0,           // A set command fails for anything above this.
+  tries: Map<Ticket, Int> = Map(),  // how often each test has run its set command
+  failed: List<Test> = [],
+}
+
+fn Lab.end_set_command(edit self, setter: Test, now: Uptime) {
+  setting = @setting else panic("the setter was given one")
+  if setting.humidity <= @dampest { return @schedule.confirm_setting(setter, now) }
+
+  @setting = none
+  Tolerance { temperature, humidity } = setter.tolerance
+  if setting.temperature != expected_level(temperature, none)
+      or setting.humidity != expected_level(humidity, none) {
+    return @schedule.return_to_queue(setter, now)
+  }
+
+  @present.retain(other => other != setter)
+  @schedule.remove(setter.ticket, now)
+  @failed.push(setter)
 }
 
 fn Lab.play_minute(edit self, now: Uptime) {
@@ -293,7 +312,7 @@ fn Lab.play_minute(edit self, now: Uptime) {
     }
   }
 
-  if @set_at == now and @setter.take() is some(setter) { @schedule.confirm_setting(setter, now) }
+  if @set_at == now and @setter.take() is some(setter) { @end_set_command(setter, now) }
   @schedule.admit(now)
   for test in copy @present {
     if @ends.has(test.ticket) or @setter == test { continue }
@@ -303,6 +322,7 @@ fn Lab.play_minute(edit self, now: Uptime) {
       :set_chamber(setting) => {
         expect @ends.is_empty() and @setter is none
         (@setting, @set_at, @setter) = (setting, now + 2m, test)
+        @tries.increment(test.ticket)
       }
       :start(setting) => {
         expect @setting == setting and test.tolerance.allows(setting)
@@ -350,4 +370,30 @@ test "every test runs in its conditions, and no arrival delays the front of the 
   }
 
   expect lab.finished == plans.size
+}
+
+test "if the chamber can't be made damp, just the damp tests fail, after two tries at most" (
+  plans: List<Plan>,
+) {
+  var lab = Lab { dampest: 60.0 }, now = 0s
+  for plan in plans {
+    for _ in 0..plan.after {
+      now += 1m
+      lab.play_minute(now)
+    }
+
+    test = plan.test(lab.schedule.next_ticket, now)
+    lab.schedule.enqueue(test)
+    lab.present.push(test)
+  }
+
+  // No test adds over 15 minutes.
+  for _ in 0..(plans.size + 1) * 15 {
+    now += 1m
+    lab.play_minute(now)
+  }
+
+  expect lab.failed.all(test => test.tolerance.humidity.low > 60.0)
+  expect lab.finished == plans.count(plan => not plan.is_damp) and lab.present.is_empty()
+  expect lab.tries.all((_, tries) => tries <= 2) and lab.schedule.returned.is_empty()
 }
