@@ -8,6 +8,7 @@ import ./climate { Conditions, Tolerance }
 import ./commands { Commands, Ending, Outcome, Trouble }
 import ./group { Group, Step, Test }
 import ./record { Record }
+import ./schedule { Schedule }
 import ./shared_folder { Place, SharedFolder }
 
 // What a script declares about its test.
@@ -83,6 +84,14 @@ fn Session.visit(edit self) -> Ending {
   // Settling never starts after a set command that failed.
   claim before Session.confirm_setting(_) { last Commands.set_chamber returned 0 }
 
+  // It only returns to the queue after its set command has refused a setting that isn't its middle.
+  claim before Schedule.return_to_queue(_, test, _) {
+    last Commands.set_chamber(_, setting, _) returned code
+      and code != 0
+      and test == old @place.test
+      and setting != test.tolerance.middle()
+  }
+
   setting = @wait_for_start()
   @record.note_start(@place.test, @own_group(), Clock.now())
   @save_record()
@@ -123,16 +132,8 @@ fn Session.wait_for_start(self) -> Conditions {
 
 // A failure only ends this test if it can't be put down to the other tests' ranges.
 fn Session.set_chamber(self, setting: Conditions) {
-  // It returns to the queue exactly when its set command has refused any setting but its own
-  // middle.
   claim after Commands.set_chamber(_, _, _) returned code {
     code == 0 or setting == @place.test.tolerance.middle() or Session.return_to_queue called
-  }
-
-  claim before Session.return_to_queue(_) {
-    last Commands.set_chamber returned code
-      and code != 0
-      and setting != @place.test.tolerance.middle()
   }
 
   // If it stays in the group, then the chamber has been set.
