@@ -9,7 +9,8 @@
   shows no more of it, so two rare cases remain after SIGKILL to both `chamber` and its helper. If the
   group's number goes to another job of the same session before any test has looked, and that job's
   first process ends before its others, they keep the place until they end. And if the kill comes in
-  the instant between a command's start and the noting of its group, the place is kept for just 15 s.
+  the instant between a command's start and the noting of its group, the place is kept for 15 s,
+  however long its processes live.
 
 ## Rules that must always hold
 
