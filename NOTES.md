@@ -46,8 +46,8 @@
 - A test that left a group after its set command failed still counts as the other members' companion.
 - The set command has no time limit, and its output goes to standard error.
 - What a command leaves running gets 2 s to end, then SIGTERM, and SIGKILL 10 s later. A set command
-  whose processes had to be stopped counts as failed. Such a test keeps its exit code, and its record
-  has a `problem`.
+  whose processes had to be stopped counts as failed. A test whose leftovers were stopped keeps its
+  exit code, and its record has a `problem`.
 - After Ctrl-C or SIGTERM a command has as long as it needs to stop, and `chamber` then ends by that
   signal. But if the command ends first, as a plain shell script does, the programs that it started
   are killed about 70 s after the signal. After a second Ctrl-C or SIGKILL the command has 10 s, and
