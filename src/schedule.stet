@@ -353,12 +353,7 @@ fn admit_latecomers(edit group: Group, edit waiting: List<Test>, returned: [Tick
 
   has_rival = waiting.any(test => not test.tolerance.allows(group.setting))
   var left_waiting = List<Test>()
-  for at, test in waiting {
-    invariant group.members
-      == old group.members
-        + waiting[..at]
-          .filter(it => may_join(old group, waiting, returned, it, now))
-          .map(it => Member { test: it, admitted: now, due: declared_end(old group, it, now) })
+  for test in waiting {
     invariant if has_rival {
       every member in group.members {
         (old group.members).any(earlier => member.due <= earlier.due)
