@@ -2,15 +2,11 @@
 
 ## Open questions about the spec
 
-- **Should a returned test hold latecomers back from a group that's still being set?** It doesn't if
-  it accepts the setting, since it isn't incompatible. So later arrivals can join and try their set
-  commands while it waits, and run before it if an incompatible test then keeps it from joining.
-- **Is a process group known well enough by its number, its session and its leader's start?** Linux
-  shows no more of it, so two rare cases remain after SIGKILL to both `chamber` and its helper. If the
-  group's number goes to another job of the same session before any test has looked, and that job's
-  first process ends before its others, they keep the place until they end. And if the kill comes in
-  the instant between a command's start and the noting of its group, the place is kept for 15 s,
-  however long its processes live.
+- **Should a start that's put back make the record's `overran` true?** It doesn't. It counts as an
+  overrun for who goes when, but `overran` still compares only `ran_seconds` with `--duration`, since
+  the first reading puts nearly every start back a little.
+- **Is a failed try after the command has ended a break?** Not by itself, as with any other try, and
+  it isn't repeated. So up to three intervals at the end of a clean run may be unmeasured.
 
 ## Rules that must always hold
 
@@ -25,15 +21,22 @@
    test fail.
 9. My set command runs twice at most, and a failed try never costs me my place in the order of arrival.
 10. Killing `chamber` and its helper never frees the chamber while a process in the command's group
-    lives, and an unrelated process never keeps a place (but see the question above).
+    lives, and an unrelated process never keeps a place (but for the two rare cases below).
+11. With `--probe`, my test never starts until the readings have been within its ranges for its whole
+    settling time, and never exits with 0 after a break during its run.
+12. A probe never runs beside another probe or a set command, even after a kill.
+13. While my test runs, the setting is at least my margin inside both of my ranges.
 
 ## Other rules that a user would notice
 
 - Temperature and humidity each stay where the last group had them if the new group accepts that.
   Otherwise, or if the last group's set command never succeeded, they go to the middle of the
   group's common range. A returned test's group always goes to that test's own middle.
-- A test is incompatible with a group if it doesn't accept the group's *setting*, even if its ranges
-  overlap every member's.
+- A test is incompatible with a group if it doesn't accept the group's *setting*, with its margin, even
+  if its ranges overlap every member's.
+- A returned test that accepts a group's setting doesn't hold latecomers back while the group is being
+  set. They can join and try their set commands, and run before it if an incompatible test then keeps
+  it from joining.
 - A test that's queued behind an incompatible or a returned one is a latecomer, even to a group
   that's only forming.
 - A latecomer that was let in stays in, even if the member that it joined beside ends early. One that
@@ -42,7 +45,22 @@
 - A test that overruns its declared duration isn't stopped. It keeps its conditions, and the others wait.
 - A group doesn't form until its first test has waited 2 s, so that tests launched together share it.
 - A waiting test looks every 0.2 s, or with over 20 tests every 10 ms for each, so it may start that late.
-- A latecomer is credited with the time that the chamber has already settled.
+  A member with `--probe` goes on looking while it runs, and counts only the members that have one.
+- A latecomer without `--probe` is credited with the time that the chamber has already settled. One
+  with it is due to start its `--settle` after its series began, or after it joins if it has no series.
+- A reading's time, and a try's, is when the probe ended. So a probe that takes over twice `--every`
+  can't keep a series going. Each group's readings start afresh.
+- A reading is *fresh* for a second, and only for members that had joined before its probe began.
+- A member doesn't run its probe for its start or its end if a companion's reading already serves.
+- A probe's line may have blanks around its numbers, and may end in LF, CR LF or nothing. The probe has
+  no input, and none of the caller's descriptors but standard error. After 10 s, or when its test gives
+  up or is interrupted, it gets SIGTERM, and SIGKILL a second later. What it leaves running is stopped
+  as any command's is, within those 10 s, and doesn't spoil the reading.
+- Patience is strict, so with `--patience 0s` a test never starts. It doesn't count the time in the
+  queue or in the set command.
+- An interrupted test goes on measuring while its command stops, and takes no reading afterward. Nor
+  does a test whose sensor stays busy, with no reading, for three intervals after its command's end.
+- A margin of `0,0` isn't in the record, and `status` shows the full ranges.
 - A test that left a group after its set command failed still counts as the other members' companion.
 - The set command has no time limit, and its output goes to standard error.
 - What a command leaves running gets 2 s to end, then SIGTERM, and SIGKILL 10 s later. A set command
@@ -55,7 +73,12 @@
 - A command that the kernel suspends for using the terminal gets SIGTERM, and SIGKILL if it tries
   again. That isn't seen of a process in a group of its own, as under `timeout`.
 - A test that's suspended, as by Ctrl-Z, or whose standard error is full and unread, keeps its
-  place and its turn, and so can hold the others up.
+  place and its turn, and so can hold the others up. If its probe was running, it keeps the sensor too.
+- A process group is known by its number, its session and its leader's start, so two rare cases remain
+  after SIGKILL to both `chamber` and its helper. If the group's number goes to another job of the same
+  session before any test has looked, and that job's first process ends before its others, they keep
+  the place until they end. And if the kill comes in the instant between a command's start and the
+  noting of its group, the place is kept for 15 s, however long its processes live.
 - A `#!` line is also refused if its program isn't executable, or if `/usr/bin/env NAME` wouldn't find
   NAME. What follows an option of env's, a line of over 255 bytes, and a file with a NUL in its first
   line, which counts as compiled, aren't judged.
