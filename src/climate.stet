@@ -33,6 +33,12 @@ fn Range.overlap(self, other: Range) -> Range? {
   if low <= high { Range { low, high } } else { none }
 }
 
+fn Range.narrowed(self, margin: Level) -> Range? {
+  low = try @low.checked_add(margin)
+  high = try @high.checked_sub(margin)
+  if low <= high { Range { low, high } } else { none }
+}
+
 // The chamber is slow, so it stays where it is if it can. Otherwise the middle leaves the most room
 // for drift.
 fn Range.choose(self, previous: Level?) -> Level {
@@ -45,6 +51,26 @@ pub data Conditions is Json { temperature: Level, humidity: Level }
 
 pub Conditions is Shown {
   fn text(self) -> LogLine { "{@temperature} °C and {@humidity} %RH" }
+}
+
+// How far inside both ends of its ranges a test wants the setting.
+pub data Margin { temperature: Level, humidity: Level } where temperature >= 0.0 and humidity >= 0.0
+
+pub const no_margin = Margin { temperature: 0.0, humidity: 0.0 }
+
+pub Margin is Shown {
+  fn text(self) -> Text { "{@temperature},{@humidity}" }
+}
+
+pub Margin is FromText {
+  misfit = "must be T,H, with neither negative and at most one decimal, as in 0.5,3"
+
+  fn read(text: Str) -> Margin? {
+    (first, second) = text.cut(',')
+    temperature = try Level.read(first)
+    humidity = try Level.read(try second)
+    if temperature >= 0.0 and humidity >= 0.0 { Margin { temperature, humidity } } else { none }
+  }
 }
 
 // The conditions that a test accepts, or that several all do.
@@ -69,6 +95,26 @@ pub fn Tolerance.overlap(self, other: Tolerance) -> Tolerance? {
     temperature: try @temperature.overlap(other.temperature),
     humidity: try @humidity.overlap(other.humidity),
   }
+}
+
+// Returns the settings that are at least the margin inside both ranges, or none if there aren't
+// any.
+pub fn Tolerance.narrowed(self, margin: Margin) -> Tolerance? {
+  claim every setting: Conditions {
+    (result is some(inner) and inner.allows(setting)) == is_inside(setting, self, margin)
+  }
+
+  Tolerance {
+    temperature: try @temperature.narrowed(margin.temperature),
+    humidity: try @humidity.narrowed(margin.humidity),
+  }
+}
+
+pub spec fn is_inside(setting: Conditions, ranges: Tolerance, margin: Margin) -> Bool {
+  setting.temperature.units - ranges.temperature.low.units >= margin.temperature.units
+    and ranges.temperature.high.units - setting.temperature.units >= margin.temperature.units
+    and setting.humidity.units - ranges.humidity.low.units >= margin.humidity.units
+    and ranges.humidity.high.units - setting.humidity.units >= margin.humidity.units
 }
 
 // The setting that a test gets when nothing else has a say.

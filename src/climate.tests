@@ -33,3 +33,18 @@ test "each value stays where it was if it can, and otherwise goes to the middle"
   expect mild.choose(Conditions { temperature: 70.0, humidity: 41.0 })
     == Conditions { temperature: 22.5, humidity: 41.0 }
 }
+
+test "a margin is two values, and neither is negative or rounded" {
+  expect Margin.read("0.5,3") == Margin { temperature: 0.5, humidity: 3.0 }
+  expect Margin.read(each("", "1", "1,", ",1", "-1,0", "0,-0.1", "0.25,0", "1,2,3")) is none
+}
+
+test "a margin narrows both ends of both ranges, down to a single setting" {
+  mild = tolerance("20..25", "40..60")
+  expect mild.narrowed(Margin { temperature: 0.5, humidity: 3.0 })
+    == tolerance("20.5..24.5", "43..57")
+  expect mild.narrowed(Margin { temperature: 2.5, humidity: 10.0 }) == tolerance("22.5", "50")
+  excess = each<Level>(0.1, 900_000_000_000_000_000.0)
+  expect mild.narrowed(Margin { temperature: 2.5 + excess, humidity: 0.0 }) is none
+  expect mild.narrowed(Margin { temperature: 0.0, humidity: 10.0 + excess }) is none
+}

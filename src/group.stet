@@ -1,7 +1,7 @@
 // The tests that share the chamber at one setting, and when each of them may start.
 import json { Json }
 import time
-import ./climate { Conditions, Tolerance }
+import ./climate { Conditions, Margin, Tolerance }
 
 // A time, counted from when the machine started. All processes agree on it, and setting the date
 // doesn't move it.
@@ -15,11 +15,18 @@ pub type Ticket = Int
 pub data Test {
   ticket: Ticket,
   name: Text,
-  tolerance: Tolerance,
+  tolerance: Tolerance,  // the settings that it accepts
   settle: time.Seconds,
   duration: time.Seconds,
   arrived: Uptime,
+  narrowing: Narrowing? = none,
 } where settle >= 0s, duration > 0s
+
+// What a test's tolerance was made from, if it has a margin.
+pub data Narrowing { ranges: Tolerance, margin: Margin }
+
+// Its full ranges, with no margin taken off.
+pub fn Test.ranges(self) -> Tolerance { @narrowing?.ranges else @tolerance }
 
 pub data Member {
   test: Test,

@@ -1,10 +1,12 @@
 // The command line and the exit codes.
 import cli
+import error
 import io
 import sockets
 import ./boot { uptime }
-import ./climate { Range, Tolerance }
+import ./climate { Margin, Range, Tolerance, is_inside, no_margin }
 import ./commands { Commands }
+import ./group { Narrowing }
 import ./schedule { Schedule }
 import ./session { Request }
 import ./shared_folder { SharedFolder }
@@ -40,6 +42,7 @@ data Run {
   humidity: Humidities,       // the acceptable range, in percent relative humidity
   settle: SettlingTime,       // how long the chamber must have been set before the test starts
   duration: TestDuration,     // how long the test will take
+  margin: Margin?,            // how far inside both ranges the setting must be, in °C and %RH
   name: Text?,                // what to call the test, if not by its command
   record: cli.File?,          // where to write the test's record, if not in the folder's records/
 }
@@ -56,6 +59,7 @@ Run is cli.Cli {
   set as "--set PROGRAM"
   temperature as "--temperature LOW..HIGH"
   humidity as "--humidity LOW..HIGH"
+  margin as "--margin T,H"
 }
 
 type Temperatures = Range where it.low >= -273.1, "can't be below absolute zero"
@@ -66,11 +70,18 @@ type TestDuration = Duration where it > 0s, "must be more than 0s"
 // As with env and timeout, this stands apart from the codes that a test is likely to exit with.
 const own_failure: u8 = 125
 
+fn Run.ranges(self) -> Tolerance { Tolerance { temperature: @temperature, humidity: @humidity } }
+
 fn run(command: cli.Setting, arguments: cli.Rest, options: Run) -> u8 {
   // The test runs only within the ranges on its own command line.
   claim before Commands.run_test(_, setting, _, _) {
     options.temperature.low <= setting.temperature <= options.temperature.high
       and options.humidity.low <= setting.humidity <= options.humidity.high
+  }
+
+  // And the setting is at least its margin inside them.
+  claim before Commands.run_test(_, setting, _, _) {
+    is_inside(setting, options.ranges(), options.margin else no_margin)
   }
 
   // The schedule has just found that the settling time on its own command line is over.
@@ -80,8 +91,9 @@ fn run(command: cli.Setting, arguments: cli.Rest, options: Run) -> u8 {
 
   // Its place in the queue is decided by what it declared.
   claim before Schedule.enqueue(_, test) {
-    test.tolerance.temperature == options.temperature
-      and test.tolerance.humidity == options.humidity
+    test.ranges().temperature == options.temperature
+      and test.ranges().humidity == options.humidity
+      and test.tolerance == options.ranges().narrowed(options.margin else no_margin)
       and test.settle == options.settle
       and test.duration == options.duration
   }
@@ -95,11 +107,14 @@ fn run(command: cli.Setting, arguments: cli.Rest, options: Run) -> u8 {
     test_arguments: arguments.texts(),
   }
 
+  ranges = options.ranges()
+  margin = options.margin else no_margin
   request = Request {
     name: options.name else command.text(),
-    tolerance: Tolerance { temperature: options.temperature, humidity: options.humidity },
+    tolerance: ranges.narrowed(margin) else fail error.other("--margin leaves no setting"),
     settle: options.settle,
     duration: options.duration,
+    narrowing: if margin == no_margin { none } else { Narrowing { ranges, margin } },
   }
 
   commands.check()

@@ -131,10 +131,11 @@ fn submit(
   set: Str = "set",
   exit_code: Int = 0,
   humidity: Str = "40..60",
+  options: Str = "",
 ) -> HostProcess {
   process = start_command(
     "run --dir lab --set {set} --name {name} --temperature {range} --humidity {humidity} "
-      + "--record {name}.json --settle {settle}s --duration {duration}s "
+      + "--record {name}.json --settle {settle}s --duration {duration}s {options} "
       + "meter {name} {range} {settle} {duration + overrun} {exit_code}"
   )
 
@@ -182,6 +183,48 @@ test "a short latecomer overtakes an incompatible test, and a long one doesn't" 
     ])
     expect events()
       == "set 25.0, +a, +short, -short, -a, set 70.0, +hot, -hot, set 25.0, +long, -long"
+  })
+}
+
+test "tests whose ranges only touch run apart if one has a margin" with scenarios {
+  in_lab(() => {
+    (options, settings) =
+      each<(Str, Str)>(("", "25.0 50.0"), ("--margin 0.5,3", "22.5 50.0, 27.5 50.0"))
+    expect all_pass([submit("a", "20..25", 2, options: options), submit("b", "25..30", 2)])
+    expect set_log() == settings
+  })
+}
+
+test "the last group's setting is kept only if it's inside the margin" with scenarios {
+  in_lab(() => {
+    expect all_pass([submit("exact", "25", 1)])
+    (options, setting) = each<(Str, Str)>(("", "25.0"), ("--margin 0.5,3", "22.5"))
+    expect all_pass([submit("a", "20..25", 2, options: options)])
+    expect set_log() == "25.0 50.0, {setting} 50.0"
+  })
+}
+
+test "a latecomer doesn't join at a setting that's within its margin of an end" with scenarios {
+  in_lab(() => {
+    first = submit("first", "24.6", 10)
+    wait(7s)
+    late = submit("late", "20..25", 1, options: "--margin 0.5,0")
+    expect run_command("status --dir lab").stdout.contains("20.0..25.0")
+    expect all_pass([first, late]) and set_log() == "24.6 50.0, 22.5 50.0"
+  })
+}
+
+test "a margin may leave just one setting, and the record has it beside the full ranges"
+    with scenarios {
+  in_lab(() => {
+    expect all_pass([submit("a", "20..25", 2, options: "--margin 2.5,10")])
+    expect set_log() == "22.5 50.0"
+    record = record_of("a")
+    declared = record.at("declared")
+    expect declared.at("temperature").text() == "20.0..25.0"
+    expect declared.at("humidity").text() == "40.0..60.0"
+    expect declared.at("margin").at("temperature").float() == 2.5
+    expect declared.at("margin").at("humidity").float() == 10.0
   })
 }
 
@@ -541,4 +584,18 @@ test "a bad declaration is refused" with scenarios {
       expect result.exit_code == 125 and result.stderr.contains(mistake.message)
     }
   )
+}
+
+table BadOption   | options: Str     | message: Str {
+  wide_margin     | "--margin 2.6,0" | "leaves no setting"
+  negative_margin | "--margin -1,0"  | "--margin"
+}
+
+test "a bad option is refused on arrival, with no record" with scenarios {
+  in_lab(() => {
+    bad = each(BadOption.all)
+    process = submit("a", "20..25", 2, options: bad.options)
+    expect process.exit_code() == 125 and process.stderr().contains(bad.message)
+    expect read_file("a.json") is none and set_log() == ""
+  })
 }

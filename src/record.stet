@@ -1,7 +1,7 @@
 // What a test is told about its visit: its conditions, its companions and its wait.
 import json { Json }
 import time { Seconds }
-import ./climate { Conditions, Range }
+import ./climate { Conditions, Level, Range }
 import ./commands { Ending }
 import ./group { Companion, Group, Test, Ticket, Uptime }
 
@@ -12,9 +12,13 @@ pub type Status =
   | interrupted  // because this program was asked to stop
   | not_run
 
+// A Margin would be written as one text, and not as two numbers.
+data DeclaredMargin { temperature: Level, humidity: Level }
+
 data Declared {
   temperature: Range,
   humidity: Range,
+  margin: DeclaredMargin?,
   settle_seconds: Seconds,
   duration_seconds: Seconds,
 }
@@ -43,8 +47,12 @@ Record is Json
 
 pub fn Record.new(test: Test, date: Moment) -> Record {
   declared = Declared {
-    temperature: test.tolerance.temperature,
-    humidity: test.tolerance.humidity,
+    temperature: test.ranges().temperature,
+    humidity: test.ranges().humidity,
+    margin: test.narrowing.map(it => DeclaredMargin {
+      temperature: it.margin.temperature,
+      humidity: it.margin.humidity,
+    }),
     settle_seconds: test.settle,
     duration_seconds: test.duration,
   }

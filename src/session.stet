@@ -6,13 +6,19 @@ import tasks
 import ./boot { uptime }
 import ./climate { Conditions, Tolerance }
 import ./commands { Commands, Ending, Outcome, Trouble }
-import ./group { Group, Step, Test }
+import ./group { Group, Narrowing, Step, Test }
 import ./record { Record }
 import ./schedule { Schedule }
 import ./shared_folder { Place, SharedFolder }
 
 // What a script declares about its test.
-pub data Request { name: Text, tolerance: Tolerance, settle: Duration, duration: Duration }
+pub data Request {
+  name: Text,
+  tolerance: Tolerance,
+  settle: Duration,
+  duration: Duration,
+  narrowing: Narrowing?,
+}
 
 // Nothing announces that a lock has been released, so a waiting test keeps looking. Each look tries
 // every test's lock, so a crowd looks less often, or it would keep the folder locked all the time.
@@ -32,10 +38,18 @@ pub fn run(dir: Path, record_file: Path?, request: Request, take commands: Comma
   // No command's processes are stopped without a word in the record.
   claim after Exec.killed_leftovers(_) returned true { Record.note_problem called }
 
-  Request { name, tolerance, settle, duration } = request
+  Request { name, tolerance, settle, duration, narrowing } = request
   folder = SharedFolder.open(dir)
-  place =
-    folder.join((ticket, arrived) => Test { ticket, name, tolerance, settle, duration, arrived })
+  place = folder.join((ticket, arrived) => Test {
+    ticket,
+    name,
+    tolerance,
+    settle,
+    duration,
+    arrived,
+    narrowing,
+  })
+
   record = Record.new(place.test, Clock.now())
   record_path: Path = record_file else "{dir}/records/{record.file_name()}"
   records_folder: Path? = if record_file is none { "{dir}/records" } else { none }

@@ -48,8 +48,8 @@ fn row(test: Test, state: Str) -> List<Text> {
   [
     "{test.ticket}",
     test.name,
-    "{test.tolerance.temperature}",
-    "{test.tolerance.humidity}",
+    "{test.ranges().temperature}",
+    "{test.ranges().humidity}",
     clock_time(test.duration),
     state,
   ]
