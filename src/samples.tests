@@ -1,6 +1,7 @@
 // Short ways to write the values that tests need.
 import ./climate { Range, Tolerance }
-import ./group { Test, Ticket }
+import ./group { Test, Ticket, Uptime }
+import ./readings { Air, Reading }
 
 pub fn range(text: Str) -> Range { Range.read(text) else panic("that's a range") }
 
@@ -17,4 +18,9 @@ pub fn sample_test(ticket: Ticket, temperature: Str, settle: Duration, duration:
     duration,
     arrived: 0s,
   }
+}
+
+// From a probe that took no time.
+pub fn reading(line: Str, at: Uptime) -> Reading {
+  Reading { air: Air.parse(line) else panic("that's a reading"), began: at, at }
 }
