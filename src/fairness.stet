@@ -17,14 +17,18 @@ pub proof fn neighbors_give_order(tests: [Test]) {
 }
 
 // When a test that joined the group now would end by its declaration, counted from when the chamber
-// is set. It can start neither before now nor before it has settled.
+// is set. It can start neither before now nor before it has settled. With a probe, it settles from
+// the start of its series, or from now if it has none.
 pub spec fn declared_end(group: Group, test: Test, now: Uptime) -> Duration {
-  earliest_start = if group.phase is :set(at) and now - at > test.settle {
-    now - at
+  :set(at) = group.phase else return test.settle + test.duration
+  settled = if test.probing is some(probing) {
+    series_start = group.history.series_start(test.ranges(), probing.interval * 3, now)
+    (series_start else now) - at + test.settle
   } else {
     test.settle
   }
 
+  earliest_start = if now - at > settled { now - at } else { settled }
   earliest_start + test.duration
 }
 

@@ -2,6 +2,8 @@
 import json { Json }
 import time
 import ./climate { Conditions, Margin, Tolerance }
+import ./fairness { declared_end }
+import ./readings { History, Reading, no_readings }
 
 // A time, counted from when the machine started. All processes agree on it, and setting the date
 // doesn't move it.
@@ -20,10 +22,22 @@ pub data Test {
   duration: time.Seconds,
   arrived: Uptime,
   narrowing: Narrowing? = none,
+  probing: Probing? = none,
 } where settle >= 0s, duration > 0s
 
 // What a test's tolerance was made from, if it has a margin.
 pub data Narrowing { ranges: Tolerance, margin: Margin }
+
+// How a test with a probe uses it.
+pub data Probing { interval: time.Seconds, patience: time.Seconds }
+  where interval >= 1s, patience >= 0s
+
+// Going without a reading for longer than this is a break.
+pub fn Probing.max_gap(self) -> Duration { @interval * 3 }
+
+// A test may start on a companion's reading for this long, so that they needn't queue for the
+// sensor.
+const fresh_time = 1s
 
 // Its full ranges, with no margin taken off.
 pub fn Test.ranges(self) -> Tolerance { @narrowing?.ranges else @tolerance }
@@ -35,7 +49,11 @@ pub data Member {
   // there lets tests be compared before anyone knows how long the set command will take.
   due: time.Seconds,
   started: Uptime? = none,
+  series_span: time.Seconds? = none,  // at its start, if it has a probe
 }
+
+// Like `due`, this is counted from when the chamber is set, and never moves.
+pub fn Member.due_to_start(self) -> Duration { @due - @test.duration }
 
 pub data Companion is Json { ticket: Ticket, name: Text }
 
@@ -52,7 +70,9 @@ pub type Phase =
 pub type Step =
   | wait
   | set_chamber(Conditions)
+  | await_readings(patience_left: Duration)
   | start(Conditions)
+  | out_of_patience(latest: Reading?)
   | give_up  // It has lost its place, and its turn will never come.
 
 pub type Group {
@@ -62,6 +82,7 @@ pub type Group {
   pub readonly members: List<Member> = [],
   // The former members that were companions of a present one.
   departures: List<Departure> = [],
+  pub readonly history: History = no_readings,
 }
   // The setting lies within every member's ranges.
   claim every member in @members { member.test.tolerance.allows(@setting) }
@@ -100,10 +121,17 @@ pub fn Group.companions(self, member: Member) -> List<Companion> {
   companions
 }
 
-// When the test would be due if it joined now. The chamber has been settling for it too.
+// When the test's series began, if it has one. It needn't be a member.
+pub fn Group.series_start(self, test: Test, now: Uptime) -> Uptime? {
+  @history.series_start(test.ranges(), (try test.probing).max_gap(), now)
+}
+
+// When the test would be due if it joined now. The chamber has been settling for it too, but with a
+// probe, only its series counts.
 pub fn Group.due_for(self, test: Test, now: Uptime) -> Duration {
-  settled_for = if @phase is :set(at) { now - at } else { 0s }
-  max(settled_for, test.settle) + test.duration
+  :set(at) = @phase else return test.settle + test.duration
+  settling_from = if test.probing is none { at } else { @series_start(test, now) else now }
+  max(now - at, settling_from - at + test.settle) + test.duration
 }
 
 // Whether the test could join now without making the group last any longer.
@@ -116,22 +144,57 @@ pub fn Group.admit(edit self, take test: Test, now: Uptime) {
   proved require test.tolerance.allows(@setting)
 
   // It's due its declared duration after the earliest time that it could start.
-  spec age = if (old @phase) is :set(at) { now - at } else { 0s }
   claim @members.last() is some(member)
     and member.test == old test
-    and member.due == max(age + member.test.duration, member.test.settle + member.test.duration)
+    and member.due == declared_end(old self, old test, now)
+  claim @history == old @history
 
   due = @due_for(test, now)
   @members.push(Member { test, admitted: now, due })
 }
 
+// Rule 11 of NOTES.md: the latest reading is fresh, and ends a series that spans the test's
+// settling time.
+pub spec fn has_settled(group: Group, member: Member, now: Uptime) -> Bool {
+  member.test.probing is some(probing)
+    and group.history.latest is some(latest)
+    and latest.began >= member.admitted
+    and now - latest.at <= 1s
+    and group.history.series_start(member.test.ranges(), probing.interval * 3, now) is some(start)
+    and latest.at - start >= member.test.settle
+}
+
+pub spec fn is_out_of_patience(group: Group, member: Member, now: Uptime) -> Bool {
+  member.test.probing is some(probing)
+    and group.phase is :set(at)
+    and now - at - (member.due - member.test.duration) >= probing.patience
+}
+
+// Whether the test is a member, and it's time for it to start.
+pub spec fn may_start(group: Group, test: Test, now: Uptime) -> Bool {
+  group.phase is :set(at)
+    and group.member(test) is some(member)
+    and now - at >= test.settle
+    and (test.probing is none
+      or (has_settled(group, member, now) and not is_out_of_patience(group, member, now)))
+}
+
+// The span of the member's series, if that's enough to start on now.
+fn Group.settled_span(self, member: Member, now: Uptime) -> Duration? {
+  latest = try @history.latest
+  span = latest.at - try @series_start(member.test, now)
+  is_fresh = latest.began >= member.admitted and now - latest.at <= fresh_time
+  if is_fresh and span >= member.test.settle { span } else { none }
+}
+
 // Decides what a member does next, and notes that it's doing so.
 pub fn Group.next_step(edit self, test: Test, now: Uptime) -> Step {
-  // A test is told to start exactly when the chamber has been set for its settling time.
-  claim (result is :start(_))
-    == (old @phase is :set(at)
-      and (old @members).any(member => member.test == test)
-      and now - at >= test.settle)
+  // A test is told to start exactly when the chamber has been set for its settling time, and with a
+  // probe, when the readings bear that out in time.
+  claim (result is :start(_)) == may_start(old self, test, now)
+  claim (result is :out_of_patience(_))
+    == ((old self).member(test) is some(member) and is_out_of_patience(old self, member, now))
+  claim @history == old @history
   claim if result is :start(setting) {
     setting == @setting and @member(test) is not none and test.tolerance.allows(setting)
   }
@@ -141,7 +204,7 @@ pub fn Group.next_step(edit self, test: Test, now: Uptime) -> Step {
     member == (old @members)[i]
       or (result is :start(_)
         and member.test == test
-        and member == Member { ..(old @members)[i], started: now })
+        and member == Member { ..(old @members)[i], started: now, series_span: member.series_span })
   }
 
   claim if result is :start(_) { @member(test)?.started == now }
@@ -162,7 +225,19 @@ pub fn Group.next_step(edit self, test: Test, now: Uptime) -> Step {
     }
     :changing(_) => :wait
     :set(at) => {
-      if now - at < test.settle { return :wait }
+      if test.probing is some(probing) {
+        overdue = now - at - @members[index].due_to_start()
+        if overdue >= probing.patience { return :out_of_patience(@history.latest) }
+        span = @settled_span(@members[index], now)
+        if span is none or now - at < test.settle {
+          return :await_readings(probing.patience - overdue)
+        }
+
+        @members[index].series_span = span
+      } else if now - at < test.settle {
+        return :wait
+      }
+
       @members[index].started = now
       :start(@setting)
     }
@@ -177,6 +252,16 @@ pub fn Group.confirm_setting(edit self, test: Test, now: Uptime) {
   claim @members == old @members
 
   if @phase == :changing(test.ticket) and @member(test) is not none { @phase = :set(now) }
+}
+
+// A reading counts for everyone, if a member took it once the chamber was set. One that's handed in
+// again, after a turn that seemed to fail, counts once.
+pub fn Group.note_reading(edit self, taker: Test, reading: Reading) {
+  if @phase is not :set(_) or @member(taker) is none or @history.latest?.began == reading.began {
+    return
+  }
+
+  @history.add(reading)
 }
 
 // If the test was setting the chamber, nobody knows how far it got, so another member starts over.

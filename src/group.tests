@@ -1,4 +1,4 @@
-import ./samples { sample_test }
+import ./samples { reading, sample_test, with_probe }
 
 const mild = Conditions { temperature: 23.0, humidity: 50.0 }
 
@@ -125,4 +125,67 @@ test "companions are exactly those who were ever in the group together" (moves: 
       expect group.companion_tickets(ticket) == everyone.filter(other => met.has((ticket, other)))
     }
   }
+}
+
+const prober = with_probe(sample_test(3, "20..25", settle: 2m, duration: 1h), patience: 10m)
+
+// The chamber is set at time 0, and the readings come a minute apart from then on.
+fn probed(lines: [Str]) -> Group {
+  var group = pair_set_at(0s)
+  group.admit(prober, 0s)
+  for at, line in lines { group.note_reading(prober, reading(line, 1m * at)) }
+  group
+}
+
+test "a test with a probe starts once its series spans its settling time, on a fresh reading" {
+  var group = probed(["22 50", "31 50", "22 50", "22 50"])
+  expect group.next_step(prober, 4m) == :await_readings(8m)
+  group.note_reading(prober, reading("25 60", 5m))
+  expect group.next_step(prober, 5m + 1s + 1us) is :await_readings(_)
+  expect group.next_step(prober, 5m + 1s) == :start(mild)
+  expect group.member(prober)?.series_span == 3m
+}
+
+test "a test without a probe takes no notice of readings" {
+  var group = probed(List.filled(11, "31 50"))
+  expect group.next_step(first, 10m) == :start(mild) and group.member(first)?.series_span is none
+}
+
+test "a latecomer doesn't start on a reading that was begun before it joined" {
+  var group = probed(["22 50", "22 50"])
+  late = Test { ..prober, ticket: 4 }
+  group.admit(late, 2m)
+  group.note_reading(prober, Reading { ..reading("22 50", 2m + 1s), began: 2m - 1us })
+  expect group.next_step(late, 2m + 1s) is :await_readings(_)
+  group.note_reading(prober, reading("22 50", 2m + 2s))
+  expect group.next_step(late, 2m + 2s) == :start(mild)
+}
+
+test "a reading doesn't count before the chamber is set, or from a stranger" {
+  var group = pair()
+  group.note_reading(first, reading("22 50", 0s))
+  expect group.history.latest is none
+  group = pair_set_at(0s)
+  group.note_reading(prober, reading("22 50", 0s))
+  expect group.history.latest is none
+}
+
+test "patience counts from when a test was first due to start, however that's put back" {
+  var group = probed(List.filled(10, "31 50") + ["22 50", "22 50"])
+  expect group.next_step(prober, 12m - 1us) == :await_readings(1us)
+  expect group.next_step(prober, 12m) == :out_of_patience(reading("22 50", 11m))
+  expect group.member(prober)?.due == 62m
+}
+
+test "a latecomer with a probe is credited with just its own series" {
+  group = probed(["22 50", "27 50", "22 50", "22 50"])
+  late = sample_test(4, "20..25", settle: 10m, duration: 1h)
+  expect group.due_for(late, 4m) == 70m
+  expect group.due_for(with_probe(late), 4m) == 72m
+  expect group.due_for(with_probe(Test { ..late, settle: 1m }), 4m) == 64m
+  expect group.due_for(with_probe(sample_test(4, "20..27", 10m, 1h)), 4m) == 70m
+
+  // A minute between readings is a break for this one, and four minutes is for any of them.
+  expect group.due_for(with_probe(late, interval: 10s), 3m + 1s) == 73m
+  expect group.due_for(with_probe(late), 7m) == 77m
 }

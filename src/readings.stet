@@ -11,7 +11,7 @@ pub type FineLevel = Decimal(3)
 pub data Air is Json { temperature: FineLevel, humidity: FineLevel }
 
 pub Air is Shown {
-  fn text(self) -> Text {
+  fn text(self) -> LogLine {
     temperature = @temperature.text().without_trailing_zeros()
     "{temperature} °C and {@humidity.text().without_trailing_zeros()} %RH"
   }

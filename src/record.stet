@@ -75,7 +75,7 @@ pub fn Record.note_start(edit self, test: Test, group: Group, date: Moment) {
     and member.started is some(started)
     and group.phase is :set(at)
     and @waited_seconds == started - test.arrived
-    and @settled_seconds == started - at
+    and @settled_seconds == (member.series_span else (started - at))
     and @companions == group.companions(member)
 
   member = group.member(test) else panic("a test that starts is a member")
@@ -86,7 +86,7 @@ pub fn Record.note_start(edit self, test: Test, group: Group, date: Moment) {
   @waited_seconds = started - member.test.arrived
   @group = group.number
   @conditions = group.setting
-  @settled_seconds = started - set_at
+  @settled_seconds = member.series_span else (started - set_at)
   @companions = group.companions(member)
   @started = date
 }

@@ -1,6 +1,6 @@
 // Short ways to write the values that tests need.
 import ./climate { Range, Tolerance }
-import ./group { Test, Ticket, Uptime }
+import ./group { Probing, Test, Ticket, Uptime }
 import ./readings { Air, Reading }
 
 pub fn range(text: Str) -> Range { Range.read(text) else panic("that's a range") }
@@ -23,4 +23,8 @@ pub fn sample_test(ticket: Ticket, temperature: Str, settle: Duration, duration:
 // From a probe that took no time.
 pub fn reading(line: Str, at: Uptime) -> Reading {
   Reading { air: Air.parse(line) else panic("that's a reading"), began: at, at }
+}
+
+pub fn with_probe(test: Test, interval: Duration = 1m, patience: Duration = 2h) -> Test {
+  Test { ..test, probing: Probing { interval, patience } }
 }

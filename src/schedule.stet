@@ -6,7 +6,8 @@ import ./fairness {
   all_accept, declared_end, delays_nobody, in_arrival_order, is_new_group, is_split,
   leaves_nobody_needlessly, may_join, neighbors_give_order, tests_of, time_needed, took_latecomers,
 }
-import ./group { Group, Member, Step, Test, Ticket, Uptime }
+import ./group { Group, Member, Step, Test, Ticket, Uptime, may_start }
+import ./readings { Reading }
 
 // A group's setting is fixed when it forms. So a test that finds the chamber empty gives others
 // that were launched with it this long to arrive, which is nothing beside a change of conditions.
@@ -181,12 +182,7 @@ pub fn Schedule.next_step(edit self, test: Test, now: Uptime) -> Step {
       and now - at >= test.settle
   }
 
-  claim if old @group is some(group)
-      and group.phase is :set(at)
-      and group.member(test) is not none
-      and now - at >= test.settle {
-    result is :start(_)
-  }
+  claim (result is :start(_)) == (old @group is some(group) and may_start(group, test, now))
 
   claim if result is :set_chamber(setting) {
     test.tolerance.allows(setting) and every member in @members() {
@@ -203,7 +199,11 @@ pub fn Schedule.next_step(edit self, test: Test, now: Uptime) -> Step {
   claim @returned == old @returned
   claim @waiting == old @waiting and @members().size == (old self).members().size
   claim every at, member in @members() {
-    member == Member { ..(old self).members()[at], started: member.started }
+    member == Member {
+      ..(old self).members()[at],
+      started: member.started,
+      series_span: member.series_span,
+    }
   }
 
   // Only `confirm_setting` starts the settling.
@@ -236,6 +236,14 @@ pub fn Schedule.confirm_setting(edit self, test: Test, now: Uptime) {
   claim @returned == old @returned
 
   if edit @group is some(group) { group.confirm_setting(test, now) }
+}
+
+pub fn Schedule.note_reading(edit self, taker: Test, reading: Reading) {
+  // Nobody's place or due time changes, even if the reading puts their start back.
+  claim @waiting == old @waiting and @returned == old @returned
+  claim @group?.phase == (old @group)?.phase and @members() == (old self).members()
+
+  if edit @group is some(group) { group.note_reading(taker, reading) }
 }
 
 // Takes a new group's tests out of the queue, and returns them with the conditions that they all

@@ -319,6 +319,7 @@ fn Lab.play_minute(edit self, now: Uptime) {
     match @schedule.next_step(test, now) {
       :wait => {}
       :give_up => panic("no test loses its place")
+      :await_readings(_) | :out_of_patience(_) => panic("these tests have no probes")
       :set_chamber(setting) => {
         expect @ends.is_empty() and @setter is none
         (@setting, @set_at, @setter) = (setting, now + 2m, test)

@@ -7,6 +7,7 @@ import ./boot { uptime }
 import ./climate { Conditions, Tolerance }
 import ./commands { Commands, Ending, Outcome, Trouble }
 import ./group { Group, Narrowing, Step, Test }
+import ./readings { Reading }
 import ./record { Record }
 import ./schedule { Schedule }
 import ./shared_folder { Place, SharedFolder }
@@ -134,14 +135,20 @@ fn Session.wait_for_start(self) -> Conditions {
   loop {
     (step, test_count) = @next_step()
     match step {
-      :wait => if tasks.sleep(poll_interval(test_count)) is not :woke {
+      :wait | :await_readings(_) => if tasks.sleep(poll_interval(test_count)) is not :woke {
         fail error.other("interrupted while waiting")
       }
       :set_chamber(setting) => @set_chamber(setting)
       :start(setting) => return setting
+      :out_of_patience(latest) => fail error.other(unsettled(latest))
       :give_up => fail error.other("the schedule no longer has this test. Was its folder emptied?")
     }
   }
+}
+
+fn unsettled(latest: Reading?) -> LogLine {
+  reading = latest else return "it ran out of patience, with no reading"
+  "it ran out of patience before the readings had settled. The latest was {reading.air}"
 }
 
 // A failure only ends this test if it can't be put down to the other tests' ranges.
