@@ -3,6 +3,7 @@
 //     ./             Whoever reads or changes the schedule holds this folder's lock.
 //     schedule.json  The group and the queue.
 //     tickets/N      Test N holds this file's lock, and keeps its command's footprint in it.
+//     probes/N       The same for its probe, while it has the sensor.
 //
 // There's just one way to leave the schedule, which is to let go of the ticket's lock and leave no
 // command running. Both are the kernel's word, so a crash is no special case, and no lock is ever
@@ -17,6 +18,7 @@ import ./schedule { Schedule }
 
 const schedule_file = "schedule.json"
 const tickets_folder = "tickets"
+const probes_folder = "probes"
 
 pub type SharedFolder { path: Path, folder: io.Folder, boot_id: Text }
 
@@ -79,6 +81,27 @@ pub fn SharedFolder.take_turn<T: Owned, E>(
   result
 }
 
+// Gives the sensor to a member, unless it's in use. Call it during a turn. The member has it until
+// every copy of the result is closed, and its probe has gone.
+pub fn SharedFolder.take_sensor(self, ticket: Ticket, now: Uptime) -> io.File? {
+  // It's only given out if every earlier probe has just been found to have gone.
+  claim if succeeds and result is not none {
+    SharedFolder.is_in_use never returned true
+      and SharedFolder.is_in_use never failed
+      and io.File.lock(_, _, false) returned _
+  }
+
+  @folder.make_folders(probes_folder, durable: false)
+  for name in @folder.list_names(probes_folder) {
+    if @is_in_use(@folder.open("{probes_folder}/{name}"), now, wait: 0s) { return none }
+    @folder.remove("{probes_folder}/{name}", durable: false)
+  }
+
+  lock = @folder.open_to_write(probe_file(ticket), durable: false)
+  lock.lock(wait: 0s)
+  lock
+}
+
 // Returns the schedule without the tests that have gone, and the time. It changes nothing.
 pub fn look(path: Path) -> (Schedule, Uptime) {
   claim before SharedFolder.load(_) { io.Folder.lock returned _ }
@@ -94,6 +117,7 @@ pub fn look(path: Path) -> (Schedule, Uptime) {
 }
 
 fn ticket_file(ticket: Ticket) -> Text { "{tickets_folder}/{ticket}" }
+fn probe_file(ticket: Ticket) -> Text { "{probes_folder}/{ticket}" }
 
 fn SharedFolder.load(self) -> Saved {
   saved = @folder.read(schedule_file) catch io.Error { reason: :missing, .. } {
@@ -148,13 +172,25 @@ fn SharedFolder.check_same_boot(self, saved_boot_id: Str, live: Schedule) {
   }
 }
 
+// A probe keeps its test's place, so no set command can run beside it.
 fn SharedFolder.is_held(self, ticket: Ticket, now: Uptime, wait: Duration) -> Bool {
+  claim if succeeds and not result {
+    SharedFolder.is_in_use returned false
+      and SharedFolder.is_in_use never returned true
+      and SharedFolder.is_in_use never failed
+  }
+
+  if @is_in_use(@folder.open(ticket_file(ticket)), now, wait) { return true }
+  probe = @folder.open(probe_file(ticket)) catch io.Error { reason: :missing, .. } { return false }
+  @is_in_use(probe, now, wait)
+}
+
+fn SharedFolder.is_in_use(self, file: io.File, now: Uptime, wait: Duration) -> Bool {
   // A lock counts as free only if it could be taken, and not because the attempt went wrong.
   claim if succeeds and not result { io.File.lock returned _ }
   claim if succeeds and not result { footprint.has_remains returned false }
   claim before footprint.has_remains(_, _) { io.File.lock returned _ }
 
-  file = @folder.open(ticket_file(ticket))
   file.lock(wait, shared: true) catch io.Error { reason: :busy, .. } { return true }
   footprint.has_remains(file, now)
 }

@@ -1,6 +1,7 @@
 import system { FakeDisk }
 import tasks
 import unix { FakeProcess }
+import ./footprint { Footprint }
 import ./samples { sample_test }
 
 const boot_id_file = "/proc/sys/kernel/random/boot_id"
@@ -30,6 +31,34 @@ test "a test keeps its place until it lets go of its lock" {
 
   _ = take cold
   expect shared.members() == [2] and io.list_names("lab/tickets") == ["2"]
+}
+
+fn SharedFolder.sensor_for(self, place: Place) -> io.File? {
+  @take_turn((edit _, now) => @take_sensor(place.test.ticket, now))
+}
+
+test "one test at a time has the sensor, and it leaves just one file behind" {
+  shared = SharedFolder.open("lab")
+  places = [shared.join_at("20"), shared.join_at("20")]
+  sensor = shared.sensor_for(places[0])
+  expect sensor is not none and places.all(place => shared.sensor_for(place) is none)
+
+  _ = take sensor
+  expect shared.sensor_for(places[1]) is not none and io.list_names("lab/probes") == ["2"]
+}
+
+test "a probe that outlives its test keeps the sensor and the place, by its lock or its footprint" {
+  shared = SharedFolder.open("lab")
+  killed = shared.join_at("20")
+  other = shared.join_at("20")
+  var sensor = shared.sensor_for(killed)
+  _ = take killed
+  if each(false, true) { _ = Footprint.begin(sensor.take() else panic("it was free")) }
+  expect shared.members() == [1, 2] and shared.sensor_for(other) is none
+
+  _ = take sensor
+  _ = tasks.sleep(15s)
+  expect shared.members() == [2] and shared.sensor_for(other) is not none
 }
 
 test "a test whose place couldn't be saved leaves nothing in the way" {
