@@ -1,7 +1,9 @@
-// Runs the set command and the test's own command, so that neither can outlive the test's place.
+// Runs the set command, the probe and the test's own command, so that none can outlive the test's
+// place.
 import error
 import exec
 import io
+import net { Net }
 import system
 import tasks
 import unix { Terminal }
@@ -9,8 +11,15 @@ import ./climate { Conditions }
 import ./descriptors
 import ./first_line
 import ./footprint { Footprint }
+import ./readings { Air }
+import ./shared_folder { Sensor }
 
-pub data Commands { set_program: Setting, test_program: Setting, test_arguments: List<Text> }
+pub data Commands {
+  set_program: Setting,
+  probe_program: Setting?,
+  test_program: Setting,
+  test_arguments: List<Text>,
+}
 
 // How a command ended.
 pub type Ending = exited(Int) | killed(by_signal: Int)
@@ -37,15 +46,26 @@ pub data Outcome { ending: Ending, trouble: Trouble? }
 const linger = 2s
 const grace = 10s
 
+// Then a probe gets SIGTERM. Others may be waiting for the sensor, so SIGKILL soon follows.
+pub const probe_time_limit = 10s
+const probe_grace = 1s
+
+// Output that's this long isn't a line of two numbers.
+const max_probe_output = 4096
+
 // Finds a command that can't start now, and not after hours in the queue.
 pub fn Commands.check(self) {
-  for program in [@set_program, @test_program] {
-    exec.check_exists(exec.any_program(program)) catch e {
-      fail error.other("can't run {program}: {e}")
-    }
+  check_program(@set_program)
+  check_program(@test_program)
+  if @probe_program is some(program) { check_program(program) }
+}
 
-    if script_fault(program) is some(fault) { fail error.other("can't run {program}: {fault}") }
+fn check_program(program: Setting) {
+  exec.check_exists(exec.any_program(program)) catch e {
+    fail error.other("can't run {program}: {e}")
   }
+
+  if script_fault(program) is some(fault) { fail error.other("can't run {program}: {fault}") }
 }
 
 // A file that can't be read or judged is left to its turn, since it may well run.
@@ -117,10 +137,66 @@ pub fn Commands.run_test(self, setting: Conditions, record: Str, place_lock: io.
   run(@test_program, @test_arguments, options, place_lock)
 }
 
+// Fails if there's no reading.
+pub fn Commands.probe(self, sensor: Sensor) -> Air {
+  claim before launch(_, _, _, lock) { identical(lock, sensor.lock) }
+  claim before read_output(_) { Footprint.follow returned _ }
+
+  program = @probe_program else panic("only a test with a probe takes the sensor")
+  options = exec.Start { output: :pipe }
+  (child, footprint) = tasks.uncanceled(forever, () => launch(program, [], options, sensor.lock))
+  (output, ending) =
+    tasks.limit_waits(probe_time_limit, () => (read_output(child), exec.wait_for_end(child)))
+  if ending is :timed_out { _ = exec.stop(child, :term, probe_grace) }
+  erase(footprint, sensor.lock)
+  match ending {
+    :exited(0) => {}
+    :exited(code) => fail error.other("the probe {Ending.exited(code)}")
+    :killed(signal) => fail error.other("the probe {Ending.killed(signal)}")
+    :timed_out if tasks.is_canceled() => fail error.other("the probe was stopped early")
+    :timed_out => fail error.other("the probe had to be stopped after {probe_time_limit}")
+    :gone => panic("a child is collected only once")
+  }
+
+  printed = output else fail error.other("the probe's output is too long, or was cut short")
+  Air.parse(printed) else fail error.other(
+    "the probe printed {printed.utf8_lossy().trim()}, and not one line such as 23.47 51.2"
+  )
+}
+
+// Returns none unless it gets to the end.
+fn read_output(child: exec.Child) -> List<u8>? {
+  stream = try Exec.stream(child, :output)
+  var output = List<u8>()
+  while output.size < max_probe_output {
+    match Net.read(stream, edit output, max_probe_output) {
+      :ok(_) => {}
+      :closed => return output
+      :timed_out | :canceled | :malformed => break
+    }
+  }
+
+  none
+}
+
 fn run(program: Setting, arguments: [Text], options: exec.Start, lock: io.File) -> Outcome {
-  // The ticket's file says so before a command starts, and names its group before it's left to run.
-  claim before start(_, _, _, _) { Footprint.begin returned _ }
   claim before wait_for(_) { Footprint.follow returned _ }
+
+  (child, footprint) = launch(program, arguments, options, lock)
+  outcome = wait_for(child)
+  erase(footprint, lock)
+  outcome
+}
+
+fn launch(
+  program: Setting,
+  arguments: [Text],
+  options: exec.Start,
+  lock: io.File,
+) -> (exec.Child, Footprint) {
+  // The lock's file says so before a command starts, and names its group before it's left to run.
+  claim before start(_, _, _, _) { Footprint.begin returned _ }
+  claim if succeeds { Footprint.follow returned _ }
 
   var footprint = Footprint.begin(lock)
   child = start(program, arguments, options, lock) catch e {
@@ -129,9 +205,7 @@ fn run(program: Setting, arguments: [Text], options: exec.Start, lock: io.File) 
   }
 
   tasks.uncanceled(forever, () => footprint.follow(Exec.pid(child), lock))
-  outcome = wait_for(child)
-  erase(footprint, lock)
-  outcome
+  (child, footprint)
 }
 
 // A footprint that stays is checked by the next test, so this isn't worth losing a result for.

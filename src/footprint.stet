@@ -1,6 +1,6 @@
 // How to find a command's processes once nobody holds its ticket's lock for them, as after SIGKILL
 // to both this program and its helper, or to this program if the command had no room for the lock.
-// It's kept in the ticket's file while the command runs.
+// It's kept in the ticket's file while the command runs. A probe has a lock file of its own.
 import error
 import io
 import json { Json }

@@ -6,7 +6,7 @@ import sockets
 import ./boot { uptime }
 import ./climate { Margin, Range, Tolerance, is_inside, no_margin }
 import ./commands { Commands }
-import ./group { Narrowing }
+import ./group { Narrowing, Probing }
 import ./schedule { Schedule }
 import ./session { Request }
 import ./shared_folder { SharedFolder }
@@ -43,9 +43,14 @@ data Run {
   settle: SettlingTime,       // how long the chamber must have been set before the test starts
   duration: TestDuration,     // how long the test will take
   margin: Margin?,            // how far inside both ranges the setting must be, in °C and %RH
+  probe: cli.Setting?,        // reads the sensor: it prints °C and %RH, such as 23.47 51.2
+  interval: Interval?,        // how often to take a reading, if not every 1m
+  patience: Patience?,        // how long past its due time to wait for good readings, if not 2h
   name: Text?,                // what to call the test, if not by its command
   record: cli.File?,          // where to write the test's record, if not in the folder's records/
 }
+  where probe is not none or (interval is none and patience is none),
+    "--every and --patience need --probe"
 
 data Status {
   dir: cli.File,  // the folder that all of this chamber's tests share
@@ -60,17 +65,26 @@ Run is cli.Cli {
   temperature as "--temperature LOW..HIGH"
   humidity as "--humidity LOW..HIGH"
   margin as "--margin T,H"
+  probe as "--probe PROGRAM"
+  interval as "--every"
 }
 
 type Temperatures = Range where it.low >= -273.1, "can't be below absolute zero"
 type Humidities = Range where it.low >= 0.0 and it.high <= 100.0, "must be within 0..100"
 type SettlingTime = Duration where it >= 0s, "can't be negative"
 type TestDuration = Duration where it > 0s, "must be more than 0s"
+type Interval = Duration where it >= 1s, "must be at least 1s"
+type Patience = Duration where it >= 0s, "can't be negative"
 
 // As with env and timeout, this stands apart from the codes that a test is likely to exit with.
 const own_failure: u8 = 125
 
 fn Run.ranges(self) -> Tolerance { Tolerance { temperature: @temperature, humidity: @humidity } }
+
+fn Run.probing(self) -> Probing? {
+  if @probe is none { return none }
+  Probing { interval: @interval else 1m, patience: @patience else 2h }
+}
 
 fn run(command: cli.Setting, arguments: cli.Rest, options: Run) -> u8 {
   // The test runs only within the ranges on its own command line.
@@ -86,7 +100,10 @@ fn run(command: cli.Setting, arguments: cli.Rest, options: Run) -> u8 {
 
   // The schedule has just found that the settling time on its own command line is over.
   claim before Commands.run_test(_, _, _, _) {
-    last Schedule.next_step(_, test, _) returned :start(_) and test.settle == options.settle
+    last Schedule.next_step(_, test, _) returned :start(_)
+      and test.settle == options.settle
+      and test.ranges() == options.ranges()
+      and test.probing == options.probing()
   }
 
   // Its place in the queue is decided by what it declared.
@@ -96,6 +113,7 @@ fn run(command: cli.Setting, arguments: cli.Rest, options: Run) -> u8 {
       and test.tolerance == options.ranges().narrowed(options.margin else no_margin)
       and test.settle == options.settle
       and test.duration == options.duration
+      and test.probing == options.probing()
   }
 
   // The test's exit code never hides a problem with its visit.
@@ -103,6 +121,7 @@ fn run(command: cli.Setting, arguments: cli.Rest, options: Run) -> u8 {
 
   commands = Commands {
     set_program: options.set.setting(),
+    probe_program: options.probe?.setting(),
     test_program: command.setting(),
     test_arguments: arguments.texts(),
   }
@@ -115,6 +134,7 @@ fn run(command: cli.Setting, arguments: cli.Rest, options: Run) -> u8 {
     settle: options.settle,
     duration: options.duration,
     narrowing: if margin == no_margin { none } else { Narrowing { ranges, margin } },
+    probing: options.probing(),
   }
 
   commands.check()

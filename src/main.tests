@@ -24,6 +24,9 @@ port Lab {
   end_test(pid: Int, name: Str)
   users() -> List<Int>
   disown()
+  begin_probe(pid: Int) -> Text  // Returns what the sensor has to say.
+  end_probe(pid: Int)
+  sensor_users() -> List<Int>
 }
 
 shared type FakeLab {
@@ -33,12 +36,16 @@ shared type FakeLab {
   pids: Set<Int> = Set(),
   events: List<Text> = [],
   set_log: List<Text> = [],  // each set command's arguments
+  air: Text = "22.47 50.2",
+  sensor_pids: Set<Int> = Set(),  // Like `pids`, but of the probes and the set commands.
+  probe_count: Int = 0,
 }
 
 FakeLab is Lab {
   fn begin_change(edit self, pid: Int, setting: Str) -> Size {
     @temperature = none
     @pids.add(pid)
+    @sensor_pids.add(pid)
     @set_log.push(setting)
     @set_log.size
   }
@@ -46,6 +53,7 @@ FakeLab is Lab {
   fn end_change(edit self, pid: Int, temperature: Level?, now: MonotonicTime) {
     (@temperature, @set_at) = (temperature, now)
     @pids.swap_remove(pid)
+    @sensor_pids.swap_remove(pid)
     @events.push(if temperature is some(reached) { "set {reached}" } else { "set failed" })
   }
 
@@ -72,6 +80,16 @@ FakeLab is Lab {
 
   // Nothing protects the present users once their lock files have been removed.
   fn disown(edit self) { @pids.clear() }
+
+  fn begin_probe(edit self, pid: Int) -> Text {
+    @sensor_pids.add(pid)
+    @probe_count += 1
+    @air
+  }
+
+  fn end_probe(edit self, pid: Int) { @sensor_pids.swap_remove(pid) }
+
+  fn sensor_users(self) -> List<Int> { @sensor_pids.keys() }
 }
 
 with Lab = FakeLab {}
@@ -85,6 +103,8 @@ fn seconds(argument: Str) -> Duration { 1s * (argument.to_int() else panic("that
 // `set`, `broken-set`, `flaky-set`, which fails if it's the first to run, and `polite-set`, which
 // exits with 0 even if it's stopped, take a setting.
 // `meter` takes NAME RANGE SETTLE DURATION EXIT_CODE.
+// `probe` prints the lab's air, or fails if that's "FAIL". `slow-probe` takes 0.2 s over it,
+// `stubborn-probe` takes 5 s even if it's asked to stop, and `hung-probe` never answers.
 fn lab_program(program: Str) -> u8 {
   sockets.until_signal([:term], forever, () => play(program)).0
 }
@@ -100,6 +120,9 @@ fn play(program: Str) -> u8 {
     return u8(seconds(arguments[4]).seconds())
   }
 
+  expect Lab.sensor_users().all(user => process_with_pid(user).exit_code() is not none)
+  if program.ends_with("probe") { return play_probe(program, pid) }
+
   expect Lab.users().all(user => process_with_pid(user).exit_code() is not none)
   count = Lab.begin_change(pid, "{arguments[0]} {arguments[1]}")
   target = Level.read(arguments[0]) else panic("that's a temperature")
@@ -109,6 +132,16 @@ fn play(program: Str) -> u8 {
   works = tasks.sleep(ramp_time) is :woke and not is_broken and can_reach
   Lab.end_change(pid, if works { target } else { none }, Clock.monotonic())
   if works or program == "polite-set" { 0 } else { 1 }
+}
+
+fn play_probe(program: Str, pid: Int) -> u8 {
+  air = Lab.begin_probe(pid)
+  if program == "slow-probe" { _ = tasks.sleep(200ms) }
+  if program == "stubborn-probe" { _ = tasks.uncanceled(forever, () => tasks.sleep(5s)) }
+  if program == "hung-probe" { _ = tasks.sleep(24h) }
+  Lab.end_probe(pid)
+  Console.print(if air == "FAIL" { "22.47 50.2" } else { air })
+  if air == "FAIL" { 1 } else { 0 }
 }
 
 fn in_lab(scene: fn()) {
@@ -586,9 +619,13 @@ test "a bad declaration is refused" with scenarios {
   )
 }
 
-table BadOption   | options: Str     | message: Str {
-  wide_margin     | "--margin 2.6,0" | "leaves no setting"
-  negative_margin | "--margin -1,0"  | "--margin"
+table BadOption     | options: Str                   | message: Str {
+  wide_margin       | "--margin 2.6,0"               | "leaves no setting"
+  negative_margin   | "--margin -1,0"                | "--margin"
+  short_interval    | "--probe probe --every 0.5s"   | "at least 1s"
+  lone_interval     | "--every 1m"                   | "need --probe"
+  lone_patience     | "--patience 1h"                | "need --probe"
+  negative_patience | "--probe probe --patience=-1s" | "--patience"
 }
 
 test "a bad option is refused on arrival, with no record" with scenarios {
@@ -597,5 +634,120 @@ test "a bad option is refused on arrival, with no record" with scenarios {
     process = submit("a", "20..25", 2, options: bad.options)
     expect process.exit_code() == 125 and process.stderr().contains(bad.message)
     expect read_file("a.json") is none and set_log() == ""
+  })
+}
+
+const probed = "--probe probe --every 1s"
+
+// Waits for the first set command to end, and returns when it did.
+fn first_set() -> MonotonicTime {
+  while not events().contains("set ") { wait(10ms) }
+  Lab.set_at
+}
+
+fn wait_until(time: MonotonicTime) { wait(time - Clock.monotonic()) }
+
+// Waits for the test to start, and returns when it did.
+fn start_of(name: Str) -> MonotonicTime {
+  deadline = Clock.monotonic() + 5m
+  while not Lab.events.has("+{name}") {
+    expect Clock.monotonic() < deadline
+    wait(10ms)
+  }
+
+  Clock.monotonic()
+}
+
+test "a test with a probe starts once the readings have suited it for its settling time"
+    with scenarios {
+  in_lab(() => {
+    (air, options) = each<(Str, Str)>(
+      ("22.47 50.2", probed),
+      ("25 60", probed),
+      ("24.9 59.0", "{probed} --margin 0.5,3"),
+      ("22.47 50.2", "--probe probe"),
+    )
+
+    Lab.air = air
+    process = submit("a", "20..25", 2, settle: 2, options: options)
+    set = first_set()
+    expect 2s <= start_of("a") - set <= 2.5s
+    expect all_pass([process]) and set_log() == "22.5 50.0"
+  })
+}
+
+test "a test gives up when its patience ends, and says what it last read" with scenarios {
+  in_lab(() => {
+    (air, probe, problem, complaint) = each<(Str, Str, Str, Str)>(
+      ("25.001 60", "probe", "25.001", "25.001"),
+      ("ERR", "probe", "no reading", "the probe printed ERR"),
+      ("FAIL", "probe", "no reading", "the probe exited with 1"),
+      ("22 50", "hung-probe", "no reading", "the probe was stopped early"),
+    )
+
+    Lab.air = air
+    options = "--probe {probe} --every 1s --patience 3s"
+    process = submit("a", "20..25", 2, settle: 2, options: options)
+    other = submit("b", "24..30", 9)  // The setting isn't a's own middle.
+    wait_until(first_set() + 4.9s)
+    expect process.exit_code() is none and process.wait_for_exit(400ms) == 125
+    expect record_of("a").at("status").text() == "not_run" and not events().contains("+a")
+    expect record_of("a").at("problem").text().contains(problem)
+    expect process.stderr().contains(complaint)
+    expect all_pass([other]) and set_log() == "24.5 50.0"
+  })
+}
+
+test "a probe is stopped after 10 s, and is tried again" with scenarios {
+  in_lab(() => {
+    process = submit("a", "20..25", 2, options: "--probe hung-probe --every 1s")
+    wait_until(first_set() + 9.9s)
+    expect not process.stderr().contains("no reading")
+    wait(2s)
+    expect process.stderr().contains("no reading: the probe had to be stopped after 10s")
+    expect Lab.probe_count == 2
+
+    process.signal(:term)
+    expect process.wait_for_exit(2s) == 143
+    expect record_of("a").at("problem").text() == "interrupted while waiting"
+  })
+}
+
+test "an open door starts the settling again, but only for a test with a probe" with scenarios {
+  in_lab(() => {
+    tests = [
+      submit("a", "20..25", 2, settle: 4, options: probed),
+      submit("b", "20..25", 2, settle: 4),
+    ]
+    set = first_set()
+    wait_until(set + 1.5s)
+    Lab.air = "31.0 50.0"
+    wait_until(set + 3.5s)
+    Lab.air = "22.47 50.2"
+    expect 4s <= start_of("b") - set <= 4.5s
+    expect 7.5s <= start_of("a") - set <= 9.5s
+    expect all_pass(tests) and 4.0 <= record_of("a").at("settled_seconds").float() <= 5.0
+  })
+}
+
+test "members share their readings, even with one whose own probe doesn't answer" with scenarios {
+  in_lab(() => {
+    first = submit("a", "20..25", 30, settle: 20, options: probed)
+    _ = first_set()
+    wait(1s)
+    second = submit("b", "20..25", 30, settle: 10, options: "--probe hung-probe --every 5s")
+    _ = start_of("b")
+    expect Lab.probe_count <= 12
+    for process in [first, second] { process.signal(:term) }
+  })
+}
+
+test "after a kill, no set command or probe runs until the probe has gone" with scenarios {
+  in_lab(() => {
+    first = submit("a", "20..25", 2, options: "--probe stubborn-probe --every 1s")
+    wait_until(first_set() + 1s)
+    first.signal(:kill)
+    (range, options) = each<(Str, Str)>(("-25..-20", ""), ("20..25", probed))
+    expect all_pass([submit("next", range, 2, options: options)])
   })
 }

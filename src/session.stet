@@ -6,7 +6,8 @@ import tasks
 import ./boot { uptime }
 import ./climate { Conditions, Tolerance }
 import ./commands { Commands, Ending, Outcome, Trouble }
-import ./group { Group, Narrowing, Step, Test }
+import ./group { Group, Narrowing, Probing, Step, Test }
+import ./prober { Prober }
 import ./readings { Reading }
 import ./record { Record }
 import ./schedule { Schedule }
@@ -19,11 +20,17 @@ pub data Request {
   settle: Duration,
   duration: Duration,
   narrowing: Narrowing?,
+  probing: Probing?,
 }
 
 // Nothing announces that a lock has been released, so a waiting test keeps looking. Each look tries
 // every test's lock, so a crowd looks less often, or it would keep the folder locked all the time.
-fn poll_interval(test_count: Size) -> Duration { max(200ms, 10ms * test_count) }
+// The members with probes have to keep their intervals, however long the queue is.
+fn poll_interval(schedule: Schedule, test: Test) -> Duration {
+  probing = schedule.members().filter(member => member.test.probing is not none)
+  is_probing = probing.any(member => member.test == test)
+  max(200ms, 10ms * if is_probing { probing.size } else { schedule.tickets().size })
+}
 
 type Session {
   folder: SharedFolder,
@@ -39,7 +46,7 @@ pub fn run(dir: Path, record_file: Path?, request: Request, take commands: Comma
   // No command's processes are stopped without a word in the record.
   claim after Exec.killed_leftovers(_) returned true { Record.note_problem called }
 
-  Request { name, tolerance, settle, duration, narrowing } = request
+  Request { name, tolerance, settle, duration, narrowing, probing } = request
   folder = SharedFolder.open(dir)
   place = folder.join((ticket, arrived) => Test {
     ticket,
@@ -49,6 +56,7 @@ pub fn run(dir: Path, record_file: Path?, request: Request, take commands: Comma
     duration,
     arrived,
     narrowing,
+    probing,
   })
 
   record = Record.new(place.test, Clock.now())
@@ -80,7 +88,7 @@ fn Session.visit(edit self) -> Ending {
 
   // Its set command only ever asks for a setting that this test accepts.
   claim before Commands.set_chamber(_, setting, _) { (old @place.test).tolerance.allows(setting) }
-  claim never uses programs except [Commands.set_chamber, Commands.run_test]
+  claim never uses programs except [Commands.set_chamber, Commands.run_test, Commands.probe]
 
   // Each command is tied to this test's ticket, to keep its place while its processes live.
   claim before Commands.run_test(_, _, _, lock) { identical(lock, old @place.lock) }
@@ -107,7 +115,8 @@ fn Session.visit(edit self) -> Ending {
       and setting != test.tolerance.middle()
   }
 
-  setting = @wait_for_start()
+  var prober = Prober.new(@place.test)
+  setting = @wait_for_start(edit prober)
   @record.note_start(@place.test, @own_group(), Clock.now())
   @save_record()
   @log("starting at {setting}")
@@ -131,11 +140,15 @@ fn Session.visit(edit self) -> Ending {
 }
 
 // Sets the chamber on the way, if that falls to this test.
-fn Session.wait_for_start(self) -> Conditions {
+fn Session.wait_for_start(self, edit prober: Prober) -> Conditions {
   loop {
-    (step, test_count) = @next_step()
+    (step, pause) = @next_step(edit prober)
     match step {
-      :wait | :await_readings(_) => if tasks.sleep(poll_interval(test_count)) is not :woke {
+      :await_readings(patience_left) if prober.is_ready() => {
+        tasks.limit_waits(patience_left, () => @probe(edit prober))
+        if tasks.is_canceled() { fail error.other("interrupted while waiting") }
+      }
+      :wait | :await_readings(_) => if tasks.sleep(pause) is not :woke {
         fail error.other("interrupted while waiting")
       }
       :set_chamber(setting) => @set_chamber(setting)
@@ -144,6 +157,10 @@ fn Session.wait_for_start(self) -> Conditions {
       :give_up => fail error.other("the schedule no longer has this test. Was its folder emptied?")
     }
   }
+}
+
+fn Session.probe(self, edit prober: Prober) {
+  prober.probe(@commands) catch e { @log("there's no reading: {e}") }
 }
 
 fn unsettled(latest: Reading?) -> LogLine {
@@ -172,14 +189,21 @@ fn Session.set_chamber(self, setting: Conditions) {
   @return_to_queue()
 }
 
-// Also returns how many tests are in the schedule.
-fn Session.next_step(self) -> (Step, Size) {
+// Also returns how long to wait before looking again.
+fn Session.next_step(self, edit prober: Prober) -> (Step, Duration) {
   // Nobody acts on a step that the others can't see.
   claim if succeeds { io.Folder.save never failed }
 
-  @folder.take_turn((edit schedule, now) => {
-    (schedule.next_step(@place.test, now), schedule.tickets().size)
+  (step, pause, sensor) = @folder.take_turn((edit schedule, now) => {
+    prober.hand_in(edit schedule, now)
+    next = schedule.next_step(@place.test, now)
+    is_settling = next is :await_readings(_)
+    taken = if is_settling { prober.sensor_if_due(schedule, @folder, now) } else { none }
+    (next, poll_interval(schedule, @place.test), taken)
   })
+
+  prober.end_turn(sensor)
+  (step, pause)
 }
 
 fn Session.confirm_setting(self) {

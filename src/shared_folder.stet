@@ -31,6 +31,9 @@ Saved is Json { is_saved = true }
 // has gone.
 pub type Place { pub readonly test: Test, pub readonly lock: io.File }
 
+// The right to run a probe. It lasts until every copy of `lock` is closed, and the probe has gone.
+pub type Sensor { pub readonly lock: io.File }
+
 pub fn SharedFolder.open(path: Path) -> SharedFolder {
   folder = io.Folder.open_or_create(path)
   folder.make_folders(tickets_folder)
@@ -81,9 +84,8 @@ pub fn SharedFolder.take_turn<T: Owned, E>(
   result
 }
 
-// Gives the sensor to a member, unless it's in use. Call it during a turn. The member has it until
-// every copy of the result is closed, and its probe has gone.
-pub fn SharedFolder.take_sensor(self, ticket: Ticket, now: Uptime) -> io.File? {
+// Gives the sensor to a member, unless it's in use. Call it during a turn.
+pub fn SharedFolder.take_sensor(self, ticket: Ticket, now: Uptime) -> Sensor? {
   // It's only given out if every earlier probe has just been found to have gone.
   claim if succeeds and result is not none {
     SharedFolder.is_in_use never returned true
@@ -99,7 +101,7 @@ pub fn SharedFolder.take_sensor(self, ticket: Ticket, now: Uptime) -> io.File? {
 
   lock = @folder.open_to_write(probe_file(ticket), durable: false)
   lock.lock(wait: 0s)
-  lock
+  Sensor { lock }
 }
 
 // Returns the schedule without the tests that have gone, and the time. It changes nothing.

@@ -33,7 +33,7 @@ test "a test keeps its place until it lets go of its lock" {
   expect shared.members() == [2] and io.list_names("lab/tickets") == ["2"]
 }
 
-fn SharedFolder.sensor_for(self, place: Place) -> io.File? {
+fn SharedFolder.sensor_for(self, place: Place) -> Sensor? {
   @take_turn((edit _, now) => @take_sensor(place.test.ticket, now))
 }
 
@@ -53,7 +53,10 @@ test "a probe that outlives its test keeps the sensor and the place, by its lock
   other = shared.join_at("20")
   var sensor = shared.sensor_for(killed)
   _ = take killed
-  if each(false, true) { _ = Footprint.begin(sensor.take() else panic("it was free")) }
+  if each(false, true) {
+    _ = Footprint.begin((sensor.take() else panic("it was free")).lock)
+  }
+
   expect shared.members() == [1, 2] and shared.sensor_for(other) is none
 
   _ = take sensor
