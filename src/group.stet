@@ -3,7 +3,8 @@ import json { Json }
 import time
 import ./climate { Conditions, Margin, Tolerance }
 import ./fairness { declared_end }
-import ./readings { History, Reading, no_readings }
+import ./measured { Measured }
+import ./readings { History, Reading, no_readings, suits }
 
 // A time, counted from when the machine started. All processes agree on it, and setting the date
 // doesn't move it.
@@ -50,6 +51,7 @@ pub data Member {
   due: time.Seconds,
   started: Uptime? = none,
   series_span: time.Seconds? = none,  // at its start, if it has a probe
+  measured: Measured? = none,         // since then
 }
 
 // Like `due`, this is counted from when the chamber is set, and never moves.
@@ -204,10 +206,18 @@ pub fn Group.next_step(edit self, test: Test, now: Uptime) -> Step {
     member == (old @members)[i]
       or (result is :start(_)
         and member.test == test
-        and member == Member { ..(old @members)[i], started: now, series_span: member.series_span })
+        and member == Member {
+          ..(old @members)[i],
+          started: now,
+          series_span: member.series_span,
+          measured: member.measured,
+        })
   }
 
   claim if result is :start(_) { @member(test)?.started == now }
+  claim if result is :start(_) and test.probing is not none {
+    @history.latest is some(latest) and @member(test)?.measured == Measured.new(latest)
+  }
 
   // The set command goes to one member at a time, and only while no member is running.
   claim if result is :set_chamber(setting) {
@@ -234,6 +244,7 @@ pub fn Group.next_step(edit self, test: Test, now: Uptime) -> Step {
         }
 
         @members[index].series_span = span
+        @members[index].measured = @history.latest.map(latest => Measured.new(latest))
       } else if now - at < test.settle {
         return :wait
       }
@@ -257,11 +268,65 @@ pub fn Group.confirm_setting(edit self, test: Test, now: Uptime) {
 // A reading counts for everyone, if a member took it once the chamber was set. One that's handed in
 // again, after a turn that seemed to fail, counts once.
 pub fn Group.note_reading(edit self, taker: Test, reading: Reading) {
+  claim is_same_but_for_measured(@members, old @members) and @phase == old @phase
+
+  // A running member has a break exactly if it had one, or this reading is late or outside its
+  // ranges.
+  claim if old @phase is :set(_)
+      and (old self).member(taker) is not none
+      and (old @history).latest?.began != reading.began {
+    @history.latest == reading and every at, member in @members {
+      if (old @members)[at].measured is some(was) and member.test.probing is some(probing) {
+        member.measured is some(measured)
+          and measured.latest == reading.at
+          and measured.has_break()
+            == (was.has_break()
+              or reading.at - was.latest > probing.interval * 3
+              or not suits(reading.air, member.test.ranges()))
+      }
+    }
+  } else {
+    self == old self
+  }
+
   if @phase is not :set(_) or @member(taker) is none or @history.latest?.began == reading.began {
     return
   }
 
   @history.add(reading)
+  for edit member in @members {
+    probing = member.test.probing else continue
+    if edit member.measured is some(measured) {
+      measured.note_reading(reading, member.test.ranges(), probing.max_gap())
+    }
+  }
+}
+
+// Brings a running member's own copy up to date, as of `until`. Returns false if it isn't one.
+pub fn Group.report_measured(edit self, test: Test, edit own: Measured, until: Uptime) -> Bool {
+  claim is_same_but_for_measured(@members, old @members) and @phase == old @phase
+  claim if (old own).has_break() { own.has_break() }
+  claim if result {
+    (old self).member(test)?.measured is some(shared)
+      and test.probing is some(probing)
+      and own.has_break()
+        == ((old own).has_break()
+          or shared.has_break()
+          or until - shared.latest > probing.interval * 3)
+  }
+
+  probing = test.probing else return false
+  index = @members.find_where(member => member.test == test) else return false
+  edit shared = @members[index].measured else return false
+  shared.note_time(probing.max_gap(), until)
+  shared.forget_known(own)
+  own.catch_up(shared)
+  true
+}
+
+pub spec fn is_same_but_for_measured(members: [Member], before: [Member]) -> Bool {
+  members.size == before.size
+    and every at, member in members { member == Member { ..before[at], measured: member.measured } }
 }
 
 // If the test was setting the chamber, nobody knows how far it got, so another member starts over.

@@ -189,3 +189,19 @@ test "a latecomer with a probe is credited with just its own series" {
   expect group.due_for(with_probe(late, interval: 10s), 3m + 1s) == 73m
   expect group.due_for(with_probe(late), 7m) == 77m
 }
+
+test "a running test's measurements have every reading from its start, judged by its own ranges" {
+  var group = probed(["21 50", "22 50", "23 50"])
+  wide = with_probe(sample_test(4, "15..30", settle: 0s, duration: 1h))
+  group.admit(wide, 2m)
+  for test in [prober, wide] { expect group.next_step(test, 2m) == :start(mild) }
+  for _ in 0..2 { group.note_reading(wide, reading("26 50", 3m)) }
+
+  for test in [prober, wide] {
+    var own = Measured.new(reading("23 50", 2m))
+    expect group.report_measured(test, edit own, 6m)
+      and not group.report_measured(first, edit own, 6m)
+    expect own.readings == 2 and own.temperature.low == 23.0 and own.has_break() == (test == prober)
+    expect group.report_measured(test, edit own, 6m + 1us) and own.excursions.size == 1
+  }
+}

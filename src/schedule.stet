@@ -6,7 +6,8 @@ import ./fairness {
   all_accept, declared_end, delays_nobody, in_arrival_order, is_new_group, is_split,
   leaves_nobody_needlessly, may_join, neighbors_give_order, tests_of, time_needed, took_latecomers,
 }
-import ./group { Group, Member, Step, Test, Ticket, Uptime, may_start }
+import ./group { Group, Member, Step, Test, Ticket, Uptime, is_same_but_for_measured, may_start }
+import ./measured { Measured }
 import ./readings { Reading }
 
 // A group's setting is fixed when it forms. So a test that finds the chamber empty gives others
@@ -203,6 +204,7 @@ pub fn Schedule.next_step(edit self, test: Test, now: Uptime) -> Step {
       ..(old self).members()[at],
       started: member.started,
       series_span: member.series_span,
+      measured: member.measured,
     }
   }
 
@@ -241,9 +243,20 @@ pub fn Schedule.confirm_setting(edit self, test: Test, now: Uptime) {
 pub fn Schedule.note_reading(edit self, taker: Test, reading: Reading) {
   // Nobody's place or due time changes, even if the reading puts their start back.
   claim @waiting == old @waiting and @returned == old @returned
-  claim @group?.phase == (old @group)?.phase and @members() == (old self).members()
+  claim @group?.phase == (old @group)?.phase
+  claim is_same_but_for_measured(@members(), (old self).members())
 
   if edit @group is some(group) { group.note_reading(taker, reading) }
+}
+
+// Brings a running test's own copy up to date, as of `until`. Returns false if it isn't running.
+pub fn Schedule.report_measured(edit self, test: Test, edit own: Measured, until: Uptime) -> Bool {
+  claim @waiting == old @waiting and @returned == old @returned
+  claim @group?.phase == (old @group)?.phase
+  claim is_same_but_for_measured(@members(), (old self).members())
+
+  edit group = @group else return false
+  group.report_measured(test, edit own, until)
 }
 
 // Takes a new group's tests out of the queue, and returns them with the conditions that they all
