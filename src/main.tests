@@ -658,6 +658,28 @@ fn start_of(name: Str) -> MonotonicTime {
   Clock.monotonic()
 }
 
+fn extent_of(name: Str, quantity: Str) -> (F64?, F64?) {
+  record = record_of(name)
+  extent = record.at("measured").at(quantity)
+  (extent.at("low").float(), extent.at("high").float())
+}
+
+fn excursions_of(name: Str) -> List<(F64, F64)> {
+  record_of(name)
+    .at("measured")
+    .at("excursions")
+    .items()
+    .map(span => (span.at("from_seconds").float(), span.at("to_seconds").float()))
+}
+
+// Has the sensor say that for a while.
+fn disturb(air: Str, from: MonotonicTime, to: MonotonicTime) {
+  wait_until(from)
+  Lab.air = air
+  wait_until(to)
+  Lab.air = "22.47 50.2"
+}
+
 test "a test with a probe starts once the readings have suited it for its settling time"
     with scenarios {
   in_lab(() => {
@@ -673,6 +695,13 @@ test "a test with a probe starts once the readings have suited it for its settli
     set = first_set()
     expect 2s <= start_of("a") - set <= 2.5s
     expect all_pass([process]) and set_log() == "22.5 50.0"
+
+    (temperature, humidity) = air.cut(' ')
+    expect extent_of("a", "temperature") == (temperature.to_float(), temperature.to_float())
+    expect extent_of("a", "humidity") == (humidity?.to_float(), humidity?.to_float())
+    expect excursions_of("a") == []
+    readings = record_of("a").at("measured").at("readings").int()
+    expect if options.contains("--every") { readings >= 3 } else { readings == 2 }
   })
 }
 
@@ -720,13 +749,11 @@ test "an open door starts the settling again, but only for a test with a probe" 
       submit("b", "20..25", 2, settle: 4),
     ]
     set = first_set()
-    wait_until(set + 1.5s)
-    Lab.air = "31.0 50.0"
-    wait_until(set + 3.5s)
-    Lab.air = "22.47 50.2"
+    disturb("31.0 50.0", set + 1.5s, set + 3.5s)
     expect 4s <= start_of("b") - set <= 4.5s
     expect 7.5s <= start_of("a") - set <= 9.5s
     expect all_pass(tests) and 4.0 <= record_of("a").at("settled_seconds").float() <= 5.0
+    expect read_file("b.json")?.contains("measured") == false
   })
 }
 
@@ -749,5 +776,96 @@ test "after a kill, no set command or probe runs until the probe has gone" with 
     first.signal(:kill)
     (range, options) = each<(Str, Str)>(("-25..-20", ""), ("20..25", probed))
     expect all_pass([submit("next", range, 2, options: options)])
+  })
+}
+
+test "an open door fails just the tests whose ranges it breaks, and stops none" with scenarios {
+  in_lab(() => {
+    narrow = submit("a", "20..25", 8, settle: 2, options: probed)
+    wide = submit("b", "15..30", 8, settle: 2, options: probed)
+    start = start_of("a")
+    disturb("26.3 48.0", start + 2.5s, start + 4.5s)
+    expect narrow.stderr().count("26.3 °C and 48 %RH was outside its ranges") == 1
+    expect all_pass([wide]) and narrow.wait_for_exit(1m) == 125
+    for name in ["a", "b"] {
+      expect extent_of(name, "temperature") == (22.47, 26.3)
+      expect extent_of(name, "humidity") == (48.0, 50.2)
+      expect record_of(name).at("ran_seconds").float().floor() == 8.0
+    }
+
+    record = record_of("a")
+    expect record.at("status").text() == "ended" and record.at("exit_code").int() == 0
+    expect record.at("problem").text().contains("26.3") and excursions_of("b") == []
+    expect excursions_of("a") is [(from, to)] and 1.0 <= from <= 3.0 and 4.5 <= to <= 6.5
+  })
+}
+
+test "going without readings is a break, but one failed try isn't" with scenarios {
+  in_lab(() => {
+    process = submit("a", "20..25", 10, settle: 2, options: probed)
+    start = start_of("a")
+    is_brief = each(false, true)
+    disturb("FAIL", start + 2.5s, start + if is_brief { 3.5s } else { 7s })
+    expect (process.stderr().count("there's no reading") == 1) == is_brief
+    expect process.stderr().contains("there's a break") == not is_brief
+    expect process.wait_for_exit(1m) == if is_brief { 0 } else { 125 }
+    expect excursions_of("a").size == if is_brief { 0 } else { 1 }
+    expect extent_of("a", "temperature") == (22.47, 22.47)
+  })
+}
+
+test "the reading after the command's end counts, and an excursion that's open ends there"
+    with scenarios {
+  in_lab(() => {
+    process = submit("a", "20..25", 5, exit_code: 3, options: "--probe probe")
+    _ = start_of("a")
+    is_warm = each(true, false)
+    Lab.air = if is_warm { "26 50" } else { "FAIL" }
+    expect process.wait_for_exit(6s) == if is_warm { 125 } else { 3 }
+    expect record_of("a").at("exit_code").int() == 3 and Lab.probe_count == 3
+    expect excursions_of("a").map(((from, to)) => (from, to.floor()))
+      == if is_warm { [(0.0, 5.0)][..] } else { [] }
+  })
+}
+
+test "an interrupted test keeps what was measured" with scenarios {
+  in_lab(() => {
+    process = submit("a", "20..25", 100, options: probed)
+    start = start_of("a")
+    disturb("26 50", start + 1.5s, start + 4.5s)
+    process.signal(:term)
+    expect process.wait_for_exit(1s) == 143 and record_of("a").at("status").text() == "interrupted"
+    expect extent_of("a", "temperature") == (22.47, 26.0) and excursions_of("a").size == 1
+  })
+}
+
+test "a suspended test misses none of its companion's readings" with scenarios {
+  in_lab(() => {
+    tests = [
+      submit("a", "20..25", 30, options: "--probe probe"),
+      submit("b", "15..30", 30, options: probed),
+    ]
+    start = start_of("a")
+    wait(2s)
+    tests[0].signal(:stop)
+    for from in [5s, 15s] { disturb("26 50", start + from, start + from + 2s) }
+    wait(5s)
+    tests[0].signal(:cont)
+    expect tests[0].wait_for_exit(1m) == 125 and all_pass(tests[1..])
+    expect excursions_of("a").size == 2 and tests[0].stderr().count("there's a break") == 2
+  })
+}
+
+test "a test whose folder is emptied runs on, and keeps what was measured" with scenarios {
+  in_lab(() => {
+    tests = [submit("a", "25", 10, options: probed), submit("hot", "70", 1)]
+    Lab.air = "25 50"
+    wait_until(start_of("a") + 2.5s)
+    empty_the_folder()
+    expect tests[0].wait_for_exit(1m) == 125 and tests[0].stderr().count("can't follow") == 1
+    record = record_of("a")
+    expect record.at("ran_seconds").float().floor() == 10.0
+    expect record.at("problem").text().contains("may have been changed")
+    expect record.at("measured").at("readings").int() == 3
   })
 }

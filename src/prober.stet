@@ -29,13 +29,15 @@ pub fn Prober.hand_in(self, edit schedule: Schedule, now: Uptime) {
 }
 
 // Call it at the end of a turn, and pass its result to `end_turn` once that has been saved.
+// `ended` is when the test's command ended, if it has.
 pub fn Prober.sensor_if_due(
   self,
   schedule: Schedule,
   folder: SharedFolder,
+  ended: Uptime?,
   now: Uptime,
 ) -> Sensor? {
-  if schedule.group is some(group) and @is_due(group, now) {
+  if schedule.group is some(group) and @is_due(group, ended, now) {
     folder.take_sensor(@test.ticket, now)
   } else {
     none
@@ -58,20 +60,34 @@ pub fn Prober.probe(edit self, commands: Commands) {
   (@latest_try, @sensor, @air) = (Try { began, ended: uptime() }, sensor, air)
 }
 
-fn Prober.is_due(self, group: Group, now: Uptime) -> Bool {
+fn Prober.is_due(self, group: Group, ended: Uptime?, now: Uptime) -> Bool {
   probing = @test.probing else return false
   member = group.member(@test) else return false
   :set(set_at) = group.phase else return false
   recent = [group.history.latest?.at, @latest_try?.ended]
   if not recent.any(it => it is some(time) and now - time < probing.interval) { return true }
 
-  settling_end = if group.series_start(@test, now) is some(start) {
+  // Between those, it tries once when its settling is due to end, and once after its command.
+  due = if member.started is not none {
+    ended else return false
+  } else if group.series_start(@test, now) is some(start) {
     start + @test.settle
   } else {
     set_at + member.due_to_start()
   }
 
-  now >= settling_end and not @has_tried_since(settling_end)
+  now >= due and not @has_tried_since(due)
+}
+
+// Where the test's measurements end, or none if it still has a reading to wait for.
+pub fn Prober.end_of_measuring(self, schedule: Schedule, ended: Uptime?, now: Uptime) -> Uptime? {
+  command_end = try ended
+  latest = try schedule.group?.history.latest
+  if latest.began >= command_end { return latest.at }
+
+  // It has a break by then, so a sensor that's never freed needn't keep it for ever.
+  is_overdue = now - max(latest.at, command_end) > (try @test.probing).max_gap()
+  if @has_tried_since(command_end) or is_overdue { now } else { none }
 }
 
 fn Prober.has_tried_since(self, time: Uptime) -> Bool {

@@ -1,5 +1,6 @@
 // What the sensor has read, and since when the readings have suited a test.
 import json { Json }
+import system
 import time
 import ./climate { Level, Range, Tolerance }
 import ./group { Uptime }
@@ -13,7 +14,8 @@ pub data Air is Json { temperature: FineLevel, humidity: FineLevel }
 pub Air is Shown {
   fn text(self) -> LogLine {
     temperature = @temperature.text().without_trailing_zeros()
-    "{temperature} °C and {@humidity.text().without_trailing_zeros()} %RH"
+    humidity = @humidity.text().without_trailing_zeros()
+    system.unquoted_line("{temperature} °C and {humidity} %RH")
   }
 }
 

@@ -4,6 +4,7 @@ import time { Seconds }
 import ./climate { Conditions, Level, Range }
 import ./commands { Ending }
 import ./group { Companion, Group, Test, Ticket, Uptime }
+import ./measured { Extent, Measured }
 
 pub type Status =
   | waiting
@@ -23,6 +24,10 @@ data Declared {
   duration_seconds: Seconds,
 }
 
+// The times are counted from the first reading.
+data Measurements { readings: Int, temperature: Extent, humidity: Extent, excursions: List<Span> }
+data Span { from_seconds: Seconds, to_seconds: Seconds }
+
 // A field that doesn't apply yet is left out of the JSON.
 pub type Record {
   name: Text,
@@ -35,6 +40,7 @@ pub type Record {
   group: Int? = none,
   conditions: Conditions? = none,
   settled_seconds: Seconds? = none,
+  measured: Measurements? = none,
   companions: List<Companion> = [],
   started: Moment? = none,
   ran_seconds: Seconds? = none,
@@ -100,6 +106,23 @@ pub fn Record.note_end(edit self, ending: Ending, ran: Duration, was_interrupted
   match ending {
     :exited(code) => @exit_code = code
     :killed(signal) => @killed_by_signal = signal
+  }
+}
+
+// An excursion that's still going on lasts until `end`.
+pub fn Record.note_measured(edit self, measured: Measured, end: Uptime) {
+  claim @measured is some(noted)
+    and noted.excursions.size == measured.excursions.size
+    and self == Record { ..old self, measured: noted }
+
+  @measured = Measurements {
+    readings: measured.readings,
+    temperature: measured.temperature,
+    humidity: measured.humidity,
+    excursions: measured.excursions.map(excursion => Span {
+      from_seconds: excursion.from - measured.first,
+      to_seconds: (excursion.to else end) - measured.first,
+    }),
   }
 }
 

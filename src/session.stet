@@ -1,4 +1,6 @@
 // One test's visit to the chamber, from joining the queue to its final record.
+part monitoring
+
 import error
 import exec { Exec }
 import io
@@ -6,7 +8,8 @@ import tasks
 import ./boot { uptime }
 import ./climate { Conditions, Tolerance }
 import ./commands { Commands, Ending, Outcome, Trouble }
-import ./group { Group, Narrowing, Probing, Step, Test }
+import ./group { Group, Narrowing, Probing, Step, Test, Uptime }
+import ./measured { Excursion, Measured }
 import ./prober { Prober }
 import ./readings { Reading }
 import ./record { Record }
@@ -117,13 +120,28 @@ fn Session.visit(edit self) -> Ending {
 
   var prober = Prober.new(@place.test)
   setting = @wait_for_start(edit prober)
-  @record.note_start(@place.test, @own_group(), Clock.now())
+  group = @own_group()
+  @record.note_start(@place.test, group, Clock.now())
   @save_record()
   @log("starting at {setting}")
 
+  var monitor: Monitor? = none
+  if @place.test.probing is not none {
+    monitor = Monitor {
+      prober,
+      measured: group.member(@place.test)?.measured else fail lost_place(),
+    }
+  }
+
   started = uptime()
-  Outcome { ending, trouble } = @commands.run_test(setting, io.real_path(@record_path), @place.lock)
-  @record.note_end(ending, uptime() - started, was_interrupted: tasks.is_canceled())
+  Finish { outcome, ended, was_interrupted } = if edit monitor is some(own) {
+    @run_monitored(setting, edit own)
+  } else {
+    @run_test(setting)
+  }
+
+  Outcome { ending, trouble } = outcome
+  @record.note_end(ending, ended - started, was_interrupted)
   @log("the test {ending}")
   if trouble is some(:leftovers) {
     problem: LogLine = "the test {Trouble.leftovers.message}"
@@ -131,12 +149,21 @@ fn Session.visit(edit self) -> Ending {
     @record.note_problem("{problem}", uptime() - @place.test.arrived)
   }
 
+  if edit monitor is some(own) { @finish_measuring(edit own, ended) }
   @record.note_companions(@place.test, tasks.uncanceled(forever, () => @own_group()))
 
   // It didn't get to finish, so its exit code says nothing about the meter.
   if trouble is some(:terminal) { fail error.other("the test {Trouble.terminal.message}") }
+  if monitor is some(own) { check_unbroken(own.measured, trouble) }
   @save_record()
   ending
+}
+
+data Finish { outcome: Outcome, ended: Uptime, was_interrupted: Bool }
+
+fn Session.run_test(self, setting: Conditions) -> Finish {
+  outcome = @commands.run_test(setting, io.real_path(@record_path), @place.lock)
+  Finish { outcome, ended: uptime(), was_interrupted: tasks.is_canceled() }
 }
 
 // Sets the chamber on the way, if that falls to this test.
@@ -198,7 +225,7 @@ fn Session.next_step(self, edit prober: Prober) -> (Step, Duration) {
     prober.hand_in(edit schedule, now)
     next = schedule.next_step(@place.test, now)
     is_settling = next is :await_readings(_)
-    taken = if is_settling { prober.sensor_if_due(schedule, @folder, now) } else { none }
+    taken = if is_settling { prober.sensor_if_due(schedule, @folder, none, now) } else { none }
     (next, poll_interval(schedule, @place.test), taken)
   })
 
@@ -222,7 +249,11 @@ fn Session.own_group(self) -> Group {
 
   group = @folder.take_turn((edit schedule, _) => copy schedule.group)
   if group is some(own) and own.member(@place.test)?.started is not none { return own }
-  fail error.other("the schedule no longer has this test, so its conditions may have been changed")
+  fail lost_place()
+}
+
+fn lost_place() -> error.Error {
+  error.other("the schedule no longer has this test, so its conditions may have been changed")
 }
 
 // An interrupted test gets its record too, and so does one whose shared folder was emptied.

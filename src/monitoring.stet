@@ -1,0 +1,118 @@
+// Follows the readings while a test with a probe runs, and until the one after its end.
+part of session
+
+type Monitor {
+  prober: Prober,
+  measured: Measured,
+  reported: Size = 0,        // how many excursions have been logged
+  is_cut_off: Bool = false,  // from the schedule, and that has been logged
+}
+
+// `is_last` means that the command has ended, and there's no reading left to wait for.
+data Look { until: Uptime, is_last: Bool, pause: Duration }
+
+// Nothing that goes wrong with the readings stops the command.
+fn Session.run_monitored(self, setting: Conditions, edit monitor: Monitor) -> Finish {
+  command_end = tasks.Notify.new()
+  command_end.watch(watch => {
+    tasks.all(
+      () => while not watch.was_woken() {
+        if tasks.is_canceled() {
+          // An interrupted command has as long as it needs to stop, but no longer.
+          tasks.uncanceled(forever, () => {
+            tasks.cancel_on_wake(command_end, () => @follow(edit monitor, watch))
+          })
+        } else {
+          @follow(edit monitor, watch)
+        }
+      },
+      () => {
+        finish = @run_test(setting) catch e {
+          command_end.wake_all()
+          fail e
+        }
+
+        command_end.wake_all()
+        finish
+      },
+    ).1
+  })
+}
+
+// Looks once, and then probes or pauses.
+fn Session.follow(self, edit monitor: Monitor, command_end: tasks.Watch) {
+  look = @look(edit monitor, none) catch e {
+    if not replace(edit monitor.is_cut_off, true) { @log("it can't follow the readings: {e}") }
+    _ = command_end.wait(1s)
+    return
+  }
+
+  monitor.is_cut_off = false
+  if monitor.prober.is_ready() {
+    @probe(edit monitor.prober)
+  } else {
+    _ = command_end.wait(look.pause)
+  }
+}
+
+// Waits for the reading after the command's end, and gives the record what was measured.
+fn Session.finish_measuring(edit self, edit monitor: Monitor, ended: Uptime) {
+  loop {
+    look = @look(edit monitor, ended) catch e {
+      @record.note_measured(monitor.measured, uptime())
+      fail e
+    }
+
+    if look.is_last or tasks.is_canceled() {
+      return @record.note_measured(monitor.measured, look.until)
+    }
+
+    if monitor.prober.is_ready() {
+      @probe(edit monitor.prober)
+    } else {
+      _ = tasks.sleep(look.pause)
+    }
+  }
+}
+
+// Hands in this test's reading, catches up with everyone's, and takes the sensor if its probe is
+// due.
+fn Session.look(self, edit monitor: Monitor, ended: Uptime?) -> Look {
+  test = @place.test
+  (look, sensor) = tasks.uncanceled(forever, () => @folder.take_turn((edit schedule, now) => {
+    monitor.prober.hand_in(edit schedule, now)
+    end = monitor.prober.end_of_measuring(schedule, ended, now)
+    until = end else now
+    if not schedule.report_measured(test, edit monitor.measured, until) { fail lost_place() }
+    taken = if end is none {
+      monitor.prober.sensor_if_due(schedule, @folder, ended, now)
+    } else {
+      none
+    }
+
+    (Look { until, is_last: end is not none, pause: poll_interval(schedule, test) }, taken)
+  }))
+
+  monitor.prober.end_turn(sensor)
+  while monitor.measured.excursions.get(monitor.reported) is some(excursion) {
+    @log("there's a break in its conditions: {describe_cause(excursion)}")
+    monitor.reported += 1
+  }
+
+  look
+}
+
+fn describe_cause(excursion: Excursion) -> LogLine {
+  air = excursion.cause else return "it went without a reading for over three intervals"
+  "a reading of {air} was outside its ranges"
+}
+
+// Fails if there was a break.
+fn check_unbroken(measured: Measured, trouble: Trouble?) {
+  claim fails == measured.has_break()
+
+  first = measured.excursions.first() else return
+  problem: LogLine = "there was a break in its conditions: {describe_cause(first)}"
+  other = trouble else fail error.other(problem)
+  fail error.other("{problem}. Also, the test {other.message}")
+}
