@@ -6,8 +6,8 @@ import sockets
 import tasks
 import unix { Process, SignalKind }
 import server/scenarios {
-  HostProcess, process_with_pid, read_file, remove_file, run_command, start_command, wait,
-  write_file,
+  HostProcess, becomes_true, process_with_pid, read_file, remove_file, run_command, start_command,
+  wait, write_file,
 }
 import ./climate { Level }
 
@@ -867,5 +867,83 @@ test "a test whose folder is emptied runs on, and keeps what was measured" with 
     expect record.at("ran_seconds").float().floor() == 10.0
     expect record.at("problem").text().contains("may have been changed")
     expect record.at("measured").at("readings").int() == 3
+  })
+}
+
+test "status shows the latest reading, and counts a test's settling by its series" with scenarios {
+  in_lab(() => {
+    tests = [
+      submit("a", "20..25", 2, settle: 4, options: probed),
+      submit("b", "20..25", 9, settle: 4),
+    ]
+    set = first_set()
+    disturb("31.0 50.0", set + 1.5s, set + 3.5s)
+    expect run_command("status --dir lab").stdout.contains("settling, needs a good reading")
+    wait_until(set + 6.5s)
+    expect run_command("status --dir lab").stdout == """
+      Group 1: at 22.5 °C and 50.0 %RH for 0:00:06.
+      The latest reading was 22.47 °C and 50.2 %RH, 0:00:00 ago.
+      TICKET  NAME  °C          %RH         DURATION  STATE
+      1       a     20.0..25.0  40.0..60.0  0:00:02   settling, 0:00:01 left
+      2       b     20.0..25.0  40.0..60.0  0:00:09   running, 0:00:06 left
+
+      """
+    expect all_pass(tests[..1])
+    wait(2s)
+    expect run_command("status --dir lab").stdout.contains("50.2 %RH, 0:00:02 ago")
+  })
+}
+
+test "a latecomer with a probe is admitted or refused by its series" with scenarios {
+  in_lab(() => {
+    (was_warm, has_probe) = (each(false, true), each(true, false))
+    if was_warm { Lab.air = "27.0 50.0" }
+    long = submit("long", "15..30", 20, settle: 0, options: probed)
+    set = first_set()
+    wait_until(set + 1s)
+    cold = submit("cold", "-25..-20", 2, settle: 2)
+    wait_until(set + 9s)
+    Lab.air = "22.47 50.2"
+    wait_until(set + 10s)
+    late = submit("late", "20..25", 6, settle: 8, options: if has_probe { probed } else { "" })
+    is_refused = was_warm and has_probe
+    expect is_refused or start_of("late") <= set + 12s
+    expect all_pass([long, cold, late])
+    expect set_log() == "22.5 50.0, -22.5 50.0" + if is_refused { ", 22.5 50.0" } else { "" }
+  })
+}
+
+test "five tests take turns with the sensor, and share its readings" with scenarios {
+  set_time_limit(120s)
+  in_lab(() => {
+    options = "--probe slow-probe --every 1s"
+    tests = tasks.map_index(5, i => submit("t{i}", "20..25", 4, settle: 2, options: options))
+    expect all_pass(tests) and Lab.probe_count <= 10
+  })
+}
+
+test "whatever fails, probes are kept apart and an open door never gives a clean result"
+    with scenarios {
+  set_time_limit(120s)
+  in_lab(() => {
+    simulate(() => {
+      options = "--probe slow-probe --every 1s --patience 3s"
+      tests = [
+        submit("a", "20..25", 2, settle: 0, options: options),
+        submit("b", "15..30", 2, settle: 0, options: options),
+        submit("hot", "70", 1),
+      ]
+      _ = becomes_true(20s, () => Lab.events.has("+a"))
+      Lab.air = "26 50"
+      for process in tests { _ = process.wait_for_exit(20s) }
+
+      // It only gets by if it never saw the open door, and then its last try failed.
+      expect tests[0].exit_code() != 0
+        or (extent_of("a", "temperature").1 == 22.47 and tests[0].stderr().contains("no reading"))
+      for process in tests { process.signal(:term) }
+    })
+
+    Lab.air = "-10 50"
+    expect all_pass([submit("next", "-10", 1, options: probed)])
   })
 }

@@ -1,6 +1,6 @@
 // Describes the schedule for a person.
 import unicode
-import ./group { Group, Member, Phase, Test, Uptime }
+import ./group { Group, Member, Test, Uptime }
 import ./schedule { Schedule }
 
 pub fn describe(schedule: Schedule, now: Uptime) -> Text {
@@ -8,7 +8,11 @@ pub fn describe(schedule: Schedule, now: Uptime) -> Text {
   var rows: List<List<Text>> = [["TICKET", "NAME", "°C", "%RH", "DURATION", "STATE"]]
   if schedule.group is some(group) and not group.members.is_empty() {
     heading = "Group {group.number}: {describe_setting(group, now)}."
-    for member in group.members { rows.push(row(member.test, state(member, group.phase, now))) }
+    if group.history.latest is some(latest) {
+      heading.add("\nThe latest reading was {latest.air}, {clock_time(now - latest.at)} ago.")
+    }
+
+    for member in group.members { rows.push(row(member.test, state(member, group, now))) }
   }
 
   for test in schedule.waiting {
@@ -25,7 +29,7 @@ fn describe_setting(group: Group, now: Uptime) -> Text {
   }
 }
 
-fn state(member: Member, phase: Phase, now: Uptime) -> Text {
+fn state(member: Member, group: Group, now: Uptime) -> Text {
   if member.started is some(started) {
     left = member.test.duration - (now - started)
     return if left >= 0s {
@@ -35,12 +39,22 @@ fn state(member: Member, phase: Phase, now: Uptime) -> Text {
     }
   }
 
-  match phase {
+  match group.phase {
     :changing(setter) if setter == member.test.ticket => "setting the chamber"
     :unset | :changing(_) => "admitted"
-    :set(at) if now - at < member.test.settle =>
-      "settling, {clock_time(member.test.settle - (now - at))} left"
-    :set(_) => "due to start"
+    :set(at) if member.test.probing is none => settling(member.test, now - at)
+    :set(_) => {
+      start = group.series_start(member.test, now) else return "settling, needs a good reading"
+      settling(member.test, now - start)
+    }
+  }
+}
+
+fn settling(test: Test, so_far: Duration) -> Text {
+  if so_far < test.settle {
+    "settling, {clock_time(test.settle - so_far)} left"
+  } else {
+    "due to start"
   }
 }
 
