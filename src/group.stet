@@ -216,7 +216,10 @@ pub fn Group.next_step(edit self, test: Test, now: Uptime) -> Step {
 
   claim if result is :start(_) { @member(test)?.started == now }
   claim if result is :start(_) and test.probing is not none {
-    @history.latest is some(latest) and @member(test)?.measured == Measured.new(latest)
+    @history.latest is some(latest)
+      and @series_start(test, now) is some(start)
+      and @member(test)?.series_span == latest.at - start
+      and @member(test)?.measured == Measured.new(latest)
   }
 
   // The set command goes to one member at a time, and only while no member is running.

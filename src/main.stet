@@ -13,10 +13,21 @@ import ./shared_folder { SharedFolder }
 import ./status
 
 // The schedule goes by the latest reading of the clock.
-claim before Schedule.next_step(_, _, now) { last uptime() returned time and time == now }
-claim before Schedule.confirm_setting(_, _, now) { last uptime() returned time and time == now }
-claim before Schedule.return_to_queue(_, _, now) { last uptime() returned time and time == now }
-claim before Schedule.admit(_, now) { last uptime() returned time and time == now }
+claim before Schedule.next_step(_, _, now) inside SharedFolder.take_turn {
+  last uptime() returned time and time == now
+}
+
+claim before Schedule.confirm_setting(_, _, now) inside SharedFolder.take_turn {
+  last uptime() returned time and time == now
+}
+
+claim before Schedule.return_to_queue(_, _, now) inside SharedFolder.take_turn {
+  last uptime() returned time and time == now
+}
+
+claim before Schedule.admit(_, now) inside SharedFolder.take_turn {
+  last uptime() returned time and time == now
+}
 
 // Settling starts only where a session's visit says that it may.
 claim never uses Schedule.confirm_setting except [session.Session.confirm_setting]

@@ -11,8 +11,18 @@ type Monitor {
 // `is_last` means that the command has ended, and there's no reading left to wait for.
 data Look { until: Uptime, is_last: Bool, pause: Duration }
 
+// The test's own copy has every break that it had before, or that the schedule has told it of
+// since.
+spec fn keeps_breaks(before: Measured, after: Measured) -> Bool {
+  after.has_break()
+    or (not before.has_break()
+      and every Schedule.report_measured(_, _, own, _) returned _ { not own.has_break() })
+}
+
 // Nothing that goes wrong with the readings stops the command.
 fn Session.run_monitored(self, setting: Conditions, edit monitor: Monitor) -> Finish {
+  claim keeps_breaks(old monitor.measured, monitor.measured)
+
   command_end = tasks.Notify.new()
   command_end.watch(watch => {
     tasks.all(
@@ -41,6 +51,8 @@ fn Session.run_monitored(self, setting: Conditions, edit monitor: Monitor) -> Fi
 
 // Looks once, and then probes or pauses.
 fn Session.follow(self, edit monitor: Monitor, command_end: tasks.Watch) {
+  claim keeps_breaks(old monitor.measured, monitor.measured)
+
   look = @look(edit monitor, none) catch e {
     if not replace(edit monitor.is_cut_off, true) { @log("it can't follow the readings: {e}") }
     _ = command_end.wait(1s)
@@ -57,16 +69,16 @@ fn Session.follow(self, edit monitor: Monitor, command_end: tasks.Watch) {
 
 // Waits for the reading after the command's end, and gives the record what was measured.
 fn Session.finish_measuring(edit self, edit monitor: Monitor, ended: Uptime) {
+  claim if succeeds {
+    last Schedule.report_measured returned true and Record.note_measured called
+  }
+
+  claim keeps_breaks(old monitor.measured, monitor.measured)
+
   loop {
-    look = @look(edit monitor, ended) catch e {
-      @record.note_measured(monitor.measured, uptime())
-      fail e
-    }
-
-    if look.is_last or tasks.is_canceled() {
-      return @record.note_measured(monitor.measured, look.until)
-    }
-
+    look = @look(edit monitor, ended)
+    @record.note_measured(monitor.measured, look.until)
+    if look.is_last or tasks.is_canceled() { return }
     if monitor.prober.is_ready() {
       @probe(edit monitor.prober)
     } else {
@@ -78,6 +90,9 @@ fn Session.finish_measuring(edit self, edit monitor: Monitor, ended: Uptime) {
 // Hands in this test's reading, catches up with everyone's, and takes the sensor if its probe is
 // due.
 fn Session.look(self, edit monitor: Monitor, ended: Uptime?) -> Look {
+  claim if succeeds { last Schedule.report_measured returned true }
+  claim keeps_breaks(old monitor.measured, monitor.measured)
+
   test = @place.test
   (look, sensor) = tasks.uncanceled(forever, () => @folder.take_turn((edit schedule, now) => {
     monitor.prober.hand_in(edit schedule, now)

@@ -112,6 +112,32 @@ pub fn History.series_start(self, ranges: Tolerance, max_gap: Duration, now: Upt
   @stretches.first_where(stretch => stretch.is_unbroken(ranges, max_gap))?.since
 }
 
+// Of the stretches that no test could tell apart, keeps the longest.
+fn without_repeats(stretches: [Stretch]) -> List<Stretch> {
+  claim gives_same_series(result, stretches)
+
+  var kept = List<Stretch>()
+  for at, stretch in stretches {
+    invariant gives_same_series(kept, stretches[..at])
+
+    is_repeat = kept.last() is some(last)
+      and last.bounds == stretch.bounds
+      and last.longest_gap == stretch.longest_gap
+    if not is_repeat { kept.push(stretch) }
+  }
+
+  kept
+}
+
+spec fn gives_same_series(a: [Stretch], b: [Stretch]) -> Bool {
+  every ranges: Tolerance {
+    every max_gap: Duration {
+      a.first_where(it => it.is_unbroken(ranges, max_gap))?.since
+        == b.first_where(it => it.is_unbroken(ranges, max_gap))?.since
+    }
+  }
+}
+
 pub fn History.add(edit self, reading: Reading) {
   claim @latest == reading
 
@@ -137,7 +163,6 @@ pub fn History.add(edit self, reading: Reading) {
   }
 
   stretches.push(Stretch { since: reading.at, bounds, longest_gap: 0s })
-  stretches.dedup_by(stretch => (stretch.bounds, stretch.longest_gap))
-  @stretches = stretches
+  @stretches = without_repeats(stretches)
   @latest = reading
 }

@@ -255,6 +255,16 @@ pub fn Schedule.report_measured(edit self, test: Test, edit own: Measured, until
   claim @group?.phase == (old @group)?.phase
   claim is_same_but_for_measured(@members(), (old self).members())
 
+  // It's told of every break so far, and none is taken back.
+  claim if (old own).has_break() { own.has_break() }
+  claim if result {
+    (old @group)?.member(test)?.measured is some(shared)
+      and test.probing is some(probing)
+      and (if shared.has_break() or until - shared.latest > probing.interval * 3 {
+        own.has_break()
+      })
+  }
+
   edit group = @group else return false
   group.report_measured(test, edit own, until)
 }

@@ -49,6 +49,17 @@ pub fn run(dir: Path, record_file: Path?, request: Request, take commands: Comma
   // No command's processes are stopped without a word in the record.
   claim after Exec.killed_leftovers(_) returned true { Record.note_problem called }
 
+  // The test runs only at a setting that it accepts, and on the schedule's word about what it
+  // declared.
+  claim before Commands.run_test(_, setting, _, _) {
+    request.tolerance.allows(setting)
+      and last Schedule.next_step(_, test, _) returned :start(_)
+      and test.tolerance == request.tolerance
+      and test.settle == request.settle
+      and test.narrowing == request.narrowing
+      and test.probing == request.probing
+  }
+
   Request { name, tolerance, settle, duration, narrowing, probing } = request
   folder = SharedFolder.open(dir)
   place = folder.join((ticket, arrived) => Test {
@@ -89,6 +100,12 @@ fn Session.visit(edit self) -> Ending {
     last Session.next_step returned (step, _) and step == :set_chamber(setting)
   }
 
+  claim before Commands.run_test(_, setting, _, _) {
+    (old @place.test).tolerance.allows(setting)
+      and last Schedule.next_step(_, test, _) returned :start(_)
+      and test == old @place.test
+  }
+
   // Its set command only ever asks for a setting that this test accepts.
   claim before Commands.set_chamber(_, setting, _) { (old @place.test).tolerance.allows(setting) }
   claim never uses programs except [Commands.set_chamber, Commands.run_test, Commands.probe]
@@ -106,6 +123,20 @@ fn Session.visit(edit self) -> Ending {
   }
 
   claim after Commands.run_test(_, _, _, _) returned _ { Session.own_group called }
+
+  // With a probe, it only ends well if the schedule never told it of a break, and was asked once
+  // the command had ended.
+  claim if succeeds and (old @place.test).probing is not none {
+    Session.finish_measuring returned _
+      and every Schedule.report_measured(_, _, own, _) returned _ { not own.has_break() }
+  }
+
+  claim before Session.finish_measuring(_, _, _) { Commands.run_test returned _ }
+
+  // If it fails, its caller notes the problem.
+  claim if succeeds {
+    after Exec.killed_leftovers(_) returned true { Record.note_problem called }
+  }
 
   // Settling never starts after a set command that failed.
   claim before Session.confirm_setting(_) { last Commands.set_chamber returned 0 }
@@ -149,8 +180,10 @@ fn Session.visit(edit self) -> Ending {
     @record.note_problem("{problem}", uptime() - @place.test.arrived)
   }
 
-  if edit monitor is some(own) { @finish_measuring(edit own, ended) }
+  // What was measured is kept even if the test turns out to have lost its place.
+  if monitor is some(own) { @record.note_measured(own.measured, uptime()) }
   @record.note_companions(@place.test, tasks.uncanceled(forever, () => @own_group()))
+  if edit monitor is some(own) { @finish_measuring(edit own, ended) }
 
   // It didn't get to finish, so its exit code says nothing about the meter.
   if trouble is some(:terminal) { fail error.other("the test {Trouble.terminal.message}") }
@@ -168,6 +201,8 @@ fn Session.run_test(self, setting: Conditions) -> Finish {
 
 // Sets the chamber on the way, if that falls to this test.
 fn Session.wait_for_start(self, edit prober: Prober) -> Conditions {
+  claim if succeeds { Exec.killed_leftovers never returned true }
+
   loop {
     (step, pause) = @next_step(edit prober)
     match step {
