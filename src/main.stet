@@ -7,6 +7,7 @@ import ./boot { uptime }
 import ./climate { Margin, Range, Tolerance, is_inside, no_margin }
 import ./commands { Commands }
 import ./group { Narrowing, Probing }
+import ./prober
 import ./schedule { Schedule }
 import ./session { Request }
 import ./shared_folder { SharedFolder }
@@ -37,6 +38,9 @@ claim never uses Schedule.confirm_setting except [session.Session.confirm_settin
 claim before Schedule.remove(_, ticket, _) {
   last SharedFolder.is_held(_, ticket, _, _) returned false
 }
+
+// The sensor is only asked for where a prober says that it may be.
+claim never uses SharedFolder.take_sensor except [prober.Prober.sensor_if_due]
 
 // Only a session's visit runs anything, so its claims cover every command.
 claim never uses programs except [session.Session.visit, Commands.check]

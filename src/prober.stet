@@ -37,6 +37,14 @@ pub fn Prober.sensor_if_due(
   ended: Uptime?,
   now: Uptime,
 ) -> Sensor? {
+  // Only a member of a group that has been set asks for it, so no set command is running.
+  claim before SharedFolder.take_sensor(_, ticket, _) {
+    ticket == @test.ticket
+      and schedule.group is some(group)
+      and group.phase is :set(_)
+      and group.member(@test) is not none
+  }
+
   if schedule.group is some(group) and @is_due(group, ended, now) {
     folder.take_sensor(@test.ticket, now)
   } else {

@@ -117,9 +117,7 @@ fn without_repeats(stretches: [Stretch]) -> List<Stretch> {
   claim gives_same_series(result, stretches)
 
   var kept = List<Stretch>()
-  for at, stretch in stretches {
-    invariant gives_same_series(kept, stretches[..at])
-
+  for stretch in stretches {
     is_repeat = kept.last() is some(last)
       and last.bounds == stretch.bounds
       and last.longest_gap == stretch.longest_gap

@@ -54,25 +54,11 @@ pub fn run(dir: Path, record_file: Path?, request: Request, take commands: Comma
   claim before Commands.run_test(_, setting, _, _) {
     request.tolerance.allows(setting)
       and last Schedule.next_step(_, test, _) returned :start(_)
-      and test.tolerance == request.tolerance
-      and test.settle == request.settle
-      and test.narrowing == request.narrowing
-      and test.probing == request.probing
+      and is_declared(test, request)
   }
 
-  Request { name, tolerance, settle, duration, narrowing, probing } = request
   folder = SharedFolder.open(dir)
-  place = folder.join((ticket, arrived) => Test {
-    ticket,
-    name,
-    tolerance,
-    settle,
-    duration,
-    arrived,
-    narrowing,
-    probing,
-  })
-
+  place = join(folder, request)
   record = Record.new(place.test, Clock.now())
   record_path: Path = record_file else "{dir}/records/{record.file_name()}"
   records_folder: Path? = if record_file is none { "{dir}/records" } else { none }
@@ -88,6 +74,29 @@ pub fn run(dir: Path, record_file: Path?, request: Request, take commands: Comma
     session.save_record() catch unsaved { session.log("its record is out of date: {unsaved}") }
     fail e
   }
+}
+
+fn join(folder: SharedFolder, request: Request) -> Place {
+  claim if succeeds { is_declared(result.test, request) }
+
+  Request { name, tolerance, settle, duration, narrowing, probing } = request
+  folder.join((ticket, arrived) => Test {
+    ticket,
+    name,
+    tolerance,
+    settle,
+    duration,
+    arrived,
+    narrowing,
+    probing,
+  })
+}
+
+spec fn is_declared(test: Test, request: Request) -> Bool {
+  test.tolerance == request.tolerance
+    and test.settle == request.settle
+    and test.narrowing == request.narrowing
+    and test.probing == request.probing
 }
 
 fn Session.visit(edit self) -> Ending {
