@@ -78,16 +78,17 @@
   after SIGKILL to both `chamber` and its helper. If the group's number goes to another job of the same
   session before any test has looked, and that job's first process ends before its others, they keep
   the place until they end. And if the kill comes in the instant between a command's start and the
-  noting of its group, the place is kept for 15 s, however long its processes live.
+  noting of its group, the place is kept for 15 s, however long its processes live. SIGKILL to
+  `chamber` alone in the instant when its probe starts keeps the sensor for those 15 s too.
 - A `#!` line is also refused if its program isn't executable, or if `/usr/bin/env NAME` wouldn't find
   NAME. What follows an option of env's, a line of over 255 bytes, and a file with a NUL in its first
   line, which counts as compiled, aren't judged.
-- A command has its ticket's lock as descriptor 100, or for a test, just below the caller's lowest if
+- A command has its lock as descriptor 100, or for a test, just below the caller's lowest if
   that's 100 or less. The test has none if that would be under 10. It may close the lock, but mustn't
   unlock it.
 - The set command gets none of the caller's descriptors but standard error.
 - If the schedule is damaged, or it and the lock files disagree, arriving and waiting tests fail and
-  running ones go on. Removing schedule.json when no test is running starts afresh.
+  running ones go on, with no readings. Removing schedule.json when no test is running starts afresh.
 - A test that outlives its place in the schedule, or finds a copy there from before its start, ends
   with 125, since its conditions may have been changed. Its own exit code is still in its record.
 - A folder whose live tests are on another machine is refused. That's a safety net for a mistake,
