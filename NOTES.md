@@ -2,11 +2,12 @@
 
 ## Open questions about the spec
 
-- **Should a start that's put back make the record's `overran` true?** It doesn't. It counts as an
-  overrun for who goes when, but `overran` still compares only `ran_seconds` with `--duration`, since
-  the first reading puts nearly every start back a little.
-- **Is a failed try after the command has ended a break?** Not by itself, as with any other try, and
-  it isn't repeated. So up to three intervals at the end of a clean run may be unmeasured.
+- **Does a test that's queued behind an incompatible or a returned one need `--reuse` for a new group to
+  carry on?** It doesn't. It's a latecomer even to a group that's only forming, so it's credited, and
+  joins only if it's then due to end in time. Otherwise it could cost an earlier test the whole settling.
+- **Should such a test still have a say in the setting?** It does, since the setting is chosen as it is
+  without `--reuse`. If it moves the setting, the group can't carry on, and the incompatible test waits as
+  long as it would have without `--reuse`.
 
 ## Rules that must always hold
 
@@ -26,6 +27,9 @@
     settling time, and never exits with 0 after a break during its run.
 12. A probe never runs beside another probe or a set command, even after a kill.
 13. While my test runs, the setting is at least my margin inside both of my ranges.
+14. A group skips the set command only if every test that it formed with allowed that.
+15. Where no test has `--reuse`, every group runs the set command and settles afresh, even at the last
+    group's setting.
 
 ## Other rules that a user would notice
 
@@ -41,7 +45,12 @@
   that's only forming.
 - A latecomer that was let in stays in, even if the member that it joined beside ends early. One that
   was refused gets no favor at the front of the queue.
-- Every group runs the set command and settles afresh, even at the last group's setting.
+- A group never carries on from one whose set command hadn't succeeded, or across a restart of the machine.
+- The chamber is empty when its group has no members, whether running or settling. If the last one was
+  killed or couldn't note its leaving, it counts as empty since the schedule last changed before that.
+- `--reuse` limits only the time that the chamber has just stood empty, and not the earlier such times
+  that a group is credited with.
+- In a group that carries on, due times and patience count the credit.
 - A test that overruns its declared duration isn't stopped. It keeps its conditions, and the others wait.
 - A group doesn't form until its first test has waited 2 s, so that tests launched together share it.
 - A waiting test looks every 0.2 s, or with over 20 tests every 10 ms for each, so it may start that late.
@@ -49,13 +58,18 @@
 - A latecomer without `--probe` is credited with the time that the chamber has already settled. One
   with it is due to start its `--settle` after its series began, or after it joins if it has no series.
 - A reading's time, and a try's, is when the probe ended. So a probe that takes over twice `--every`
-  can't keep a series going. Each group's readings start afresh.
+  can't keep a series going. A group's readings start afresh unless it carries on, and then
+  the time that the chamber stood empty is a gap like any other.
 - A reading is *fresh* for a second, and only for members that had joined before its probe began.
 - A member doesn't run its probe for its start or its end if a companion's reading already serves.
 - A probe's line may have blanks around its numbers, and may end in LF, CR LF or nothing. The probe has
   no input, and none of the caller's descriptors but standard error. After 10 s, or when its test gives
   up or is interrupted, it gets SIGTERM, and SIGKILL a second later. What it leaves running is stopped
   as any command's is, within those 10 s, and doesn't spoil the reading.
+- A start that's put back doesn't make the record's `overran` true. That compares only `ran_seconds`
+  with `--duration`.
+- A failed try after the command's end isn't repeated, and isn't a break by itself. So up to three
+  intervals at the end of a clean run may be unmeasured.
 - Patience is strict, so with `--patience 0s` a test never starts. It doesn't count the time in the
   queue or in the set command.
 - An interrupted test goes on measuring while its command stops, and takes no reading afterward. Nor
