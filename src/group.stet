@@ -24,6 +24,7 @@ pub data Test {
   arrived: Uptime,
   narrowing: Narrowing? = none,
   probing: Probing? = none,
+  reuse: time.Seconds? = none,  // how long it trusts an empty chamber to keep its conditions
 } where settle >= 0s, duration > 0s
 
 // What a test's tolerance was made from, if it has a margin.

@@ -61,6 +61,7 @@ data Run {
   probe: cli.Setting?,        // reads the sensor: it prints °C and %RH, such as 23.47 51.2
   interval: Interval?,        // how often to take a reading, if not every 1m
   patience: Patience?,        // how long past its due time to wait for good readings, if not 2h
+  reuse: ReuseTime?,          // how long the chamber keeps its conditions while it stands empty
   name: Text?,                // what to call the test, if not by its command
   record: cli.File?,          // where to write the test's record, if not in the folder's records/
 }
@@ -90,6 +91,7 @@ type SettlingTime = Duration where it >= 0s, "can't be negative"
 type TestDuration = Duration where it > 0s, "must be more than 0s"
 type Interval = Duration where it >= 1s, "must be at least 1s"
 type Patience = Duration where it >= 0s, "can't be negative"
+type ReuseTime = Duration where it > 0s, "must be more than 0s"
 
 // As with env and timeout, this stands apart from the codes that a test is likely to exit with.
 const own_failure: u8 = 125
@@ -129,6 +131,7 @@ fn run(command: cli.Setting, arguments: cli.Rest, options: Run) -> u8 {
       and test.settle == options.settle
       and test.duration == options.duration
       and test.probing == options.probing()
+      and test.reuse == options.reuse
   }
 
   // The test's exit code never hides a problem with its visit.
@@ -150,6 +153,7 @@ fn run(command: cli.Setting, arguments: cli.Rest, options: Run) -> u8 {
     duration: options.duration,
     narrowing: if margin == no_margin { none } else { Narrowing { ranges, margin } },
     probing: options.probing(),
+    reuse: options.reuse,
   }
 
   commands.check()

@@ -626,6 +626,9 @@ table BadOption     | options: Str                   | message: Str {
   lone_interval     | "--every 1m"                   | "need --probe"
   lone_patience     | "--patience 1h"                | "need --probe"
   negative_patience | "--probe probe --patience=-1s" | "--patience"
+  zero_reuse        | "--reuse 0s"                   | "more than 0s"
+  negative_reuse    | "--reuse -1s"                  | "--reuse"
+  vague_reuse       | "--reuse soon"                 | "--reuse"
 }
 
 test "a bad option is refused on arrival, with no record" with scenarios {
@@ -945,5 +948,13 @@ test "whatever fails, probes are kept apart and an open door never gives a clean
 
     Lab.air = "-10 50"
     expect all_pass([submit("next", "-10", 1, options: probed)])
+  })
+}
+
+test "a record has reuse_seconds only if the option was given" with scenarios {
+  in_lab(() => {
+    expect all_pass([submit("a", "25", 1, options: "--reuse 1m30s"), submit("b", "25", 1)])
+    expect record_of("a").at("declared").at("reuse_seconds").int() == 90
+    expect read_file("b.json")?.contains("reuse") == false
   })
 }

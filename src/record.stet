@@ -22,6 +22,7 @@ data Declared {
   margin: DeclaredMargin?,
   settle_seconds: Seconds,
   duration_seconds: Seconds,
+  reuse_seconds: Seconds?,
 }
 
 // The times are counted from the first reading.
@@ -61,6 +62,7 @@ pub fn Record.new(test: Test, date: Moment) -> Record {
     }),
     settle_seconds: test.settle,
     duration_seconds: test.duration,
+    reuse_seconds: test.reuse,
   }
 
   Record { name: test.name, ticket: test.ticket, declared, arrived: date }

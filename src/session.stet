@@ -24,6 +24,7 @@ pub data Request {
   duration: Duration,
   narrowing: Narrowing?,
   probing: Probing?,
+  reuse: Duration?,
 }
 
 // Nothing announces that a lock has been released, so a waiting test keeps looking. Each look tries
@@ -79,7 +80,7 @@ pub fn run(dir: Path, record_file: Path?, request: Request, take commands: Comma
 fn join(folder: SharedFolder, request: Request) -> Place {
   claim if succeeds { is_declared(result.test, request) }
 
-  Request { name, tolerance, settle, duration, narrowing, probing } = request
+  Request { name, tolerance, settle, duration, narrowing, probing, reuse } = request
   folder.join((ticket, arrived) => Test {
     ticket,
     name,
@@ -89,6 +90,7 @@ fn join(folder: SharedFolder, request: Request) -> Place {
     arrived,
     narrowing,
     probing,
+    reuse,
   })
 }
 
@@ -97,6 +99,7 @@ spec fn is_declared(test: Test, request: Request) -> Bool {
     and test.settle == request.settle
     and test.narrowing == request.narrowing
     and test.probing == request.probing
+    and test.reuse == request.reuse
 }
 
 fn Session.visit(edit self) -> Ending {
