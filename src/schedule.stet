@@ -21,6 +21,9 @@ pub type Schedule {
   pub readonly group: Group? = none,
   // The tests that have returned to the queue after a failed set command, and are still here.
   pub readonly returned: List<Ticket> = [],
+  // The latest time that the chamber is known to have had a member. A test's going is only noticed
+  // at the next turn, which may be days later, so the time of its removal says nothing.
+  pub readonly occupied_at: Uptime? = none,
 }
   // The queue is in order of arrival, and no ticket is given out twice.
   claim every at in 1..@waiting.size { @waiting[at - 1].ticket < @waiting[at].ticket }
@@ -84,6 +87,17 @@ pub fn Schedule.remove(edit self, ticket: Ticket, now: Uptime) {
   @returned.retain(other => other != ticket)
   if edit @group is some(group) { group.remove(ticket, now) }
 }
+
+// Call it when the members have just been found to be here.
+pub fn Schedule.note_occupancy(edit self, now: Uptime) {
+  claim @occupied_at == if @members().is_empty() { old @occupied_at } else { some(now) }
+  claim @waiting == old @waiting and @group == old @group and @returned == old @returned
+
+  if not @members().is_empty() { @occupied_at = now }
+}
+
+// There's no telling for how long the machine was down.
+pub fn Schedule.note_restart(edit self) { @occupied_at = none }
 
 // Takes the member that was setting the chamber out of its group, and puts it back in the queue.
 pub fn Schedule.return_to_queue(edit self, test: Test, now: Uptime) {

@@ -70,11 +70,15 @@ pub fn run(dir: Path, record_file: Path?, request: Request, take commands: Comma
   session.log(
     "waiting with ticket {session.place.test.ticket}, and its record is {record_path.display()}"
   )
-  session.visit() catch e {
+  ending = session.visit() catch e {
     session.record.note_problem("{e}", uptime() - session.place.test.arrived)
     session.save_record() catch unsaved { session.log("its record is out of date: {unsaved}") }
+    session.note_leaving()
     fail e
   }
+
+  session.note_leaving()
+  ending
 }
 
 fn join(folder: SharedFolder, request: Request) -> Place {
@@ -301,6 +305,12 @@ fn Session.own_group(self) -> Group {
 
 fn lost_place() -> error.Error {
   error.other("the schedule no longer has this test, so its conditions may have been changed")
+}
+
+// Without this the next group may have to settle afresh, which isn't worth losing a result for, or
+// waiting long.
+fn Session.note_leaving(self) {
+  tasks.uncanceled(5s, () => @folder.note_leaving(@place.test)) catch _ {}
 }
 
 // An interrupted test gets its record too, and so does one whose shared folder was emptied.

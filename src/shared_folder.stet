@@ -70,9 +70,11 @@ pub fn SharedFolder.take_turn<T: Owned, E>(
   now = uptime()
   released = @remove_departed(edit schedule, now)
   @check_same_boot(saved.boot_id, schedule)
+  if saved.boot_id != @boot_id { schedule.note_restart() }
   schedule.admit(now)
   result = act(edit schedule, now)
   if schedule != saved.schedule {
+    schedule.note_occupancy(now)  // It's not worth a save of its own at every look.
     @folder.save(schedule_file, json.encode(Saved { boot_id: @boot_id, schedule }))
   }
 
@@ -82,6 +84,17 @@ pub fn SharedFolder.take_turn<T: Owned, E>(
   }
 
   result
+}
+
+// Notes that the chamber was in use until now, if the test is in it and it has been set. Call it
+// just before the test lets go of its place.
+pub fn SharedFolder.note_leaving(self, test: Test) {
+  // The file is replaced whole, so it can be read without the lock. A waiting test mustn't take a
+  // turn, which could form a group around it.
+  group = @load().schedule.group else return
+  if group.phase is :set(_) and group.member(test) is not none {
+    @take_turn((edit schedule, now) => schedule.note_occupancy(now))
+  }
 }
 
 // Gives the sensor to a member, unless it's in use. Call it during a turn.

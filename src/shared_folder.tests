@@ -1,3 +1,4 @@
+import sim
 import system { FakeDisk }
 import tasks
 import unix { FakeProcess }
@@ -174,4 +175,53 @@ test "the longest times are saved exactly" {
   shared = SharedFolder.open("lab")
   place = shared.join((ticket, _) => sample_test(ticket, "20", settle: time, duration: time))
   expect shared.take_turn((edit schedule, _) => copy schedule.waiting) == [place.test]
+}
+
+// A test has set the chamber, and has been in it for an hour since.
+fn SharedFolder.occupy(self) -> Place {
+  place = @join_at("20")
+  expect @members() == [place.test.ticket]
+  @take_turn((edit schedule, now) => {
+    _ = schedule.next_step(place.test, now)
+    schedule.confirm_setting(place.test, now)
+  })
+
+  _ = tasks.sleep(1h)
+  place
+}
+
+// For how long the chamber may have been empty.
+fn SharedFolder.time_empty(self) -> Duration? {
+  @take_turn((edit schedule, now) => schedule.occupied_at.map(at => now - at))
+}
+
+test "the chamber is empty from when its last member left, or if unknown, the last change" {
+  sim.set_max_delay(0ms)
+  shared = SharedFolder.open("lab")
+  place = shared.occupy()
+  is_killed = each(false, true)
+  if not is_killed { shared.note_leaving(place.test) }
+  _ = take place
+  _ = tasks.sleep(10m)
+  for _ in 0..2 {
+    expect shared.time_empty() == if is_killed { 70m } else { 10m }
+  }
+}
+
+test "a restart leaves no telling for how long the chamber has been empty" {
+  shared = SharedFolder.open("lab")
+  _ = shared.occupy()
+  Fs.files[boot_id_file] = copy "second\n".bytes
+  for _ in 0..2 { expect SharedFolder.open("lab").time_empty() is none }
+}
+
+test "neither a look nor a waiting test's leaving saves anything" {
+  shared = SharedFolder.open("lab")
+  var member: Place? = shared.occupy()
+  cold = shared.join_at("-10")
+  saved = io.read_text("lab/schedule.json")
+  expect shared.members() == [1]
+  if each(false, true) { _ = member.take() }
+  shared.note_leaving(cold.test)
+  expect io.read_text("lab/schedule.json") == saved
 }
