@@ -110,6 +110,11 @@ pub Group is Json
 
 pub fn Group.new(number: Int, setting: Conditions) -> Group { Group { number, setting } }
 
+// The group that carries on from this one, before it has any members.
+pub fn Group.successor(self) -> Group {
+  Group { number: @number + 1, setting: @setting, phase: @phase, history: copy @history }
+}
+
 pub fn Group.member(self, test: Test) -> read Member? {
   @members.first_where(member => member.test == test)
 }

@@ -100,8 +100,8 @@ fn set_log() -> Text { Lab.set_log.join(", ") }
 
 fn seconds(argument: Str) -> Duration { 1s * (argument.to_int() else panic("that's a number")) }
 
-// `set`, `broken-set`, `flaky-set`, which fails if it's the first to run, and `polite-set`, which
-// exits with 0 even if it's stopped, take a setting.
+// `set`, `quick-set`, which takes no time, `broken-set`, `flaky-set`, which fails if it's the first
+// to run, and `polite-set`, which exits with 0 even if it's stopped, take a setting.
 // `meter` takes NAME RANGE SETTLE DURATION EXIT_CODE.
 // `probe` prints the lab's air, or fails if that's "FAIL". `slow-probe` takes 0.2 s over it,
 // `stubborn-probe` takes 5 s even if it's asked to stop, and `hung-probe` never answers.
@@ -129,7 +129,8 @@ fn play(program: Str) -> u8 {
   humidity = Level.read(arguments[1]) else panic("that's a humidity")
   is_broken = program == "broken-set" or (program == "flaky-set" and count == 1)
   can_reach = target <= hottest and humidity <= dampest
-  works = tasks.sleep(ramp_time) is :woke and not is_broken and can_reach
+  has_ramped = program == "quick-set" or tasks.sleep(ramp_time) is :woke
+  works = has_ramped and not is_broken and can_reach
   Lab.end_change(pid, if works { target } else { none }, Clock.monotonic())
   if works or program == "polite-set" { 0 } else { 1 }
 }
@@ -956,5 +957,123 @@ test "a record has reuse_seconds only if the option was given" with scenarios {
     expect all_pass([submit("a", "25", 1, options: "--reuse 1m30s"), submit("b", "25", 1)])
     expect record_of("a").at("declared").at("reuse_seconds").int() == 90
     expect read_file("b.json")?.contains("reuse") == false
+  })
+}
+
+// One step of a script.
+fn step(
+  name: Str,
+  options: Str = "--reuse 10s",
+  range: Str = "20..25",
+  humidity: Str = "40..60",
+  settle: Int = 4,
+  duration: Int = 1,
+) -> HostProcess {
+  submit(name, range, duration, settle, set: "quick-set", humidity: humidity, options: options)
+}
+
+// Its group, and the whole seconds that it waited and that the chamber had settled.
+fn timing_of(name: Str) -> (Int, F64, F64) {
+  record = record_of(name)
+  (
+    record.at("group").int(),
+    record.at("waited_seconds").float().floor(),
+    record.at("settled_seconds").float().floor(),
+  )
+}
+
+test "steps with --reuse settle just once, whether or not the first had it" with scenarios {
+  in_lab(() => {
+    expect all_pass([step("a", each<Str>("--reuse 10s", ""))])
+    expect all_pass([step("b")]) and all_pass([step("c")]) and set_log() == "22.5 50.0"
+    expect timing_of("a") == (1, 6.0, 4.0)
+    expect timing_of("b") == (2, 2.0, 7.0)
+    expect timing_of("c") == (3, 2.0, 10.0)
+    expect ["a", "b", "c"].all(name => companions_of(name) == "")
+    expect record_of("c").at("declared").at("reuse_seconds").int() == 10
+  })
+}
+
+test "a group settles afresh if any test that it forms with has no --reuse" with scenarios {
+  in_lab(() => {
+    expect all_pass([step("a")])
+    tests: List<HostProcess> = match each(0..3) {
+      0 => [step("b", "")]
+      1 => [step("b", ""), step("c")]
+      else => [step("b"), step("c", "")]
+    }
+
+    expect all_pass(tests) and set_log() == "22.5 50.0, 22.5 50.0"
+    expect timing_of("b") == (2, 6.0, 4.0)
+  })
+}
+
+test "a group settles afresh if the chamber has been empty for too long" with scenarios {
+  in_lab(() => {
+    expect all_pass([step("a")])
+    is_late = each(false, true)
+    if is_late { wait(3s) }
+    expect all_pass([step("b", "--reuse 4s")])
+    expect timing_of("b") == if is_late { (2, 6.0, 4.0) } else { (2, 2.0, 7.0) }
+    expect Lab.set_log.size == if is_late { 2 } else { 1 }
+  })
+}
+
+test "a test that needs more than the credit settles for the rest" with scenarios {
+  in_lab(() => {
+    expect all_pass([step("a")])
+    process = step("b", settle: 9)
+    wait(2.7s)
+    expect run_command("status --dir lab").stdout == """
+      Group 2: at 22.5 °C and 50.0 %RH for 0:00:08.
+      TICKET  NAME  °C          %RH         DURATION  STATE
+      2       b     20.0..25.0  40.0..60.0  0:00:01   settling, 0:00:00 left
+
+      """
+    expect 9s <= start_of("b") - Lab.set_at <= 9.5s
+    expect all_pass([process]) and timing_of("b").2 == 9.0 and set_log() == "22.5 50.0"
+  })
+}
+
+test "a group carries on only if it gets the same setting" with scenarios {
+  in_lab(() => {
+    expect all_pass([step("a")])
+    (range, humidity, waited, settings) = each<(Str, Str, F64, Str)>(
+      ("22..30", "40..60", 2.0, "22.5 50.0"),
+      ("20..25", "60..80", 6.0, "22.5 50.0, 22.5 70.0"),
+    )
+
+    expect all_pass([step("b", range: range, humidity: humidity)])
+    expect timing_of("b").1 == waited and set_log() == settings
+    expect record_of("b").at("conditions").at("temperature").float() == 22.5
+  })
+}
+
+test "a latecomer gets the credit too, without --reuse" with scenarios {
+  in_lab(() => {
+    expect all_pass([step("a")])
+    second = step("b", duration: 4)
+    wait_until(start_of("b") + 1s)
+    expect all_pass([step("c", "", settle: 6), second]) and set_log() == "22.5 50.0"
+    expect timing_of("c") == (2, 0.0, 8.0) and companions_of("c") == "b"
+  })
+}
+
+test "the last group's readings count toward a series" with scenarios {
+  in_lab(() => {
+    for name in ["a", "b"] {
+      expect all_pass([step(name, "--reuse 10s --probe probe --every 2s")])
+    }
+
+    expect timing_of("b") == (2, 2.0, 7.0) and set_log() == "22.5 50.0"
+    expect record_of("b").at("measured").at("readings").int() == 2 and excursions_of("b") == []
+  })
+}
+
+test "the credit doesn't let a long latecomer delay an incompatible test" with scenarios {
+  in_lab(() => {
+    expect all_pass([step("a")])
+    expect all_pass([step("b"), step("cold", range: "-20"), step("long", settle: 0, duration: 4)])
+    expect events() == "set 22.5, +a, -a, +b, -b, set -20.0, +cold, -cold, set 22.5, +long, -long"
   })
 }

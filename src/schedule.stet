@@ -181,7 +181,7 @@ pub fn Schedule.admit(edit self, now: Uptime) {
   if @members().is_empty() {
     first = @waiting.first() else return
     if now - first.arrived < gathering_time { return }
-    @group = found_group(edit @waiting, @returned, @group, now)
+    @group = next_group(edit @waiting, @returned, @group, @occupied_at, now)
   } else if edit @group is some(group) {
     admit_latecomers(edit group, edit @waiting, @returned, now)
   }
@@ -281,6 +281,42 @@ pub fn Schedule.report_measured(edit self, test: Test, edit own: Measured, until
 
   edit group = @group else return false
   group.report_measured(test, edit own, until)
+}
+
+// Takes the next group's tests out of the queue. Its setting is the same whether or not it carries
+// on. Its members may not be, since the credit can make a founder due before a test behind it.
+fn next_group(
+  edit waiting: List<Test>,
+  returned: [Ticket],
+  previous: Group?,
+  occupied_at: Uptime?,
+  now: Uptime,
+) -> Group {
+  require not waiting.is_empty()
+  proved require in_arrival_order(waiting)
+
+  queue = copy waiting
+  afresh = found_group(edit waiting, returned, previous, now)
+  last = previous else return afresh
+  empty_for = now - (occupied_at else return afresh)
+  founders = queue[..count_founders(queue, returned, afresh.setting)]
+  may_carry_on = last.phase is :set(_)
+    and last.setting == afresh.setting
+    and founders.all(test => test.reuse is some(limit) and 0s <= empty_for <= limit)
+  if not may_carry_on { return afresh }
+
+  var group = last.successor()
+  for test in founders { group.admit(test, now) }
+  waiting = copy queue[founders.size..]
+  admit_latecomers(edit group, edit waiting, returned, now)
+  group
+}
+
+// How many tests at the front of the queue aren't latecomers to a new group with that setting.
+fn count_founders(queue: [Test], returned: [Ticket], setting: Conditions) -> Size {
+  if returned.has(queue[0].ticket) { return 1 }
+  queue.find_where(test => returned.has(test.ticket) or not test.tolerance.allows(setting))
+    else queue.size
 }
 
 // Takes a new group's tests out of the queue, and returns them with the conditions that they all
