@@ -1077,3 +1077,86 @@ test "the credit doesn't let a long latecomer delay an incompatible test" with s
     expect events() == "set 22.5, +a, -a, +b, -b, set -20.0, +cold, -cold, set 22.5, +long, -long"
   })
 }
+
+test "an interrupted test hands on its settling, but a killed one only if that's sure to be recent"
+    with scenarios {
+  in_lab(() => {
+    first = step("a", settle: each(4, 100), duration: 100)
+    wait(1m)
+    (signal, options, waited) = each<(SignalKind, Str, F64)>(
+      (:term, "--reuse 10s", 2.0),
+      (:kill, "--reuse 10s", 6.0),
+      (:kill, "--reuse 2m", 2.0),
+    )
+
+    first.signal(signal)
+    wait(1s)
+    expect all_pass([step("b", options)]) and timing_of("b").0 == 2 and timing_of("b").1 == waited
+  })
+}
+
+test "the time empty doesn't count from when a test's going was noticed" with scenarios {
+  in_lab(() => {
+    first = step("a")
+    _ = start_of("a")
+    if each(false, true) { first.signal(:kill) }
+    wait(1m)
+    scenarios.move_clock(each(0s, -1m))
+    expect all_pass([step("b")]) and timing_of("b") == (2, 6.0, 4.0)
+  })
+}
+
+test "no group carries on across a restart" with scenarios {
+  in_lab(() => {
+    expect all_pass([step("a")])
+    write_file("/proc/sys/kernel/random/boot_id", "two\n")
+    expect all_pass([step("b", "--reuse 1000h")]) and timing_of("b") == (2, 6.0, 4.0)
+  })
+}
+
+test "a gap or an open door between steps ends a series, though the group carries on"
+    with scenarios {
+  in_lab(() => {
+    options = "--reuse 10s {probed} --patience 9s"
+    expect all_pass([step("a", options)])
+    is_gap = each(true, false)
+    if is_gap { wait(2s) }
+    second = step("b", options)
+    if not is_gap {
+      disturb("31 50", Clock.monotonic(), Clock.monotonic() + 2.5s)
+    }
+
+    expect all_pass([second]) and set_log() == "22.5 50.0"
+    expect timing_of("b") == (2, if is_gap { 6.0 } else { 7.0 }, 4.0)
+  })
+}
+
+test "patience counts from when a credited test is due to start" with scenarios {
+  in_lab(() => {
+    expect all_pass([step("a", "--probe probe", duration: 30)])
+    Lab.air = "31 50"
+    expect step("b", "--reuse 10s --probe probe --patience 3s").wait_for_exit(1m) == 125
+    expect record_of("b").at("waited_seconds").float().floor() == 5.0 and set_log() == "22.5 50.0"
+  })
+}
+
+test "whatever fails, scripts that share the chamber never trust it for too long" with scenarios {
+  set_time_limit(120s)
+  in_lab(() => {
+    simulate(() => {
+      _ = tasks.map_index(
+        2,
+        script => for at in 0..2 {
+          process =
+            step("t{script}{at}", range: if script == 1 and at == 1 { "70" } else { "20..25" })
+          _ = process.wait_for_exit(20s)
+          process.signal(:term)
+        },
+      )
+    })
+
+    wait(1m)
+    changes = Lab.set_log.size
+    expect all_pass([step("next", range: "20..70")]) and Lab.set_log.size == changes + 1
+  })
+}

@@ -187,10 +187,80 @@ test "a returned test has no say in an earlier test's group, and later ones don'
   expect schedule.admitted(1h) == [3]
 }
 
+// Test 1 has left after its hour.
+fn vacated() -> Schedule {
+  var schedule = occupied()
+  schedule.note_occupancy(1h)
+  schedule.remove(1, 1h)
+  schedule
+}
+
+// A test of 20 minutes, after 30 of settling.
+fn Schedule.add_step(edit self, reuse: Duration, temperature: Str = "20..25") {
+  @enqueue(Test { ..sample_test(@next_ticket, temperature, 30m, 20m), reuse })
+}
+
+fn Schedule.has_carried_on(self) -> Bool { @group?.phase == :set(0s) }
+
+test "a group carries on until the shortest of its founders' times is over" {
+  var schedule = vacated()
+  for reuse in each([5m, 9m], [9m, 5m]) { schedule.add_step(reuse) }
+  excess = each(0us, 1us)
+  expect schedule.admitted(65m + excess) == [2, 3] and schedule.has_carried_on() == (excess == 0s)
+}
+
+test "a group doesn't carry on from one that never set the chamber" {
+  var schedule = vacated()
+  schedule.add("20..25", 1h)
+  schedule.admit(1h)
+  if each(false, true) { _ = schedule.next_step(schedule.members()[0].test, 1h) }
+  schedule.remove(2, 1h)
+  schedule.add_step(1h)
+  expect schedule.admitted(1h) == [3] and schedule.group?.phase == :unset
+}
+
+test "a test behind an incompatible one needs no reuse, but has to end in time with the credit" {
+  var schedule = vacated()
+  schedule.add_step(5m)
+  schedule.add("70", 1h)
+  schedule.add("20..25", 20m + 1us)
+  schedule.add("20..25", 20m, settle: 1h)
+  schedule.add("20..25", 20m, settle: 1h + 1us)
+  expect schedule.admitted(1h) == [2, 5] and schedule.has_carried_on()
+}
+
+test "a test behind an incompatible one has its usual say in the setting" {
+  var schedule = vacated()
+  for temperature in ["20..25", "70", "24..25"] { schedule.add_step(5m, temperature) }
+  expect schedule.admitted(1h) == [2, 4] and schedule.group?.setting.temperature == 24.5
+  expect schedule.group?.phase == :unset
+}
+
+test "a returned test carries on at its own middle, as the sole founder" {
+  var schedule = Schedule.new()
+  schedule.add("22.5", 1h)
+  schedule.add_step(5m)
+  schedule.admit(0s)
+  schedule.fail_to_set(2)
+  schedule.set_by_first_member()
+  schedule.note_occupancy(1m)
+  schedule.remove(1, 1m)
+  schedule.add("20..25", 1h)
+  expect schedule.admitted(1m) == [2, 3] and schedule.has_carried_on()
+}
+
 type Few = Int where 0 <= it <= 4
 
 // A test in whole minutes and degrees, which are few so that ties and overlaps are common.
-data Plan { after: Few, low: Few, width: Few, is_damp: Bool, settle: Few, duration: Few }
+data Plan {
+  after: Few,
+  low: Few,
+  width: Few,
+  is_damp: Bool,
+  settle: Few,
+  duration: Few,
+  reuse: Few,  // 0 for none
+}
 
 fn Plan.test(self, ticket: Ticket, now: Uptime) -> Test {
   temperature = Range { low: Level.units(@low * 10), high: Level.units((@low + @width) * 10) }
@@ -202,6 +272,7 @@ fn Plan.test(self, ticket: Ticket, now: Uptime) -> Test {
     settle: 1m * @settle,
     duration: 1m * (@duration + 1),
     arrived: now - gathering_time,
+    reuse: if @reuse == 0 { none } else { 1m * @reuse },
   }
 }
 
@@ -240,6 +311,51 @@ test "a new group is the one that trying every setting finds" (first: Plan, othe
     temperature: Level.units((low.temperature.units + high.temperature.units) / 2),
     humidity: Level.units((low.humidity.units + high.humidity.units) / 2),
   }
+}
+
+test "a group carries on just when the plain rule says, and otherwise forms as without reuse" (
+  plans: List<Plan>,
+  first: Plan,
+  used: Few,
+  empty: Few,
+) {
+  // The last group was like the next one's leader, so that they often get the same setting.
+  var schedule = Schedule.new()
+  schedule.enqueue(first.test(1, 0s))
+  schedule.admit(0s)
+  schedule.set_by_first_member()
+  last_setting = schedule.group?.setting else panic("there's a group")
+  schedule.note_occupancy(1m * used)
+  now = 1m * (used + empty)
+  schedule.remove(1, now)
+
+  var plain = copy schedule
+  for plan in [first] + plans {
+    schedule.enqueue(plan.test(schedule.next_ticket, now))
+    plain.enqueue(Plan { ..plan, reuse: 0 }.test(plain.next_ticket, now))
+  }
+
+  queue = copy schedule.waiting
+  var settings = plan_settings(), founders = List<Test>()
+  for test in queue {
+    settings.retain(setting => test.tolerance.allows(setting))
+    if settings.is_empty() { break }
+    founders.push(test)
+  }
+
+  (members, plain_members) = (schedule.admitted(now), plain.admitted(now))
+  expect schedule.group?.setting == plain.group?.setting and schedule.group?.number == 2
+  expect plain.group?.phase == :unset
+  if plain.group?.setting != last_setting
+      or founders.any(test => test.reuse is none or (test.reuse else 0s) < 1m * empty) {
+    expect members == plain_members and schedule.group?.phase == :unset
+    return
+  }
+
+  end = founders.map(test => max(now, test.settle) + test.duration).max() else panic("a founder")
+  in_time = queue.filter(test => max(now, test.settle) + test.duration <= end)
+  expect schedule.has_carried_on()
+  expect members == in_time.filter(test => test.tolerance.allows(last_setting)).map(it => it.ticket)
 }
 
 // How far a group's set command got before its last member left.
@@ -307,6 +423,7 @@ fn Lab.play_minute(edit self, now: Uptime) {
     if @ends.get(test.ticket) == now {
       @ends.swap_remove(test.ticket)
       @present.retain(other => other.ticket != test.ticket)
+      @schedule.note_occupancy(now)
       @schedule.remove(test.ticket, now)
       @finished += 1
     }
