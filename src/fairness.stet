@@ -1,6 +1,6 @@
-// Rules 4 and 5 of NOTES.md, on who may go before whom, in the terms that the schedule's claims
-// use. None of this runs. Keep it apart from the code that it judges, so that one slip can't change
-// both.
+// Rules 4, 5 and 14 of NOTES.md, on who may go before whom and who may skip the set command, in the
+// terms that the schedule's claims use. None of this runs. Keep it apart from the code that it
+// judges, so that one slip can't change both.
 import ./climate { Conditions }
 import ./group { Group, Member, Test, Ticket, Uptime }
 
@@ -62,6 +62,42 @@ pub spec fn took_latecomers(
         + joiners.map(test => Member { test, admitted: now, due: declared_end(was, test, now) })
 }
 
+pub proof fn latecomers_are_split(
+  was: Group,
+  queue: [Test],
+  returned: [Ticket],
+  group: Group,
+  left: [Test],
+  now: Uptime,
+) {
+  require took_latecomers(was, queue, returned, group, left, now)
+  claim is_split(tests_of(was.members) + queue, tests_of(group.members), left)
+
+  prove tests_of(group.members)
+    == tests_of(was.members) + queue.filter(test => may_join(was, queue, returned, test, now))
+}
+
+pub proof fn nobody_else_may_join(
+  was: Group,
+  queue: [Test],
+  returned: [Ticket],
+  group: Group,
+  left: [Test],
+  now: Uptime,
+) {
+  require took_latecomers(was, queue, returned, group, left, now)
+  require group.setting == was.setting and group.phase == was.phase and group.history == was.history
+  claim every test in left { not may_join(group, left, returned, test, now) }
+
+  prove every test in queue {
+    if not test.tolerance.allows(was.setting) { left.has(test) }
+  }
+
+  prove every test in left {
+    declared_end(group, test, now) == declared_end(was, test, now)
+  }
+}
+
 pub spec fn tests_of(members: [Member]) -> [Test] { members.map(member => member.test) }
 
 pub spec fn time_needed(test: Test) -> Duration { test.settle + test.duration }
@@ -117,4 +153,85 @@ pub spec fn is_new_group(queue: [Test], returned: [Ticket], group: Group, left: 
         and every test in picked { not returned.has(test.ticket) }
     }
     and every member in group.members { member.due == time_needed(member.test) }
+}
+
+// Whether the test at that place in the queue isn't a latecomer to a new group with that setting.
+pub spec fn is_founder(queue: [Test], returned: [Ticket], setting: Conditions, at: Int) -> Bool {
+  at == 0 or every i, test in queue {
+    if i <= at {
+      test.tolerance.allows(setting) and not returned.has(test.ticket)
+    }
+  }
+}
+
+// The rule for carrying on, if a group with that setting forms now.
+pub spec fn carries_on(
+  previous: Group?,
+  occupied_at: Uptime?,
+  queue: [Test],
+  returned: [Ticket],
+  setting: Conditions,
+  now: Uptime,
+) -> Bool {
+  previous is some(last)
+    and last.phase is :set(_)
+    and last.setting == setting
+    and occupied_at is some(since)
+    and since <= now
+    and every at, test in queue {
+      if is_founder(queue, returned, setting, at) {
+        test.reuse is some(limit) and now - since <= limit
+      }
+    }
+}
+
+// With the credit, nobody waits longer for the group than for just those who arrived before them.
+pub spec fn delays_nobody_with_credit(members: [Member], left: [Test]) -> Bool {
+  every test in left {
+    every member in members {
+      any earlier in members {
+        earlier.test.ticket < test.ticket and member.due <= earlier.due
+      }
+    }
+  }
+}
+
+// A group that has carried on has the last one's settling and readings. It has all of its founders,
+// and leaves out only those whom the rule for latecomers does.
+pub spec fn is_carried_group(
+  last: Group,
+  queue: [Test],
+  returned: [Ticket],
+  group: Group,
+  left: [Test],
+  now: Uptime,
+) -> Bool {
+  group.phase == last.phase
+    and group.history == last.history
+    and is_split(queue, tests_of(group.members), left)
+    and delays_nobody_with_credit(group.members, left)
+    and every member in group.members { member.due == declared_end(last, member.test, now) }
+    and every at, test in queue {
+      if is_founder(queue, returned, group.setting, at) { tests_of(group.members).has(test) }
+    }
+    and every test in left { not may_join(group, left, returned, test, now) }
+}
+
+// `group` and `left` are what's right for an empty chamber and `queue`.
+pub spec fn is_next_group(
+  previous: Group?,
+  occupied_at: Uptime?,
+  queue: [Test],
+  returned: [Ticket],
+  group: Group,
+  left: [Test],
+  now: Uptime,
+) -> Bool {
+  if carries_on(previous, occupied_at, queue, returned, group.setting, now) {
+    previous is some(last) and is_carried_group(last, queue, returned, group, left, now)
+  } else {
+    group.phase == :unset
+      and group.history.latest is none
+      and is_new_group(queue, returned, group, left)
+  }
 }

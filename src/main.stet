@@ -30,6 +30,10 @@ claim before Schedule.admit(_, now) inside SharedFolder.take_turn {
   last uptime() returned time and time == now
 }
 
+claim before Schedule.note_occupancy(_, now) inside SharedFolder.take_turn {
+  last uptime() returned time and time == now
+}
+
 // Settling starts only where a session's visit says that it may.
 claim never uses Schedule.confirm_setting except [session.Session.confirm_setting]
 

@@ -3,7 +3,8 @@
 import json { Json }
 import ./climate { Conditions, Tolerance }
 import ./fairness {
-  all_accept, declared_end, delays_nobody, in_arrival_order, is_new_group, is_split,
+  all_accept, carries_on, declared_end, delays_nobody, in_arrival_order, is_carried_group,
+  is_founder, is_new_group, is_next_group, is_split, latecomers_are_split, nobody_else_may_join,
   leaves_nobody_needlessly, may_join, neighbors_give_order, tests_of, time_needed, took_latecomers,
 }
 import ./group { Group, Member, Step, Test, Ticket, Uptime, is_same_but_for_measured, may_start }
@@ -137,11 +138,22 @@ pub fn Schedule.admit(edit self, now: Uptime) {
       and every test in old @waiting { first.ticket <= test.ticket }
   }
 
-  // A new group sets the chamber and settles afresh.
-  claim if (old self).members().is_empty() and not @members().is_empty() {
-    @group?.phase == :unset
+  // A new group sets the chamber and settles afresh, unless it carries on.
+  claim if (old self).members().is_empty()
+      and @group is some(group)
+      and not group.members.is_empty() {
+    group.phase == :unset
+      or carries_on(old @group, old @occupied_at, old @waiting, @returned, group.setting, now)
   } else {
     @group?.phase == (old @group)?.phase
+  }
+
+  // Nobody finds the chamber set for a new group unless its leader trusts it for as long as it may
+  // have been empty.
+  claim if (old self).members().is_empty()
+      and @members().first() is some(leader)
+      and @group?.phase != :unset {
+    leader.test.reuse is some(limit) and old @occupied_at is some(since) and now - since <= limit
   }
 
   // Nobody is lost, and no member is put out.
@@ -170,11 +182,11 @@ pub fn Schedule.admit(edit self, now: Uptime) {
     @group is some(group) and took_latecomers(was, old @waiting, @returned, group, @waiting, now)
   }
 
-  // A new group delays nobody, and leaves nobody out needlessly.
+  // A new group carries on exactly when it may, delays nobody, and leaves nobody out needlessly.
   claim if (old self).members().is_empty()
       and @group is some(group)
       and not group.members.is_empty() {
-    is_new_group(old @waiting, @returned, group, @waiting)
+    is_next_group(old @group, old @occupied_at, old @waiting, @returned, group, @waiting, now)
   }
 
   proof neighbors_give_order(@waiting)
@@ -294,26 +306,61 @@ fn next_group(
 ) -> Group {
   require not waiting.is_empty()
   proved require in_arrival_order(waiting)
+  claim result.members.first() is some(member) and member.test == (old waiting)[0]
+  claim in_arrival_order(waiting)
+  claim is_next_group(previous, occupied_at, old waiting, returned, result, waiting, now)
+  claim if not waiting.is_empty() and every test in old waiting { not returned.has(test.ticket) } {
+    waiting.any(test => not test.tolerance.allows(result.setting))
+  }
 
   queue = copy waiting
   afresh = found_group(edit waiting, returned, previous, now)
   last = previous else return afresh
   empty_for = now - (occupied_at else return afresh)
-  founders = queue[..count_founders(queue, returned, afresh.setting)]
+  founders = count_founders(queue, returned, afresh.setting)
   may_carry_on = last.phase is :set(_)
     and last.setting == afresh.setting
-    and founders.all(test => test.reuse is some(limit) and 0s <= empty_for <= limit)
+    and queue[..founders].all(test => test.reuse is some(limit) and 0s <= empty_for <= limit)
   if not may_carry_on { return afresh }
 
+  waiting = queue
+  carry_on(last, edit waiting, returned, now)
+}
+
+fn carry_on(last: Group, edit waiting: List<Test>, returned: [Ticket], now: Uptime) -> Group {
+  require not waiting.is_empty()
+  proved require in_arrival_order(waiting)
+  proved require last.phase is :set(_) and waiting[0].tolerance.allows(last.setting)
+  claim result.members.first() is some(member) and member.test == (old waiting)[0]
+  claim result.setting == last.setting
+  claim in_arrival_order(waiting)
+  claim is_carried_group(last, old waiting, returned, result, waiting, now)
+
   var group = last.successor()
-  for test in founders { group.admit(test, now) }
-  waiting = copy queue[founders.size..]
+  founders = count_founders(waiting, returned, last.setting)
+  for at, test in waiting[..founders] {
+    invariant tests_of(group.members) == waiting[..at]
+    invariant every member in group.members { member.due == declared_end(last, member.test, now) }
+
+    group.admit(test, now)
+  }
+
+  waiting.remove_range(0, founders)
+  spec founded = group
+  spec behind = waiting
+  prove old waiting == tests_of(founded.members) + behind
   admit_latecomers(edit group, edit waiting, returned, now)
+  proof latecomers_are_split(founded, behind, returned, group, waiting, now)
+  proof nobody_else_may_join(founded, behind, returned, group, waiting, now)
   group
 }
 
 // How many tests at the front of the queue aren't latecomers to a new group with that setting.
 fn count_founders(queue: [Test], returned: [Ticket], setting: Conditions) -> Size {
+  proved require not queue.is_empty() and queue[0].tolerance.allows(setting)
+  claim 1 <= result <= queue.size
+  claim every at in 0..queue.size { (at < result) == is_founder(queue, returned, setting, at) }
+
   if returned.has(queue[0].ticket) { return 1 }
   queue.find_where(test => returned.has(test.ticket) or not test.tolerance.allows(setting))
     else queue.size
@@ -383,7 +430,7 @@ fn found_group(
   require not waiting.is_empty()
   proved require in_arrival_order(waiting)
   claim result.members.first() is some(member) and member.test == (old waiting)[0]
-  claim result.phase == :unset
+  claim result.phase == :unset and result.history.latest is none
   claim in_arrival_order(waiting)
   claim is_new_group(old waiting, returned, result, waiting)
   claim if waiting.first() is some(rival)
@@ -418,6 +465,7 @@ fn found_group(
 // just those latecomers who would make this one last longer.
 fn admit_latecomers(edit group: Group, edit waiting: List<Test>, returned: [Ticket], now: Uptime) {
   claim took_latecomers(old group, old waiting, returned, group, waiting, now)
+  claim group.history == old group.history
   claim group.number == old group.number
     and group.setting == old group.setting
     and group.phase == old group.phase
