@@ -88,14 +88,6 @@ pub proof fn nobody_else_may_join(
   require took_latecomers(was, queue, returned, group, left, now)
   require group.setting == was.setting and group.phase == was.phase and group.history == was.history
   claim every test in left { not may_join(group, left, returned, test, now) }
-
-  prove every test in queue {
-    if not test.tolerance.allows(was.setting) { left.has(test) }
-  }
-
-  prove every test in left {
-    declared_end(group, test, now) == declared_end(was, test, now)
-  }
 }
 
 pub spec fn tests_of(members: [Member]) -> [Test] { members.map(member => member.test) }
