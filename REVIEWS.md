@@ -98,3 +98,91 @@ One test can cost the others:
   can't carry on. `cold` waited 10.9 s in place of 6.8 s (the second open question in NOTES.md).
 - **After SIGTERM, a program under a plain shell script is killed about 70 s later,** even while it's still
   ramping down.
+
+## 2027-01-07, a second review, at f1f6b02
+
+The code is as it was for the review above, so its findings stand and aren't repeated. `run` and `cold`
+mean the same, and `./probe` prints `22.47 50.2` unless it says otherwise.
+
+### What was tried
+
+All of it went through the built program, on 4 cores.
+
+- An interactive shell on a terminal: Ctrl-Z with `fg` or `kill %1`, Ctrl-C through `tee`, closing the
+  terminal, `disown`, `stty tostop`, and prompts.
+- Queues of 100 to 1,000 tests behind a running one with a probe, arriving at once or one by one.
+- A long group: 9 minutes of readings every second, with failed tries, leaked no descriptors and took
+  3.4 MB. A group with 10,000 past companions (faked by editing the schedule) kept its intervals.
+- What the command inherits: variables, limits, signals, stream flags and a relative PATH. All were as
+  from a shell, but that variables named `STET_…` are dropped. Also 40,000 arguments, Latin-1 names, an
+  empty environment, and replacing `chamber` while a test waits.
+- What a test or a probe leaves running, in its group or outside it, and killing the helper alone.
+- A full disk (faked by failing one save), and the files' modes in a folder with mode 2775.
+
+Several real users, a real restart and `sudo` in a test weren't tried.
+
+### Bugs, worst first
+
+**1. Queuing a large batch spoils a running test's readings.**
+
+    run --record a.json --probe ./probe --every 1s sleep 30 &
+    sleep 3
+    for i in $(seq 300); do run --temperature -20 true & done; wait
+
+- Right: the running test keeps its readings and exits with 0. The chamber and the probe are sound, the
+  others are only waiting, and no limit on the queue is stated. A member "runs its probe when the latest
+  reading and its own latest try are both `--every` old" (README.md).
+- Seen: it took no reading for over 8 s, and ended with 125 and the `problem` of a break, in both of two
+  runs. 200 tests gave gaps of 3.5 s and 4.9 s, and 100 gave no break.
+- It grows with the queue, and needs no burst. 600 tests that arrived 0.2 s apart gave a gap of 39 s, and
+  `status` took 15 s. 1,000 at once gave a gap of 68 s, which broke a test with `--every 20s`. No gap was
+  long enough to break one with the default of `1m`. The queued tests all ran in the end.
+
+**2. After Ctrl-Z, the record is wrong about how long the test ran, and may blame it for a later break.**
+
+At a terminal, start `run --record r.json sleep 2`. Press Ctrl-Z a second after it starts, and type `fg` 8 s
+later.
+
+- Right: `ran_seconds` is about 2, and `overran` is false. Ctrl-Z suspends only `chamber`, so the command
+  went on and ended in time. If its end can't be told, the record should say so.
+- Seen: `"ran_seconds": 9.03693` and `"overran": true`, with no `problem`, and exit code 0.
+- Likewise with `--probe ./probe --every 1s`, beside a companion that kept the readings going. The probe
+  printed `31 50` for 2 s, beginning over 2 s after the command had ended. Every reading during the run, and
+  the one after it, was good. But the test ended with 125, an excursion from 4.1 s to 7.1 s and a `high` of 31.
+
+**3. A test that prompts on standard input isn't stopped. It gets an empty answer, and passes.**
+
+At a terminal:
+
+    run bash -c 'read -p "Reference value: " v; echo "got [$v]"'
+
+- Right: 125. README.md says that a test can't read from the terminal, and "One that tries, as by asking for
+  a password, is stopped, and that gives 125 too."
+- Seen: there's no prompt and no warning. It prints `got []` and exits with 0, and its record has no
+  `problem`. So does `read -s -p Password:`. A step such as "connect the load and press Enter" would be
+  skipped. Only a test that opens /dev/tty is stopped. test/terminal.py expects this of `cat`, so it may be
+  README.md that's wrong, but neither it nor NOTES.md says that the test's input is empty.
+
+**4. What a probe leaves running can spoil its reading.**
+
+    printf '#!/bin/sh\n(trap "" TERM; sleep 30) >/dev/null &\necho 22.47 50.2\n' > probe; chmod +x probe
+    run --probe ./probe --patience 14s true
+
+- Right: the test runs. The probe prints its line and exits with 0 at once, and NOTES.md says that what it
+  leaves running "is stopped as any command's is, within those 10 s, and doesn't spoil the reading".
+- Seen: `there's no reading: the probe had to be stopped after 10s`, and then 125, `with no reading`.
+- With a plain `sleep 30 >/dev/null &`, as a watchdog might leave, there are readings. But with `--every 1s
+  --settle 2s` they never made a series, and the test ran out of patience, though all were good.
+
+### For the owner to decide
+
+Each of these was seen.
+
+- **Ctrl-Z doesn't pause the test.** The shell says `Stopped`, but the command goes on, with any load that it
+  drives. Neither README.md nor NOTES.md says so.
+- **One failed save of the schedule ends a waiting or settling test.** It ends with 125 (`the disk is full`)
+  and loses its place and its settling, even if the next save would have worked. That happened to each of
+  three waiting tests, so a disk that's full for a moment can empty the queue.
+- **Repeating a command destroys its earlier `--record` on arrival.** A finished test's record was replaced
+  by a `not_run` one, when the repeat was interrupted in the queue. Should an existing file be refused, or
+  kept until the start?
