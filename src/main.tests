@@ -1160,3 +1160,19 @@ test "whatever fails, scripts that share the chamber never trust it for too long
     expect all_pass([step("next", range: "20..70")]) and Lab.set_log.size == changes + 1
   })
 }
+
+test "the user's files in the shared folder are left alone, and are in nobody's way"
+    with scenarios {
+  in_lab(() => {
+    files: List<Text> = [
+      "probes/pt100", "probes/offsets.csv", "probes/old/pt100", "tickets/0007", "tickets/notes.txt",
+    ]
+    for file in files { write_file("lab/{file}", "my {file}") }
+    for options in ["--probe probe --patience 3s", "--probe probe --patience 3s", ""] {
+      expect all_pass([step("a", options, settle: 0)])
+    }
+
+    expect run_command("status --dir lab").exit_code == 0
+    for file in files { expect read_file("lab/{file}") == "my {file}" }
+  })
+}

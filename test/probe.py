@@ -82,6 +82,22 @@ def a_probe_that_cannot_start(lab):
     assert lab.events() == [] and not os.path.exists(f"{lab.folder}/a.json")
 
 
+def a_probe_that_is_kept_in_the_shared_folder(lab):
+    for folder in ["probes/old", "tickets/done"]:
+        os.makedirs(f"{lab.folder}/lab/{folder}")
+    files = ["probes/pt100", "probes/offsets.csv", "probes/old/pt100", "tickets/0007", "tickets/notes.txt"]
+    for name in files:
+        lab.write(f"lab/{name}", lab.read("probe"))
+    for name in ["a", "b"]:
+        lab.submit(name, "--patience", "3s", probe="lab/probes/pt100")
+        lab.record(name, 0)
+    lab.submit("c", probe=None)
+    lab.record("c", 0)
+    subprocess.run([os.environ["PROGRAM"], "status", "--dir", "lab"], cwd=lab.folder, check=True)
+    assert all(lab.read(f"lab/{name}") == lab.read("probe") for name in files)
+    assert os.listdir(f"{lab.folder}/lab/tickets/done") == []
+
+
 def five_tests_and_one_port(lab):
     lab.write("probe", "#!/bin/sh\necho begin >> port; sleep 0.2; cat air; echo end >> port\n")
     for number in range(5):
@@ -169,7 +185,7 @@ def check(case, *arguments):
 cases = [
     (a_steady_chamber,), (an_open_door,), (a_probe_that_cannot_start,), (five_tests_and_one_port,),
     (a_killed_companion_that_lingers,), (an_interrupted_test_that_is_slow_to_stop,),
-    (many_tries_leave_nothing_open,),
+    (many_tries_leave_nothing_open,), (a_probe_that_is_kept_in_the_shared_folder,),
     *[(a_probe_that_never_answers, hang)
       for hang in ["sleep 99", "setsid --fork --wait sleep 99", "sleep 99 & cat air; exit", "yes"]],
     *[(a_kill_during_a_probe, victims, is_next_cold)
