@@ -43,6 +43,10 @@ claim before Schedule.remove(_, ticket, _) {
   last SharedFolder.is_held(_, ticket, _, _) returned false
 }
 
+// Nothing in the shared folder is removed or opened for writing, unless it's named as a lock file.
+claim before io.Folder.remove(_, path, _) { shared_folder.is_lock_file(path) }
+claim before io.Folder.open_to_write(_, path, _, _, _) { shared_folder.is_lock_file(path) }
+
 // The sensor is only asked for where a prober says that it may be.
 claim never uses SharedFolder.take_sensor except [prober.Prober.sensor_if_due]
 

@@ -131,6 +131,10 @@ pub fn look(path: Path) -> (Schedule, Uptime) {
   (schedule, now)
 }
 
+pub spec fn is_lock_file(path: Str) -> Bool {
+  any ticket: Ticket { path == "tickets/{ticket}" or path == "probes/{ticket}" }
+}
+
 fn ticket_file(ticket: Ticket) -> Text { "{tickets_folder}/{ticket}" }
 fn probe_file(ticket: Ticket) -> Text { "{probes_folder}/{ticket}" }
 

@@ -65,6 +65,55 @@ test "a probe that outlives its test keeps the sensor and the place, by its lock
   expect shared.members() == [2] and shared.sensor_for(other) is not none
 }
 
+// Names that are made of these are often numbers, or nearly.
+table Piece | text: Str {
+  zero      | "0"
+  one       | "1"
+  seven     | "7"
+  huge      | "99999999999999999999"
+  plus      | "+"
+  minus     | "-"
+  blank     | " "
+  suffix    | ".csv"
+  word      | "pt"
+}
+
+type Pieces = List<Piece> where 1 <= it.size <= 3
+
+table Home | prefix: Str {
+  top      | "lab/"
+  tickets  | "lab/tickets/"
+  probes   | "lab/probes/"
+}
+
+data Belonging { home: Home, name: Pieces, is_in_subfolder: Bool }
+
+// Returns none if README.md keeps that name for the program.
+fn Belonging.path(self) -> Text? {
+  name = @name.map(piece => piece.text).join("")
+  is_number = name.bytes.all(byte => byte.is_digit()) and not name.starts_with("0")
+  if is_number and @home is not :top { return none }
+  "{@home.prefix}{name}{if @is_in_subfolder { "/1" } else { "" }}"
+}
+
+test "whatever else is in the folder is left alone, and changes nothing" (mine: List<Belonging>) {
+  var paths = List<Text>()
+  for path in mine.filter_map(it => it.path()) {
+    if paths.any(other => other.starts_with("{path}/") or path.starts_with("{other}/")) { continue }
+    Fs.files[path] = copy path.bytes
+    paths.push(path)
+  }
+
+  shared = SharedFolder.open("lab")
+  first = shared.join_at("20")
+  second = shared.join_at("20")
+  expect shared.members() == [1, 2] and shared.sensor_for(first) is not none
+  _ = take first
+  expect shared.members() == [2] and shared.sensor_for(second) is not none
+  expect look("lab").0.tickets() == [2]
+  for path in paths { expect Fs.files.get(path) == path.bytes }
+}
+
 test "a test whose place couldn't be saved leaves nothing in the way" {
   shared = SharedFolder.open("lab")
   Fs.free_bytes = 0
