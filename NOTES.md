@@ -30,6 +30,8 @@
 14. A group skips the set command only if every test that it formed with allowed that.
 15. Where no test has `--reuse`, every group runs the set command and settles afresh, even at the last
     group's setting.
+16. `chamber` never deletes or changes a file of mine, unless it's my `--record` or has a name that
+    README.md keeps for `chamber`.
 
 ## Other rules that a user would notice
 

@@ -1,6 +1,7 @@
 // The command line and the exit codes.
 import cli
 import error
+import exec
 import io
 import sockets
 import ./boot { uptime }
@@ -46,6 +47,25 @@ claim before Schedule.remove(_, ticket, _) {
 // Nothing in the shared folder is removed or opened for writing, unless it's named as a lock file.
 claim before io.Folder.remove(_, path, _) { shared_folder.is_lock_file(path) }
 claim before io.Folder.open_to_write(_, path, _, _, _) { shared_folder.is_lock_file(path) }
+
+// The only other ways that it changes a file are to save the schedule or the record.
+claim before io.Folder.save(_, path, _, _, _) { path == "schedule.json" }
+
+claim never uses files except [
+  files.read,
+  io.Folder.remove,
+  io.Folder.open_to_write,
+  io.Folder.save,
+  io.Folder.open_or_create,
+  io.Folder.make_folders,
+  io.Folder.lock,
+  io.File.lock,
+  io.File.write_at,
+  io.File.resize,
+  io.File.sync,
+  session.Session.save_record,
+  exec.start,
+]
 
 // The sensor is only asked for where a prober says that it may be.
 claim never uses SharedFolder.take_sensor except [prober.Prober.sensor_if_due]

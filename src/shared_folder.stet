@@ -107,9 +107,9 @@ pub fn SharedFolder.take_sensor(self, ticket: Ticket, now: Uptime) -> Sensor? {
   }
 
   @folder.make_folders(probes_folder, durable: false)
-  for name in @folder.list_names(probes_folder) {
-    if @is_in_use(@folder.open("{probes_folder}/{name}"), now, wait: 0s) { return none }
-    @folder.remove("{probes_folder}/{name}", durable: false)
+  for earlier in @tickets_in(probes_folder) {
+    if @is_in_use(@folder.open(probe_file(earlier)), now, wait: 0s) { return none }
+    @folder.remove(probe_file(earlier), durable: false)
   }
 
   lock = @folder.open_to_write(probe_file(ticket), durable: false)
@@ -138,6 +138,15 @@ pub spec fn is_lock_file(path: Str) -> Bool {
 fn ticket_file(ticket: Ticket) -> Text { "{tickets_folder}/{ticket}" }
 fn probe_file(ticket: Ticket) -> Text { "{probes_folder}/{ticket}" }
 
+// Those that have a lock file there. Any other name is the user's, even one such as 0007.
+fn SharedFolder.tickets_in(self, subfolder: Str) -> List<Ticket> {
+  names = @folder.list_names(subfolder) catch io.Error { reason: :missing, .. } { [] }
+  names.filter_map(name => {
+    ticket = try name.to_int()
+    if ticket >= 1 and name == "{ticket}" { ticket } else { none }
+  })
+}
+
 fn SharedFolder.load(self) -> Saved {
   saved = @folder.read(schedule_file) catch io.Error { reason: :missing, .. } {
     return Saved { boot_id: @boot_id, schedule: Schedule.new() }
@@ -154,8 +163,7 @@ fn SharedFolder.remove_departed(self, edit schedule: Schedule, now: Uptime) -> L
   }
 
   scheduled = Set.of(schedule.tickets())
-  names = @folder.list_names(tickets_folder) catch io.Error { reason: :missing, .. } { [] }
-  with_files = Set.of(names.filter_map(name => name.to_int()))
+  with_files = Set.of(@tickets_in(tickets_folder))
   for ticket in scheduled {
     if not with_files.has(ticket) { fail @damaged("the lock file of test {ticket} is missing") }
   }
