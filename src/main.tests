@@ -1176,3 +1176,54 @@ test "the user's files in the shared folder are left alone, and are in nobody's 
     for file in files { expect read_file("lab/{file}") == "my {file}" }
   })
 }
+
+// A step with a probe, which says `air` from a second after the start until `until`, if that comes
+// before the step's last reading. Returns the step's exit code.
+fn disturbed_step(air: Str, until: Duration? = none) -> Int? {
+  process = step("a", probed, settle: 0, duration: 3)
+  start = start_of("a")
+  if until is some(time) {
+    disturb(air, start + 1s, start + time)
+  } else {
+    wait_until(start + 1s)
+    Lab.air = air
+  }
+
+  process.wait_for_exit(1m)
+}
+
+test "a step doesn't carry on from a reading outside its ranges, with or without a probe"
+    with scenarios {
+  in_lab(() => {
+    expect disturbed_step(each<Str>("31 50", "25.001 50", "22.47 60.1")) == 125
+    second = step("b", each<Str>("--reuse 10s", "--reuse 10s --probe probe --every 2s"))
+    expect becomes_true(3s, () => Lab.set_log.size == 2)
+    Lab.air = "22.47 50.2"
+    expect all_pass([second]) and set_log() == "22.5 50.0, 22.5 50.0"
+    expect timing_of("b") == (2, 6.0, 4.0)
+  })
+}
+
+test "a step carries on if the latest reading is within its full ranges" with scenarios {
+  in_lab(() => {
+    (air, until, exit_code, range, margin) = each<(Str, Duration?, Int, Str, Str)>(
+      ("31 50", none, 125, "20..35", ""),
+      ("25 60", none, 0, "20..25", "--margin 1,5"),
+      ("31 50", 2.5s, 125, "20..25", ""),
+    )
+
+    expect disturbed_step(air, until) == exit_code
+    expect all_pass([step("b", "--reuse 10s {margin}", range)]) and set_log() == "22.5 50.0"
+    expect timing_of("b").1 == 2.0
+  })
+}
+
+test "the latest reading has to suit every test that a group forms with" with scenarios {
+  in_lab(() => {
+    expect disturbed_step("31 50") == 125
+    tests =
+      tasks.map_index(2, at => step("t{at}", range: if at == 0 { "20..35" } else { "20..25" }))
+    expect all_pass(tests) and set_log() == "22.5 50.0, 22.5 50.0"
+    expect timing_of("t0") == (2, 6.0, 4.0) and timing_of("t1") == (2, 6.0, 4.0)
+  })
+}
