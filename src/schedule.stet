@@ -9,7 +9,7 @@ import ./fairness {
 }
 import ./group { Group, Member, Step, Test, Ticket, Uptime, is_same_but_for_measured, may_start }
 import ./measured { Measured }
-import ./readings { Reading }
+import ./readings { Reading, suits }
 
 // A group's setting is fixed when it forms. So a test that finds the chamber empty gives others
 // that were launched with it this long to arrive, which is nothing beside a change of conditions.
@@ -154,6 +154,17 @@ pub fn Schedule.admit(edit self, now: Uptime) {
       and @members().first() is some(leader)
       and @group?.phase != :unset {
     leader.test.reuse is some(limit) and old @occupied_at is some(since) and now - since <= limit
+  }
+
+  // Nor does any test that it forms with, if the sensor last found the chamber outside its ranges.
+  claim if (old self).members().is_empty()
+      and (old @group)?.history.latest is some(latest)
+      and @group is some(group)
+      and not group.members.is_empty()
+      and group.phase != :unset {
+    every at, test in old @waiting {
+      if is_founder(old @waiting, @returned, group.setting, at) { suits(latest.air, test.ranges()) }
+    }
   }
 
   // Nobody is lost, and no member is put out.

@@ -1,5 +1,5 @@
 import ./climate { Level, Range, Tolerance }
-import ./samples { sample_test }
+import ./samples { reading, sample_test }
 
 fn Schedule.add(edit self, temperature: Str, duration: Duration, settle: Duration = 0s) {
   test = sample_test(@next_ticket, temperature, settle, duration)
@@ -318,6 +318,7 @@ test "a group carries on just when the plain rule says, and otherwise forms as w
   first: Plan,
   used: Few,
   empty: Few,
+  degrees_read: List<Few>,
 ) {
   // The last group was like the next one's leader, so that they often get the same setting.
   var schedule = Schedule.new()
@@ -325,6 +326,10 @@ test "a group carries on just when the plain rule says, and otherwise forms as w
   schedule.admit(0s)
   schedule.set_by_first_member()
   last_setting = schedule.group?.setting else panic("there's a group")
+  for at, degrees in degrees_read {
+    schedule.note_reading(first.test(1, 0s), reading("{degrees} 80", 1us * at))
+  }
+
   schedule.note_occupancy(1m * used)
   now = 1m * (used + empty)
   schedule.remove(1, now)
@@ -346,7 +351,10 @@ test "a group carries on just when the plain rule says, and otherwise forms as w
   (members, plain_members) = (schedule.admitted(now), plain.admitted(now))
   expect schedule.group?.setting == plain.group?.setting and schedule.group?.number == 2
   expect plain.group?.phase == :unset
+  is_known_wrong = degrees_read.last() is some(degrees)
+    and founders.any(test => not test.tolerance.temperature.has(Level.units(degrees * 10)))
   if plain.group?.setting != last_setting
+      or is_known_wrong
       or founders.any(test => test.reuse is none or (test.reuse else 0s) < 1m * empty) {
     expect members == plain_members and schedule.group?.phase == :unset
     return
