@@ -2,12 +2,7 @@
 
 ## Open questions about the spec
 
-- **Does a test that's queued behind an incompatible or a returned one need `--reuse` for a new group to
-  carry on?** It doesn't. It's a latecomer even to a group that's only forming, so it's credited, and
-  joins only if it's then due to end in time. Otherwise it could cost an earlier test the whole settling.
-- **Should such a test still have a say in the setting?** It does, since the setting is chosen as it is
-  without `--reuse`. If it moves the setting, the group can't carry on, and the incompatible test waits as
-  long as it would have without `--reuse`.
+None.
 
 ## Rules that must always hold
 
@@ -32,6 +27,7 @@
     group's setting.
 16. `chamber` never deletes or changes a file of mine, unless it's my `--record` or has a name that
     README.md keeps for `chamber`.
+17. No group carries on from a latest reading that's outside the ranges of a test that it forms with.
 
 ## Other rules that a user would notice
 
@@ -44,7 +40,9 @@
   set. They can join and try their set commands, and run before it if an incompatible test then keeps
   it from joining.
 - A test that's queued behind an incompatible or a returned one is a latecomer, even to a group
-  that's only forming.
+  that's only forming. So it needs no `--reuse` for the group to carry on, and then joins only if it's
+  due to end in time with the credit. One that's behind an incompatible test still has its say in the
+  setting, and if it moves that, the group can't carry on.
 - A latecomer that was let in stays in, even if the member that it joined beside ends early. One that
   was refused gets no favor at the front of the queue.
 - A group never carries on from one whose set command hadn't succeeded, or across a restart of the machine.

@@ -1,8 +1,9 @@
-// Rules 4, 5 and 14 of NOTES.md, on who may go before whom and who may skip the set command, in the
-// terms that the schedule's claims use. None of this runs. Keep it apart from the code that it
+// Rules 4, 5, 14 and 17 of NOTES.md, on who may go before whom and who may skip the set command, in
+// the terms that the schedule's claims use. None of this runs. Keep it apart from the code that it
 // judges, so that one slip can't change both.
 import ./climate { Conditions }
 import ./group { Group, Member, Test, Ticket, Uptime }
+import ./readings { suits }
 
 pub spec fn in_arrival_order(tests: [Test]) -> Bool {
   every later in 0..tests.size {
@@ -172,7 +173,9 @@ pub spec fn carries_on(
     and since <= now
     and every at, test in queue {
       if is_founder(queue, returned, setting, at) {
-        test.reuse is some(limit) and now - since <= limit
+        test.reuse is some(limit)
+          and now - since <= limit
+          and (if last.history.latest is some(latest) { suits(latest.air, test.ranges()) })
       }
     }
 }

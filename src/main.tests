@@ -37,6 +37,7 @@ shared type FakeLab {
   events: List<Text> = [],
   set_log: List<Text> = [],  // each set command's arguments
   air: Text = "22.47 50.2",
+  air_once_set: Text? = none,     // The next set command brings the sensor to this.
   sensor_pids: Set<Int> = Set(),  // Like `pids`, but of the probes and the set commands.
   probe_count: Int = 0,
 }
@@ -52,6 +53,7 @@ FakeLab is Lab {
 
   fn end_change(edit self, pid: Int, temperature: Level?, now: MonotonicTime) {
     (@temperature, @set_at) = (temperature, now)
+    if @air_once_set.take() is some(air) { @air = air }
     @pids.swap_remove(pid)
     @sensor_pids.swap_remove(pid)
     @events.push(if temperature is some(reached) { "set {reached}" } else { "set failed" })
@@ -1196,9 +1198,8 @@ test "a step doesn't carry on from a reading outside its ranges, with or without
     with scenarios {
   in_lab(() => {
     expect disturbed_step(each<Str>("31 50", "25.001 50", "22.47 60.1")) == 125
+    Lab.air_once_set = "22.47 50.2"
     second = step("b", each<Str>("--reuse 10s", "--reuse 10s --probe probe --every 2s"))
-    expect becomes_true(3s, () => Lab.set_log.size == 2)
-    Lab.air = "22.47 50.2"
     expect all_pass([second]) and set_log() == "22.5 50.0, 22.5 50.0"
     expect timing_of("b") == (2, 6.0, 4.0)
   })

@@ -332,7 +332,9 @@ fn next_group(
   may_carry_on = last.phase is :set(_)
     and last.setting == afresh.setting
     and queue[..founders].all(test => test.reuse is some(limit) and 0s <= empty_for <= limit)
-  if not may_carry_on { return afresh }
+  is_known_wrong = last.history.latest is some(latest)
+    and queue[..founders].any(test => not latest.air.is_within(test.ranges()))
+  if not may_carry_on or is_known_wrong { return afresh }
 
   waiting = queue
   carry_on(last, edit waiting, returned, now)

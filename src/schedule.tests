@@ -229,6 +229,15 @@ test "a test behind an incompatible one needs no reuse, but has to end in time w
   expect schedule.admitted(1h) == [2, 5] and schedule.has_carried_on()
 }
 
+test "a latecomer has no say in whether the latest reading will do" {
+  var schedule = occupied()
+  schedule.note_reading(copy schedule.members()[0].test, reading("31 50", 1h))
+  schedule.note_occupancy(1h)
+  schedule.remove(1, 1h)
+  for temperature in ["20..35", "70", "20..25"] { schedule.add_step(5m, temperature) }
+  expect schedule.admitted(1h) == [2, 4] and schedule.has_carried_on()
+}
+
 test "a test behind an incompatible one has its usual say in the setting" {
   var schedule = vacated()
   for temperature in ["20..25", "70", "24..25"] { schedule.add_step(5m, temperature) }
