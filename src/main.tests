@@ -1228,3 +1228,59 @@ test "the latest reading has to suit every test that a group forms with" with sc
     expect timing_of("t0") == (2, 6.0, 4.0) and timing_of("t1") == (2, 6.0, 4.0)
   })
 }
+
+fn suspend(process: HostProcess, from: MonotonicTime, to: MonotonicTime) {
+  wait_until(from)
+  process.signal(:stop)
+  wait_until(to)
+  process.signal(:cont)
+}
+
+fn has_field(name: Str, field: Str) -> Bool {
+  read_file("{name}.json")?.contains("\"{field}\"") == true
+}
+
+// Whether the record says that the command's end couldn't be told, and doesn't guess.
+fn is_end_untold(name: Str) -> Bool {
+  not has_field(name, "ran_seconds")
+    and not has_field(name, "overran")
+    and record_of(name).at("problem").text().contains("its command's end couldn't be told")
+}
+
+test "the record doesn't guess when a command ended while chamber was suspended" with scenarios {
+  in_lab(() => {
+    process = submit("a", "20..25", 5, settle: 0, overrun: -3)
+    start = start_of("a")
+    suspend(process, start + 1s, start + 9s)
+    expect all_pass([process]) and is_end_untold("a")
+  })
+}
+
+test "a suspension that's over before the command's end leaves the record whole" with scenarios {
+  in_lab(() => {
+    process = submit("a", "20..25", 5, settle: 0, overrun: 1)
+    start = start_of("a")
+    suspend(process, start + 1s, start + 3s)
+    expect all_pass([process]) and not has_field("a", "problem")
+    record = record_of("a")
+    expect record.at("ran_seconds").float().floor() == 6.0 and record.at("overran").bool()
+  })
+}
+
+test "a break that may have come during a suspended test's run fails it, and the record says so"
+    with scenarios {
+  in_lab(() => {
+    tests = [
+      submit("a", "20..25", each(2, 8), settle: 0, options: probed),
+      submit("b", "20..25", 12, settle: 0, options: probed),
+    ]
+    start = start_of("a")
+    _ = tasks.all(
+      () => suspend(tests[0], start + 1.5s, start + 9.5s),
+      () => disturb("31 50", start + 4.5s, start + 6.5s),
+    )
+
+    expect tests.all(process => process.wait_for_exit(1m) == 125) and excursions_of("a").size == 1
+    expect is_end_untold("a") and record_of("a").at("problem").text().contains("31 °C")
+  })
+}

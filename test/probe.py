@@ -47,6 +47,11 @@ class Lab:
             time.sleep(0.05)
         raise TimeoutError(text)
 
+    def signal_between_probes(self, test, name):
+        send = f"for it in lab/probes/*; do flock -n $it true || exit; done; kill -{name} {test.pid}"
+        while subprocess.run(["flock", "lab", "sh", "-c", send], cwd=self.folder).returncode != 0:
+            time.sleep(0.1)
+
     def events(self):
         return self.read("events").splitlines()
 
@@ -140,9 +145,7 @@ def a_killed_companion_that_lingers(lab):
     lab.submit("b", command="sleep 8")
     lab.wait_for("+a")
     # It's killed between probes, since a kill at the very start of one keeps the sensor for 15 s.
-    kill = f"for it in lab/probes/*; do flock -n $it true || exit; done; kill -KILL {killed.pid}"
-    while subprocess.run(["flock", "lab", "sh", "-c", kill], cwd=lab.folder).returncode != 0:
-        time.sleep(0.1)
+    lab.signal_between_probes(killed, "KILL")
     assert lab.record("b", 0)["measured"]["readings"] >= 5
 
 
@@ -153,6 +156,40 @@ def an_interrupted_test_that_is_slow_to_stop(lab):
     record = lab.record("a", -signal.SIGTERM)
     assert record["status"] == "interrupted" and record["measured"]["readings"] >= 3
     assert record["measured"]["excursions"] == []
+
+
+def is_end_untold(record):
+    return not {"ran_seconds", "overran"} & record.keys() and "end couldn't be told" in record["problem"]
+
+
+def a_suspension(lab, is_past_the_end):
+    test = lab.submit("a", "--duration", "5s", command="sleep 3" if is_past_the_end else "sleep 6", probe=None)
+    lab.wait_for("+a")
+    test.send_signal(signal.SIGSTOP)
+    time.sleep(8 if is_past_the_end else 2)
+    test.send_signal(signal.SIGCONT)
+    record = lab.record("a", 0)
+    if is_past_the_end:
+        assert is_end_untold(record)
+    else:
+        assert 6 <= record["ran_seconds"] < 7 and record["overran"] and "problem" not in record
+
+
+def an_open_door_during_a_suspension(lab):
+    test = lab.submit("a", command="until [ -e go ]; do sleep 0.1; done")
+    lab.submit("b", command="sleep 12")
+    lab.wait_for("+a")
+    lab.wait_for("+b")
+    lab.signal_between_probes(test, "STOP")  # Otherwise it would keep the sensor.
+    lab.write("go", "")
+    time.sleep(2)
+    lab.write("air", "31 50\n")
+    lab.wait_for("outside its ranges", "b.log")
+    lab.write("air", "22.47 50.2\n")
+    test.send_signal(signal.SIGCONT)
+    record = lab.record("a", 125)
+    assert is_end_untold(record) and len(record["measured"]["excursions"]) == 1
+    lab.record("b", 125)
 
 
 def many_tries_leave_nothing_open(lab):
@@ -186,6 +223,7 @@ cases = [
     (a_steady_chamber,), (an_open_door,), (a_probe_that_cannot_start,), (five_tests_and_one_port,),
     (a_killed_companion_that_lingers,), (an_interrupted_test_that_is_slow_to_stop,),
     (many_tries_leave_nothing_open,), (a_probe_that_is_kept_in_the_shared_folder,),
+    (a_suspension, True), (a_suspension, False), (an_open_door_during_a_suspension,),
     *[(a_probe_that_never_answers, hang)
       for hang in ["sleep 99", "setsid --fork --wait sleep 99", "sleep 99 & cat air; exit", "yes"]],
     *[(a_kill_during_a_probe, victims, is_next_cold)
