@@ -1284,3 +1284,53 @@ test "a break that may have come during a suspended test's run fails it, and the
     expect is_end_untold("a") and record_of("a").at("problem").text().contains("31 °C")
   })
 }
+
+type Tenths = Int where 0 <= it <= 60
+
+test "whenever chamber is suspended, the record has the true running time or says why it has none" (
+  runs: Seconds,
+  from: Tenths,
+  lasts: Tenths,
+) with scenarios {
+  set_time_limit(120s)
+  in_lab(() => {
+    process = submit("a", "20..25", 3, settle: 0, overrun: runs - 3, exit_code: 7)
+    start = start_of("a")
+    (stop, resume, end) = (start + 100ms * from, start + 100ms * (from + lasts), start + 1s * runs)
+    suspend(process, stop, resume)
+    expect process.wait_for_exit(1m) == 7
+
+    // It only has an excuse if it was away for about a second, and just around the end.
+    if resume - stop >= 700ms and stop <= end + 200ms and resume >= end - 200ms {
+      if is_end_untold("a") { return }
+    }
+
+    record = record_of("a")
+    ran = record.at("ran_seconds").float()
+    expect (ran - F64(runs)).abs() <= 1.0 and record.at("overran").bool() == (ran > 3.0)
+    expect not has_field("a", "problem")
+  })
+}
+
+test "whenever chamber is suspended, a test whose end is known isn't blamed for a later open door" (
+  runs: Seconds,
+  from: Tenths,
+) with scenarios {
+  set_time_limit(120s)
+  in_lab(() => {
+    // The companion has the sensor for 5 s in every 6, so the last reading is often waited for.
+    process = submit("a", "20..25", 3, settle: 0, overrun: runs - 3, options: "--probe probe")
+    companion = submit("b", "0..50", 60, settle: 0, options: "--probe stubborn-probe --every 1s")
+    start = start_of("a")
+    end = start + 1s * runs
+    _ = tasks.all(
+      () => suspend(process, start + 100ms * from, end + 25s),
+      () => disturb("31 50", end + 8s, end + 16s),
+    )
+
+    exit_code = process.wait_for_exit(1m)
+    expect is_end_untold("a") or (exit_code == 0 and extent_of("a", "temperature").1 == 22.47)
+    expect exit_code == if excursions_of("a").is_empty() { 0 } else { 125 }
+    companion.signal(:term)
+  })
+}
