@@ -68,6 +68,9 @@ None.
   as any command's is, within those 10 s, and doesn't spoil the reading.
 - A start that's put back doesn't make the record's `overran` true. That compares only `ran_seconds`
   with `--duration`.
+- A command's end can't be told if over a second passed between `chamber` last seeing it run and seeing it
+  ended, whatever held `chamber` up. It looks every 0.1 s.
+- A record's `problem` has all of its problems, latest first, joined by "Also".
 - A failed try after the command's end isn't repeated, and isn't a break by itself. So up to three
   intervals at the end of a clean run may be unmeasured.
 - Patience is strict, so with `--patience 0s` a test never starts. It doesn't count the time in the

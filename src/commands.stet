@@ -7,10 +7,12 @@ import net { Net }
 import system
 import tasks
 import unix { Terminal }
+import ./boot { uptime }
 import ./climate { Conditions }
 import ./descriptors
 import ./first_line
 import ./footprint { Footprint }
+import ./group { Uptime }
 import ./readings { Air }
 import ./shared_folder { Sensor }
 
@@ -39,7 +41,26 @@ pub table Trouble | message: LogLine {
   terminal        | "tried to use the terminal, and was stopped"
 }
 
-pub data Outcome { ending: Ending, trouble: Trouble? }
+// Linux doesn't keep the time that a process ended, so all that's known is that it came between two
+// sightings. Those are far apart if this program was suspended, as by Ctrl-Z, and the command
+// wasn't.
+pub data Timing { began: Uptime, seen_running: Uptime, seen_ended: Uptime }
+
+// Returns none if that can't be told to within a second.
+pub fn Timing.ran(self) -> Duration? {
+  claim if result is some(ran) {
+    every end: Uptime {
+      if @seen_running <= end <= @seen_ended { 0s <= ran - (end - @began) <= 1s }
+    }
+  }
+
+  if @seen_ended - @seen_running <= 1s { @seen_ended - @began } else { none }
+}
+
+pub data Outcome { ending: Ending, trouble: Trouble?, timing: Timing }
+
+// How often a command is seen to be still running.
+const sighting_interval = 100ms
 
 // The processes that a command leaves behind, such as a `tee` of its output, have this long to end
 // by themselves. Then they get SIGTERM, and after the grace period, SIGKILL.
@@ -94,7 +115,7 @@ fn script_fault(program: Setting) -> LogLine? {
 // the command was interrupted, was killed or had to be stopped.
 pub fn Commands.set_chamber(self, setting: Conditions, place_lock: io.File) -> Int {
   claim if succeeds {
-    last wait_for returned Outcome { ending: :exited(code), trouble: none } and code == result
+    last wait_for returned Outcome { ending: :exited(code), trouble: none, .. } and code == result
   }
 
   claim if succeeds { Exec.killed_leftovers called }
@@ -180,10 +201,10 @@ fn read_output(child: exec.Child) -> List<u8>? {
 }
 
 fn run(program: Setting, arguments: [Text], options: exec.Start, lock: io.File) -> Outcome {
-  claim before wait_for(_) { Footprint.follow returned _ }
+  claim before wait_for(_, _) { Footprint.follow returned _ }
 
   (child, footprint) = launch(program, arguments, options, lock)
-  outcome = wait_for(child)
+  outcome = wait_for(child, footprint.start_time())
   erase(footprint, lock)
   outcome
 }
@@ -241,22 +262,25 @@ fn start(program: Setting, arguments: [Text], options: exec.Start, lock: io.File
 // If this program is asked to stop, it asks the child to, and gives it as long as it needs: a test
 // may have to ramp down a load. A child that needs the terminal is asked to stop too, since it can
 // never go on, and would keep the chamber for ever.
-fn wait_for(child: exec.Child) -> Outcome {
+fn wait_for(child: exec.Child, began: Uptime) -> Outcome {
   Exec.defer_reaping(child, true)  // Leftovers can only be asked about until it's collected.
-  event = watch(child)
+  var seen_running: Uptime = began
+  event = watch(child, edit seen_running)
   tasks.uncanceled(forever, () => {
     var needs_terminal = event is :needs_terminal
     if event is not :ended {
       // A suspended child has to go on to see the signal.
       for signal in [unix.SignalKind.term, :cont] { send(child, signal) }
-      while watch(child) is :needs_terminal {
+      while watch(child, edit seen_running) is :needs_terminal {
         needs_terminal = true
         send(child, :kill)
       }
     }
 
+    timing = Timing { began, seen_running, seen_ended: uptime() }
     leftovers: Trouble? = if Exec.killed_leftovers(child) { :leftovers } else { none }
-    Outcome { ending: collect(child), trouble: if needs_terminal { :terminal } else { leftovers } }
+    trouble: Trouble? = if needs_terminal { :terminal } else { leftovers }
+    Outcome { ending: collect(child), trouble, timing }
   })
 }
 
@@ -264,12 +288,17 @@ type Event = ended | needs_terminal | interrupted
 
 // A command is in the terminal's background, so the kernel suspends it if it uses the terminal.
 // One that a person has suspended may still be resumed.
-fn watch(child: exec.Child) -> Event {
+fn watch(child: exec.Child, edit seen_running: Uptime) -> Event {
   loop {
-    match Exec.wait(child) {
+    // The clock comes first, since this program may be suspended at any point.
+    now = uptime()
+    match tasks.limit_waits(sighting_interval, () => Exec.wait(child)) {
       :exited(_) | :killed(_) | :closed => return :ended
       :stopped(signal) => if unix.SignalKind.of_number(signal) is some(:ttin | :ttou) {
         return :needs_terminal
+      }
+      :timed_out | :canceled if not tasks.is_canceled() => if not Exec.has_ended(child) {
+        seen_running = now
       }
       :timed_out | :canceled | :malformed => return :interrupted
     }

@@ -53,6 +53,12 @@ pub fn Footprint.follow(edit self, pid: Int, ticket_file: io.File) {
   @save(ticket_file)
 }
 
+// When the command started, even if this process was suspended on the way there. Linux gives a
+// process's start in hundredths of a second since the machine's.
+pub fn Footprint.start_time(self) -> Uptime {
+  max(@began, 10ms * (@leader_start else return @began))
+}
+
 // Erases it, unless the command has left something behind, as it can if only its helper was killed.
 pub fn Footprint.end(self, ticket_file: io.File) {
   if @has_live_group() { return }

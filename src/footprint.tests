@@ -46,6 +46,19 @@ test "a live process in the command's group remains, whatever its number, and a 
   expect has_remains(file, uptime() + 1h) == (state != "Z")
 }
 
+test "a command's start is the kernel's word, if that's later than it was about to start" {
+  _ = tasks.sleep(1m)
+  file = io.open_to_write("ticket")
+  var footprint = Footprint.begin(file)
+  expect footprint.start_time() == footprint.began
+
+  (hundredths, later) = (footprint.began.ms() / 10, each(0, 800))
+  add_process(500, group: 500, start: hundredths + later)
+  footprint.follow(500, file)
+  expect footprint.start_time()
+    == if later == 0 { footprint.began } else { 10ms * (hundredths + 800) }
+}
+
 test "a new group that has the same number isn't taken for the command's" {
   (_, file) = killed_command()
   has_leader = each(true, false)

@@ -123,11 +123,9 @@ fn describe_cause(excursion: Excursion) -> LogLine {
 }
 
 // Fails if there was a break.
-fn check_unbroken(measured: Measured, trouble: Trouble?) {
+fn check_unbroken(measured: Measured) {
   claim fails == measured.has_break()
 
   first = measured.excursions.first() else return
-  problem: LogLine = "there was a break in its conditions: {describe_cause(first)}"
-  other = trouble else fail error.other(problem)
-  fail error.other("{problem}. Also, the test {other.message}")
+  fail error.other("there was a break in its conditions: {describe_cause(first)}")
 }

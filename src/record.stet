@@ -99,12 +99,14 @@ pub fn Record.note_start(edit self, test: Test, group: Group, date: Moment) {
   @started = date
 }
 
-pub fn Record.note_end(edit self, ending: Ending, ran: Duration, was_interrupted: Bool) {
+// `ran` is none if it couldn't be told.
+pub fn Record.note_end(edit self, ending: Ending, ran: Duration?, was_interrupted: Bool) {
+  claim @ran_seconds == ran and (@overran is none) == (ran is none)
   claim @conditions == old @conditions and @waited_seconds == old @waited_seconds
 
   @status = if was_interrupted { :interrupted } else { :ended }
   @ran_seconds = ran
-  @overran = ran > @declared.duration_seconds
+  @overran = ran.map(it => it > @declared.duration_seconds)
   match ending {
     :exited(code) => @exit_code = code
     :killed(signal) => @killed_by_signal = signal
@@ -137,8 +139,9 @@ pub fn Record.note_companions(edit self, test: Test, group: Group) {
   @companions = group.companions(group.member(test) else panic("the test is still a member"))
 }
 
+// The latest problem comes first, since it's the one that ended the visit.
 pub fn Record.note_problem(edit self, problem: Str, since_arrival: Duration) {
-  @problem = problem
+  @problem = if @problem is some(earlier) { "{problem}. Also, {earlier}" } else { "{problem}" }
   if @status is :waiting { @waited_seconds = since_arrival }
   if @status is :waiting | :running { (@status, @started) = (:not_run, none) }
 }

@@ -81,6 +81,13 @@ test "a problem after the end takes nothing out of the record" {
   expect record == Record { ..before, problem: "its place was lost" }
 }
 
+test "a second problem doesn't hide the first" {
+  var record = running()
+  record.note_end(:exited(0), none, was_interrupted: false)
+  for problem in ["its end is unknown", "its place was lost"] { record.note_problem(problem, 2h) }
+  expect record.problem == "its place was lost. Also, its end is unknown"
+}
+
 test "a ticket that's used again doesn't get the same file" {
   expect Record.new(meter, midnight).file_name() != Record.new(meter, midnight + 1ms).file_name()
 }

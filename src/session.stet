@@ -180,39 +180,37 @@ fn Session.visit(edit self) -> Ending {
     }
   }
 
-  started = uptime()
-  Finish { outcome, ended, was_interrupted } = if edit monitor is some(own) {
+  Finish { outcome, was_interrupted } = if edit monitor is some(own) {
     @run_monitored(setting, edit own)
   } else {
     @run_test(setting)
   }
 
-  Outcome { ending, trouble } = outcome
-  @record.note_end(ending, ended - started, was_interrupted)
+  Outcome { ending, trouble, timing } = outcome
+  @record.note_end(ending, timing.ran(), was_interrupted)
   @log("the test {ending}")
-  if trouble is some(:leftovers) {
-    problem: LogLine = "the test {Trouble.leftovers.message}"
-    @log(problem)
-    @record.note_problem("{problem}", uptime() - @place.test.arrived)
+  if trouble is some(:leftovers) { @report("the test {Trouble.leftovers.message}") }
+  if timing.ran() is none {
+    @report("its command's end couldn't be told, since chamber was suspended or held up")
   }
 
   // What was measured is kept even if the test turns out to have lost its place.
   if monitor is some(own) { @record.note_measured(own.measured, uptime()) }
   @record.note_companions(@place.test, tasks.uncanceled(forever, () => @own_group()))
-  if edit monitor is some(own) { @finish_measuring(edit own, ended) }
+  if edit monitor is some(own) { @finish_measuring(edit own, timing.seen_ended) }
 
   // It didn't get to finish, so its exit code says nothing about the meter.
   if trouble is some(:terminal) { fail error.other("the test {Trouble.terminal.message}") }
-  if monitor is some(own) { check_unbroken(own.measured, trouble) }
+  if monitor is some(own) { check_unbroken(own.measured) }
   @save_record()
   ending
 }
 
-data Finish { outcome: Outcome, ended: Uptime, was_interrupted: Bool }
+data Finish { outcome: Outcome, was_interrupted: Bool }
 
 fn Session.run_test(self, setting: Conditions) -> Finish {
   outcome = @commands.run_test(setting, io.real_path(@record_path), @place.lock)
-  Finish { outcome, ended: uptime(), was_interrupted: tasks.is_canceled() }
+  Finish { outcome, was_interrupted: tasks.is_canceled() }
 }
 
 // Sets the chamber on the way, if that falls to this test.
@@ -319,6 +317,12 @@ fn Session.save_record(self) {
     if @records_folder is some(folder) { io.make_folders(folder) }
     io.save(@record_path, @record.to_json())
   })
+}
+
+// For a problem that doesn't change the exit code.
+fn Session.report(edit self, problem: LogLine) {
+  @log(problem)
+  @record.note_problem("{problem}", uptime() - @place.test.arrived)
 }
 
 fn Session.log(self, message: LogLine) { Log.line("chamber: {@place.test.name}: {message}") }
