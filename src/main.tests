@@ -1334,3 +1334,21 @@ test "whenever chamber is suspended, a test whose end is known isn't blamed for 
     companion.signal(:term)
   })
 }
+
+test "a test that's suspended while it waits for its last reading isn't judged by later ones"
+    with scenarios {
+  in_lab(() => {
+    process = submit("a", "20..25", 2, settle: 0, options: "--probe probe")
+    companion = submit("b", "0..50", 60, settle: 0, options: "--probe stubborn-probe --every 1s")
+    start = start_of("a")
+    _ = tasks.all(
+      () => suspend(process, start + 3s, start + 30s),
+      () => disturb("31 50", start + 10s, start + 20s),
+    )
+
+    expect all_pass([process]) and not has_field("a", "problem")
+    expect record_of("a").at("ran_seconds").float().floor() == 2.0
+    expect extent_of("a", "temperature") == (22.47, 22.47) and excursions_of("a") == []
+    companion.signal(:term)
+  })
+}
