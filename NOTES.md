@@ -70,6 +70,10 @@ None.
   with `--duration`.
 - A command's end can't be told if over a second passed between `chamber` last seeing it run and seeing it
   ended, whatever held `chamber` up. It looks every 0.1 s.
+- Once a command's end has been seen, no reading counts for its test beyond the first that's begun after
+  it. If `chamber` is held up in the moment before it has noted that end in the schedule, later ones count
+  too, and after a break the `problem` says so. A gap counts until that last reading, even if Ctrl-Z
+  caused it.
 - A record's `problem` has all of its problems, latest first, joined by "Also".
 - A failed try after the command's end isn't repeated, and isn't a break by itself. So up to three
   intervals at the end of a clean run may be unmeasured.

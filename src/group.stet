@@ -280,18 +280,24 @@ pub fn Group.note_reading(edit self, taker: Test, reading: Reading) {
   claim is_same_but_for_measured(@members, old @members) and @phase == old @phase
 
   // A running member has a break exactly if it had one, or this reading is late or outside its
-  // ranges.
+  // ranges. But nothing counts for it once it has the reading after its command's end.
   claim if old @phase is :set(_)
       and (old self).member(taker) is not none
       and (old @history).latest?.began != reading.began {
     @history.latest == reading and every at, member in @members {
       if (old @members)[at].measured is some(was) and member.test.probing is some(probing) {
-        member.measured is some(measured)
-          and measured.latest == reading.at
-          and measured.has_break()
-            == (was.has_break()
-              or reading.at - was.latest > probing.interval * 3
-              or not suits(reading.air, member.test.ranges()))
+        if was.command_end is some(end)
+            and (old @history).latest is some(previous)
+            and previous.began >= end {
+          member.measured == was
+        } else {
+          member.measured is some(measured)
+            and measured.latest == reading.at
+            and measured.has_break()
+              == (was.has_break()
+                or reading.at - was.latest > probing.interval * 3
+                or not suits(reading.air, member.test.ranges()))
+        }
       }
     }
   } else {
@@ -302,13 +308,24 @@ pub fn Group.note_reading(edit self, taker: Test, reading: Reading) {
     return
   }
 
+  previous = @history.latest
   @history.add(reading)
   for edit member in @members {
     probing = member.test.probing else continue
-    if edit member.measured is some(measured) {
+    if edit member.measured is some(measured) and not measured.is_complete(previous) {
       measured.note_reading(reading, member.test.ranges(), probing.max_gap())
     }
   }
+}
+
+// Returns true if a reading that was begun since then has already been counted.
+pub fn Group.note_command_end(edit self, test: Test, ended: Uptime) -> Bool {
+  claim is_same_but_for_measured(@members, old @members) and @phase == old @phase
+
+  index = @members.find_where(member => member.test == test) else return false
+  edit measured = @members[index].measured else return false
+  measured.note_end(ended)
+  measured.is_complete(@history.latest)
 }
 
 // Brings a running member's own copy up to date, as of `until`. Returns false if it isn't one.

@@ -190,6 +190,18 @@ test "a latecomer with a probe is credited with just its own series" {
   expect group.due_for(with_probe(late), 7m) == 77m
 }
 
+test "a test's measurements end with the first reading that's begun after its command's end" {
+  var group = probed(["22 50", "22 50", "22 50"])
+  expect group.next_step(prober, 2m) == :start(mild) and not group.note_command_end(prober, 3m)
+  group.note_reading(first, Reading { ..reading("23 50", 3m + 1s), began: 3m - 1us })
+  group.note_reading(first, Reading { ..reading("24 50", 3m + 2s), began: 3m })
+  group.note_reading(first, reading("31 50", 1h))
+
+  measured = group.member(prober)?.measured else panic("it has started")
+  expect measured.readings == 3 and measured.temperature.high == 24.0 and not measured.has_break()
+  expect group.history.latest?.at == 1h and group.note_command_end(prober, 3m)
+}
+
 test "a running test's measurements have every reading from its start, judged by its own ranges" {
   var group = probed(["21 50", "22 50", "23 50"])
   wide = with_probe(sample_test(4, "15..30", settle: 0s, duration: 1h))

@@ -1352,3 +1352,24 @@ test "a test that's suspended while it waits for its last reading isn't judged b
     companion.signal(:term)
   })
 }
+
+test "a test that's suspended in the very moment of its end passes, or says why it may not have"
+    with scenarios {
+  set_time_limit(120s)
+  in_lab(() => {
+    process = submit("a", "20..25", 2, settle: 0, options: "--probe probe")
+    companion = submit("b", "0..50", 60, settle: 0, options: "--probe slow-probe --every 1s")
+    wait_until(start_of("a") + 1.9s)
+    while not Lab.events.has("-a") { wait(1ms) }
+    end = Clock.monotonic()
+    _ = tasks.all(
+      () => suspend(process, end + 2ms * each(0..12), end + 8s),
+      () => disturb("31 50", end + 3s, end + 5s),
+    )
+
+    expect all_pass([process])
+      or is_end_untold("a")
+      or record_of("a").at("problem").text().contains("later readings may have counted")
+    companion.signal(:term)
+  })
+}

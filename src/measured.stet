@@ -24,6 +24,7 @@ pub type Measured {
   pub readonly temperature: Extent,
   pub readonly humidity: Extent,
   pub readonly excursions: List<Excursion> = [],
+  pub readonly command_end: Uptime? = none,
 }
 
 pub Measured is Json
@@ -41,6 +42,13 @@ pub fn Measured.new(reading: Reading) -> Measured {
 }
 
 pub fn Measured.has_break(self) -> Bool { not @excursions.is_empty() }
+
+pub fn Measured.note_end(edit self, command_end: Uptime) { @command_end = command_end }
+
+// Whether it has the reading after the command's end, given the group's latest.
+pub fn Measured.is_complete(self, latest: Reading?) -> Bool {
+  @command_end is some(end) and latest is some(reading) and reading.began >= end
+}
 
 // Notes that there has been no other reading by now.
 pub fn Measured.note_time(edit self, max_gap: Duration, now: Uptime) {

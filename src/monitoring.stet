@@ -4,8 +4,9 @@ part of session
 type Monitor {
   prober: Prober,
   measured: Measured,
-  reported: Size = 0,        // how many excursions have been logged
-  is_cut_off: Bool = false,  // from the schedule, and that has been logged
+  reported: Size = 0,               // how many excursions have been logged
+  is_cut_off: Bool = false,         // from the schedule, and that has been logged
+  has_late_readings: Bool = false,  // It may have some from beyond the one after its command's end.
 }
 
 // `is_last` means that the command has ended, and there's no reading left to wait for.
@@ -24,7 +25,7 @@ fn Session.run_monitored(self, setting: Conditions, edit monitor: Monitor) -> Fi
   claim keeps_breaks(old monitor.measured, monitor.measured)
 
   command_end = tasks.Notify.new()
-  command_end.watch(watch => {
+  finished = command_end.watch(watch => {
     tasks.all(
       () => while not watch.was_woken() {
         if tasks.is_canceled() {
@@ -47,6 +48,19 @@ fn Session.run_monitored(self, setting: Conditions, edit monitor: Monitor) -> Fi
       },
     ).1
   })
+
+  monitor.has_late_readings = not @announce_end(finished.outcome.timing.seen_ended)
+  finished
+}
+
+// Keeps the others from adding more than one reading to this test's, should it be suspended before
+// it has that one. Returns false if it's too late for that.
+fn Session.announce_end(self, ended: Uptime) -> Bool {
+  tasks.uncanceled(forever, () => @folder.take_turn((edit schedule, now) => {
+    not schedule.note_command_end(@place.test, ended) or now - ended <= 1s
+  })) catch _ {
+    false
+  }
 }
 
 // Looks once, and then probes or pauses.

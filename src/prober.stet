@@ -90,8 +90,9 @@ fn Prober.is_due(self, group: Group, ended: Uptime?, now: Uptime) -> Bool {
 // Where the test's measurements end, or none if it still has a reading to wait for.
 pub fn Prober.end_of_measuring(self, schedule: Schedule, ended: Uptime?, now: Uptime) -> Uptime? {
   command_end = try ended
-  latest = try schedule.group?.history.latest
-  if latest.began >= command_end { return latest.at }
+  group = try schedule.group
+  latest = try group.history.latest
+  if latest.began >= command_end { return group.member(@test)?.measured?.latest }
 
   // It has a break by then, so a sensor that's never freed needn't keep it for ever.
   is_overdue = now - max(latest.at, command_end) > (try @test.probing).max_gap()

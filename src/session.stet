@@ -201,7 +201,14 @@ fn Session.visit(edit self) -> Ending {
 
   // It didn't get to finish, so its exit code says nothing about the meter.
   if trouble is some(:terminal) { fail error.other("the test {Trouble.terminal.message}") }
-  if monitor is some(own) { check_unbroken(own.measured) }
+  if monitor is some(own) {
+    if own.has_late_readings and own.measured.has_break() {
+      @report("chamber was held up as its command ended, so later readings may have counted")
+    }
+
+    check_unbroken(own.measured)
+  }
+
   @save_record()
   ending
 }
