@@ -1373,3 +1373,31 @@ test "a test that's suspended in the very moment of its end passes, or says why 
     companion.signal(:term)
   })
 }
+
+test "a test that joins during another's last reading is its companion, both ways" with scenarios {
+  in_lab(() => {
+    first = submit("a", "20..25", 1, settle: 0, options: "--probe stubborn-probe")
+    wait_until(start_of("a") + 2s)
+    expect all_pass([submit("b", "20..25", 1, settle: 0), first])
+    expect record_of("a").at("group").int() == 1 and record_of("b").at("group").int() == 1
+    expect companions_of("a") == "b" and companions_of("b") == "a"
+  })
+}
+
+test "a returned test that joins its group again lists those it met before, as they list it"
+    with scenarios {
+  in_lab(() => {
+    expect all_pass([submit("earlier", "24", 1)])  // So the next setting isn't a's own middle.
+    first = submit("a", "20..25", 30, settle: 0, set: "broken-set")
+    wait(2s)
+    (brief, long) = (submit("brief", "24", 1), submit("long", "24", 15))
+
+    // This keeps `a` from joining again until `brief` has left.
+    hot = submit("hot", "70", 1)
+    expect all_pass([brief]) and not Lab.events.has("+a")
+    wait(1s)
+    hot.signal(:term)
+    expect all_pass([first, long]) and record_of("a").at("group").int() == 2
+    expect companions_of("brief") == "a long" and companions_of("a") == "brief long"
+  })
+}

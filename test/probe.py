@@ -192,6 +192,16 @@ def an_open_door_during_a_suspension(lab):
     lab.record("b", 125)
 
 
+def a_latecomer_during_the_last_reading(lab):
+    lab.write("probe", "#!/bin/sh\ngrep -q +a events && echo last >> events; sleep 3; cat air\n")
+    lab.submit("a", "--settle", "0s", "--every", "1m")
+    lab.wait_for("last")
+    lab.submit("b", command="sleep 1", probe=None)
+    for name, other in ["ab", "ba"]:
+        record = lab.record(name, 0)
+        assert record["group"] == 1 and [it["name"] for it in record["companions"]] == [other]
+
+
 def many_tries_leave_nothing_open(lab):
     lab.write("probe", "#!/bin/sh\n[ -e flood ] && head -c 9000 /dev/zero; cat air\n")
     test = lab.submit("a", command="sleep 60")
@@ -224,6 +234,7 @@ cases = [
     (a_killed_companion_that_lingers,), (an_interrupted_test_that_is_slow_to_stop,),
     (many_tries_leave_nothing_open,), (a_probe_that_is_kept_in_the_shared_folder,),
     (a_suspension, True), (a_suspension, False), (an_open_door_during_a_suspension,),
+    (a_latecomer_during_the_last_reading,),
     *[(a_probe_that_never_answers, hang)
       for hang in ["sleep 99", "setsid --fork --wait sleep 99", "sleep 99 & cat air; exit", "yes"]],
     *[(a_kill_during_a_probe, victims, is_next_cold)
