@@ -1401,3 +1401,56 @@ test "a returned test that joins its group again lists those it met before, as t
     expect companions_of("brief") == "a long" and companions_of("a") == "brief long"
   })
 }
+
+// Of the tests that ran in one group, each lists the other or neither does.
+fn expect_companions_agree(names: [Text]) {
+  ran = names.filter(name => has_field(name, "exit_code"))
+  for one in ran {
+    for other in ran {
+      if record_of(one).at("group").int() != record_of(other).at("group").int() { continue }
+      expect companions_of(one).words().has(other) == companions_of(other).words().has(one)
+    }
+  }
+}
+
+table Visitor | range: Str | duration: Int | set: Str     | options: Str {
+  brief       | "24"       | 1             | "set"        | ""
+  long        | "24"       | 12            | "set"        | ""
+  probing     | "20..25"   | 1             | "set"        | "--probe stubborn-probe"
+  broken      | "20..25"   | 14            | "broken-set" | ""
+  rival       | "70"       | 1             | "set"        | ""
+}
+
+type Visits = List<(Visitor, Tenths, Bool)> where it.size <= 5
+
+test "whoever comes or is interrupted, and when, two records agree on being companions" (
+  visits: Visits,
+) with scenarios {
+  set_time_limit(120s)
+  in_lab(() => {
+    var tests = List<HostProcess>()
+    for at, (it, pause, _) in visits {
+      tests.push(submit("t{at}", it.range, it.duration, 0, set: it.set, options: it.options))
+      wait(100ms * pause)
+    }
+
+    for at, (_, pause, is_interrupted) in visits {
+      wait(100ms * pause)
+      if is_interrupted { tests[at].signal(:term) }
+    }
+
+    expect tests.all(process => process.wait_for_exit(5m) is not none)
+    expect_companions_agree(List.filled_by(tests.size, at => "t{at}"))
+  })
+}
+
+test "two records agree on being companions, however close one's arrival is to the other's end"
+    with scenarios {
+  set_time_limit(120s)
+  in_lab(() => {
+    first = submit("a", "20..25", 1, settle: 0, options: each<Str>("", "--probe probe"))
+    wait_until(start_of("a") + 960ms + 4ms * each(0..25))
+    expect all_pass([submit("b", "20..25", 1, settle: 0), first])
+    expect_companions_agree(["a", "b"])
+  })
+}
