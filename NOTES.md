@@ -28,6 +28,7 @@ None.
 16. `chamber` never deletes or changes a file of mine, unless it's my `--record` or has a name that
     README.md keeps for `chamber`.
 17. No group carries on from a latest reading that's outside the ranges of a test that it forms with.
+18. If two tests ran in one group and both records were finished, each lists the other or neither does.
 
 ## Other rules that a user would notice
 
@@ -83,6 +84,9 @@ None.
   does a test whose sensor stays busy, with no reading, for three intervals after its command's end.
 - A margin of `0,0` isn't in the record, and `status` shows the full ranges.
 - A test that left a group after its set command failed still counts as the other members' companion.
+  If it joins that group again, it lists them too.
+- A test's companions are fixed just before its record is finished. One that joins after that doesn't list
+  it. If that can't be saved in the schedule, the test keeps its exit code, and its record has a `problem`.
 - The set command has no time limit, and its output goes to standard error.
 - What a command leaves running gets 2 s to end, then SIGTERM, and SIGKILL 10 s later. A set command
   whose processes had to be stopped counts as failed. A test whose leftovers were stopped keeps its

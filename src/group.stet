@@ -53,12 +53,19 @@ pub data Member {
   started: Uptime? = none,
   series_span: time.Seconds? = none,  // at its start, if it has a probe
   measured: Measured? = none,         // since then
+  // It keeps its place until its lock is free, but is no companion of those who join from now on.
+  left: Uptime? = none,
 }
+
+fn Member.is_there_at(self, time: Uptime) -> Bool { time < (@left else return true) }
 
 // Like `due`, this is counted from when the chamber is set, and never moves.
 pub fn Member.due_to_start(self) -> Duration { @due - @test.duration }
 
 pub data Companion is Json { ticket: Ticket, name: Text }
+
+// Whom a test met while it was a member of that group.
+pub data Stay { group: Int, companions: List<Companion> }
 
 data Departure { who: Companion, at: Uptime }
 
@@ -121,12 +128,35 @@ pub fn Group.member(self, test: Test) -> read Member? {
 
 // The other tests that have been in the group at the same time as this member, in order of arrival.
 pub fn Group.companions(self, member: Member) -> List<Companion> {
-  present = @members.filter(other => other.test.ticket != member.test.ticket)
+  present = @members.filter(
+    other => other.test.ticket != member.test.ticket
+      and other.is_there_at(member.admitted)
+      and member.is_there_at(other.admitted)
+  )
   departed = @departures.filter(departure => departure.at > member.admitted)
-  var companions = present.map(other => other.test.as_companion()) + departed.map(gone => gone.who)
+  merge_companions(present.map(other => other.test.as_companion()), departed.map(gone => gone.who))
+}
+
+pub fn merge_companions(a: [Companion], b: [Companion]) -> List<Companion> {
+  claim every other: Companion { result.has(other) == (a.has(other) or b.has(other)) }
+
+  var companions = a + b
   companions.sort_by(companion => companion.ticket)
   companions.dedup()  // A test that returned to the queue may have joined again.
   companions
+}
+
+// Gives a member its companions for good, so from now on it's listed by just those that it lists.
+pub fn Group.end_stay(edit self, test: Test, now: Uptime) -> Stay? {
+  claim result == @member(test).map(it => Stay { group: @number, companions: @companions(it) })
+  claim @members.size == old @members.size and @phase == old @phase
+  claim every at, member in @members {
+    member == Member { ..(old @members)[at], left: member.left }
+  }
+
+  index = try @members.find_where(member => member.test == test)
+  @members[index].left = now
+  Stay { group: @number, companions: @companions(@members[index]) }
 }
 
 // When the test's series began, if it has one. It needn't be a member.
@@ -361,7 +391,7 @@ pub fn Group.remove(edit self, ticket: Ticket, now: Uptime) {
   claim @phase == if old @phase == :changing(ticket) { :unset } else { old @phase }
 
   if @members.first_where(member => member.test.ticket == ticket) is some(leaver) {
-    @departures.push(Departure { who: leaver.test.as_companion(), at: now })
+    @departures.push(Departure { who: leaver.test.as_companion(), at: leaver.left else now })
   }
 
   @members.retain(member => member.test.ticket != ticket)

@@ -127,6 +127,35 @@ test "companions are exactly those who were ever in the group together" (moves: 
   }
 }
 
+// Each move fills a seat, ends its test's stay, or empties it. Some come in the same instant.
+test "a test whose stay has ended is listed by exactly those that it lists" (
+  moves: List<(Seat, Bool)>,
+) {
+  var group = Group.new(1, mild), seated = Map<Seat, Test>(), now = 0s
+  var lists = Map<Ticket, List<Ticket>>()
+  for step, (seat, takes_time) in moves {
+    if takes_time { now += 1s }
+    test = copy seated.get(seat) else {
+      seated[seat] = sample_test(step, "23", settle: 0s, duration: 1m)
+      group.admit(seated[seat], now)
+      continue
+    }
+
+    if lists.has(test.ticket) {
+      group.remove(test.ticket, now)
+      seated.swap_remove(seat)
+    } else {
+      if group.member(test)?.admitted == now { now += 1s }  // No command takes no time at all.
+      stay = group.end_stay(test, now) else panic("it's a member")
+      lists[test.ticket] = stay.companions.map(companion => companion.ticket)
+    }
+  }
+
+  for one, list in lists {
+    for other, others_list in lists { expect list.has(other) == others_list.has(one) }
+  }
+}
+
 const prober = with_probe(sample_test(3, "20..25", settle: 2m, duration: 1h), patience: 10m)
 
 // The chamber is set at time 0, and the readings come a minute apart from then on.

@@ -583,6 +583,8 @@ test "whatever fails, no rule is broken and the chamber can be used again" with 
     })
 
     expect all_pass([submit("next", "-10", 1)])
+    names: List<Text> = ["a", "b"]
+    expect_companions_agree(names.filter(name => not has_field(name, "problem")))
   })
 }
 

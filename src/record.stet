@@ -3,7 +3,7 @@ import json { Json }
 import time { Seconds }
 import ./climate { Conditions, Level, Range }
 import ./commands { Ending }
-import ./group { Companion, Group, Test, Ticket, Uptime }
+import ./group { Companion, Group, Stay, Test, Ticket, Uptime, merge_companions }
 import ./measured { Extent, Measured }
 
 pub type Status =
@@ -130,13 +130,18 @@ pub fn Record.note_measured(edit self, measured: Measured, end: Uptime) {
   }
 }
 
-// Adds those who have joined since the start. The test still has its place in `group`.
-pub fn Record.note_companions(edit self, test: Test, group: Group) {
-  proved require group.member(test)?.started is not none
-  claim group.member(test) is some(member)
-    and self == Record { ..old self, companions: group.companions(member) }
+// Adds those whom the test met in that stay, if it was in the group that the test started in.
+pub fn Record.note_companions(edit self, stay: Stay?) {
+  claim self == Record { ..old self, companions: @companions }
+  claim every other: Companion {
+    @companions.has(other)
+      == ((old @companions).has(other)
+        or (stay is some(own) and own.group == @group and own.companions.has(other)))
+  }
 
-  @companions = group.companions(group.member(test) else panic("the test is still a member"))
+  if stay is some(own) and own.group == @group {
+    @companions = merge_companions(@companions, own.companions)
+  }
 }
 
 // The latest problem comes first, since it's the one that ended the visit.

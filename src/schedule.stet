@@ -7,7 +7,9 @@ import ./fairness {
   is_founder, is_new_group, is_next_group, is_split, latecomers_are_split, nobody_else_may_join,
   leaves_nobody_needlessly, may_join, neighbors_give_order, tests_of, time_needed, took_latecomers,
 }
-import ./group { Group, Member, Step, Test, Ticket, Uptime, is_same_but_for_measured, may_start }
+import ./group {
+  Group, Member, Stay, Step, Test, Ticket, Uptime, is_same_but_for_measured, may_start,
+}
 import ./measured { Measured }
 import ./readings { Reading, suits }
 
@@ -314,6 +316,19 @@ pub fn Schedule.report_measured(edit self, test: Test, edit own: Measured, until
 
   edit group = @group else return false
   group.report_measured(test, edit own, until)
+}
+
+// Returns none if the test isn't a member.
+pub fn Schedule.end_stay(edit self, test: Test, now: Uptime) -> Stay? {
+  // Nobody's place or due time changes.
+  claim @waiting == old @waiting and @returned == old @returned
+  claim @group?.phase == (old @group)?.phase and @members().size == (old self).members().size
+  claim every at, member in @members() {
+    member == Member { ..(old self).members()[at], left: member.left }
+  }
+
+  edit group = @group else return none
+  group.end_stay(test, now)
 }
 
 // Takes the next group's tests out of the queue. Its setting is the same whether or not it carries

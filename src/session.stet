@@ -8,7 +8,7 @@ import tasks
 import ./boot { uptime }
 import ./climate { Conditions, Tolerance }
 import ./commands { Commands, Ending, Outcome, Trouble }
-import ./group { Group, Narrowing, Probing, Step, Test, Uptime }
+import ./group { Group, Narrowing, Probing, Stay, Step, Test, Uptime }
 import ./measured { Excursion, Measured }
 import ./prober { Prober }
 import ./readings { Reading }
@@ -42,7 +42,8 @@ type Session {
   commands: Commands,
   record: Record,
   record_path: Path,
-  records_folder: Path?,  // if the record is in the shared folder
+  records_folder: Path?,     // if the record is in the shared folder
+  first_stay: Stay? = none,  // if it has returned to the queue
 }
 
 // The record goes in the shared folder, unless `record_file` names another place.
@@ -169,6 +170,7 @@ fn Session.visit(edit self) -> Ending {
   setting = @wait_for_start(edit prober)
   group = @own_group()
   @record.note_start(@place.test, group, Clock.now())
+  @record.note_companions(@first_stay)
   @save_record()
   @log("starting at {setting}")
 
@@ -196,8 +198,15 @@ fn Session.visit(edit self) -> Ending {
 
   // What was measured is kept even if the test turns out to have lost its place.
   if monitor is some(own) { @record.note_measured(own.measured, uptime()) }
-  @record.note_companions(@place.test, tasks.uncanceled(forever, () => @own_group()))
-  if edit monitor is some(own) { @finish_measuring(edit own, timing.seen_ended) }
+  {
+    _ = tasks.uncanceled(forever, () => @own_group())
+    if edit monitor is some(own) { @finish_measuring(edit own, timing.seen_ended) }
+  } catch e {
+    @end_stay() catch _ {}  // The record is about to be given the first failure.
+    fail e
+  }
+
+  @end_stay() catch e { @report("its companions may be incomplete: {e}") }
 
   // It didn't get to finish, so its exit code says nothing about the meter.
   if trouble is some(:terminal) { fail error.other("the test {Trouble.terminal.message}") }
@@ -221,7 +230,7 @@ fn Session.run_test(self, setting: Conditions) -> Finish {
 }
 
 // Sets the chamber on the way, if that falls to this test.
-fn Session.wait_for_start(self, edit prober: Prober) -> Conditions {
+fn Session.wait_for_start(edit self, edit prober: Prober) -> Conditions {
   claim if succeeds { Exec.killed_leftovers never returned true }
 
   loop {
@@ -252,7 +261,7 @@ fn unsettled(latest: Reading?) -> LogLine {
 }
 
 // A failure only ends this test if it can't be put down to the other tests' ranges.
-fn Session.set_chamber(self, setting: Conditions) {
+fn Session.set_chamber(edit self, setting: Conditions) {
   claim after Commands.set_chamber(_, _, _) returned code {
     code == 0 or setting == @place.test.tolerance.middle() or Session.return_to_queue called
   }
@@ -293,8 +302,19 @@ fn Session.confirm_setting(self) {
   @folder.take_turn((edit schedule, now) => schedule.confirm_setting(@place.test, now))
 }
 
-fn Session.return_to_queue(self) {
-  @folder.take_turn((edit schedule, now) => schedule.return_to_queue(@place.test, now))
+fn Session.return_to_queue(edit self) {
+  @first_stay = @folder.take_turn((edit schedule, now) => {
+    stay = schedule.end_stay(@place.test, now)
+    schedule.return_to_queue(@place.test, now)
+    stay
+  })
+}
+
+// Gives the record its companions for good.
+fn Session.end_stay(edit self) {
+  tasks.uncanceled(forever, () => @folder.take_turn((edit schedule, now) => {
+    @record.note_companions(schedule.end_stay(@place.test, now))
+  }))
 }
 
 // The group that told this test to start. If an older schedule was put back, the test may have

@@ -80,10 +80,12 @@ for line in open("events"):
     else:
         running.discard(rest[0])
 
-for name in tests.keys() - killed:
-    record = json.load(open(f"{name}.json"))
+records = {name: json.load(open(f"{name}.json")) for name in tests.keys() - killed}
+listed = {name: {it["name"] for it in record["companions"]} for name, record in records.items()}
+for name, record in records.items():
     assert record["status"] == "ended" and record["conditions"] == seen[name], record
-    assert beside[name] <= {companion["name"] for companion in record["companions"]}, record
+    assert beside[name] <= listed[name], record
+    assert all(name in listed[other] for other in listed[name] & records.keys()), record
 
 assert changes < count / 2, f"{count} tests took {changes} changes"
 print(f"{count} tests took {changes} changes")
