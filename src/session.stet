@@ -66,7 +66,8 @@ pub fn run(dir: Path, record_file: Path?, request: Request, take commands: Comma
   records_folder: Path? = if record_file is none { "{dir}/records" } else { none }
   var session = Session { folder, place, commands, record, record_path, records_folder }
 
-  // Saving it now finds a bad path before the wait, and not after it.
+  // This finds a bad path before the wait, and not after it.
+  check_has_path(record_path)
   session.save_record()
   session.log(
     "waiting with ticket {session.place.test.ticket}, and its record is {record_path.display()}"
@@ -80,6 +81,16 @@ pub fn run(dir: Path, record_file: Path?, request: Request, take commands: Comma
 
   session.note_leaving()
   ending
+}
+
+// The test is given its record's real path. /dev/stdout may have none, though it can be written.
+fn check_has_path(record: Path) {
+  if not io.exists(record) { return }
+  _ = io.real_path(record) catch io.Error { reason: :missing, .. } {
+    fail error.other(
+      "{record.display()} can't be the record: it's a pipe, a socket or a deleted file"
+    )
+  }
 }
 
 fn join(folder: SharedFolder, request: Request) -> Place {
