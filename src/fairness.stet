@@ -1,5 +1,5 @@
-// Rules 4, 5, 14 and 17 of NOTES.md, on who may go before whom and who may skip the set command, in
-// the terms that the schedule's claims use. None of this runs. Keep it apart from the code that it
+// Rules 5 and 9 of NOTES.md, on who may go before whom and who may skip the set command, in the
+// terms that the schedule's claims use. None of this runs. Keep it apart from the code that it
 // judges, so that one slip can't change both.
 import ./climate { Conditions }
 import ./group { Group, Member, Test, Ticket, Uptime }

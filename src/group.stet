@@ -191,7 +191,7 @@ pub fn Group.admit(edit self, take test: Test, now: Uptime) {
   @members.push(Member { test, admitted: now, due })
 }
 
-// Rule 11 of NOTES.md: the latest reading is fresh, and ends a series that spans the test's
+// Rule 3 of NOTES.md: the latest reading is fresh, and ends a series that spans the test's
 // settling time.
 pub spec fn has_settled(group: Group, member: Member, now: Uptime) -> Bool {
   member.test.probing is some(probing)
