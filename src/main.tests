@@ -198,6 +198,13 @@ test "compatible tests share one setting, and each has its own settling time" wi
   })
 }
 
+test "a middle that falls between two tenths is rounded toward zero" with scenarios {
+  in_lab(() => {
+    expect all_pass([submit("a", "20..25.1", 1, humidity: "40..60.1")])
+    expect all_pass([submit("b", "-25..-20.1", 1)]) and set_log() == "22.5 50.0, -22.5 50.0"
+  })
+}
+
 test "setting the date neither shortens the settling nor changes the wait" with scenarios {
   in_lab(() => {
     process = submit("a", "25", 1, settle: 10)
@@ -261,6 +268,13 @@ test "a margin may leave just one setting, and the record has it beside the full
     expect declared.at("humidity").text() == "40.0..60.0"
     expect declared.at("margin").at("temperature").float() == 2.5
     expect declared.at("margin").at("humidity").float() == 10.0
+  })
+}
+
+test "a margin of 0,0 changes nothing, and isn't in the record" with scenarios {
+  in_lab(() => {
+    expect all_pass([submit("a", "20..25", 1, options: "--margin 0,0")])
+    expect set_log() == "22.5 50.0" and has_field("a", "declared") and not has_field("a", "margin")
   })
 }
 
@@ -482,6 +496,25 @@ test "a record says if its test was interrupted, or never ran" with scenarios {
     expect record_of("hot").at("status").text() == "not_run"
     expect record_of("hot").at("problem").text() == "interrupted while waiting"
     expect record_of("hot").at("waited_seconds").float().round() == 10.0
+  })
+}
+
+test "an earlier record is replaced on arrival, even by a test that never runs" with scenarios {
+  in_lab(() => {
+    expect all_pass([submit("a", "20..25", 5)])
+    repeat = submit("a", "20..25", 5)
+    wait(1s)
+    expect record_of("a").at("ticket").int() == 2
+    expect record_of("a").at("status").text() == "waiting"
+    expect run_command("status --dir lab").stdout == """
+      The chamber is free.
+      TICKET  NAME  °C          %RH         DURATION  STATE
+      2       a     20.0..25.0  40.0..60.0  0:00:05   waiting for 0:00:01
+
+      """
+    repeat.signal(:term)
+    expect repeat.wait_for_exit(1s) == 143 and set_log() == "22.5 50.0"
+    expect record_of("a").at("status").text() == "not_run"
   })
 }
 
@@ -732,6 +765,16 @@ test "a test gives up when its patience ends, and says what it last read" with s
     expect record_of("a").at("problem").text().contains(problem)
     expect process.stderr().contains(complaint)
     expect all_pass([other]) and set_log() == "24.5 50.0"
+  })
+}
+
+test "a test with no patience sets the chamber, and never starts" with scenarios {
+  in_lab(() => {
+    process = submit("a", "20..25", 5, settle: 0, options: "--probe probe --patience 0s")
+    expect process.wait_for_exit(1m) == 125 and events() == "set 22.5"
+    expect record_of("a").at("status").text() == "not_run"
+    expect record_of("a").at("problem").text() == "it ran out of patience, with no reading"
+    expect not has_field("a", "group") and not has_field("a", "measured")
   })
 }
 
@@ -1218,6 +1261,15 @@ test "a step carries on if the latest reading is within its full ranges" with sc
     expect disturbed_step(air, until) == exit_code
     expect all_pass([step("b", "--reuse 10s {margin}", range)]) and set_log() == "22.5 50.0"
     expect timing_of("b").1 == 2.0
+  })
+}
+
+test "the latest reading still counts after a step that took none" with scenarios {
+  in_lab(() => {
+    expect disturbed_step("31 50") == 125
+    expect all_pass([step("b", range: "20..35", settle: 0)])
+    expect timing_of("b").1 == 2.0 and set_log() == "22.5 50.0"
+    expect all_pass([step("c")]) and timing_of("c").1 == 6.0 and set_log() == "22.5 50.0, 22.5 50.0"
   })
 }
 

@@ -80,6 +80,23 @@ def an_open_door(lab):
     assert len(record["measured"]["excursions"]) == 1
 
 
+def a_break_and_leftovers(lab):
+    lab.submit("a", "--settle", "0s", "--every", "1m", command="echo 31 50 > air; sleep 60 & exit 3")
+    record = lab.record("a", 125)
+    assert record["status"] == "ended" and record["exit_code"] == 3
+    assert record["measured"]["readings"] == 2 and len(record["measured"]["excursions"]) == 1
+    assert record["problem"] == (
+        "there was a break in its conditions: a reading of 31 °C and 50 %RH was outside its ranges. "
+        "Also, the test left processes running, which were stopped")
+
+
+def a_break_and_a_killed_command(lab):
+    lab.submit("a", "--settle", "0s", "--every", "1m", command="echo 31 50 > air; kill -KILL $$")
+    record = lab.record("a", 125)
+    assert record["killed_by_signal"] == 9 and "exit_code" not in record
+    assert record["measured"]["temperature"]["high"] == 31
+
+
 def a_probe_that_cannot_start(lab):
     lab.write("bare", "cat air\n")
     for probe in ["./missing", "./bare"]:
@@ -234,7 +251,7 @@ cases = [
     (a_killed_companion_that_lingers,), (an_interrupted_test_that_is_slow_to_stop,),
     (many_tries_leave_nothing_open,), (a_probe_that_is_kept_in_the_shared_folder,),
     (a_suspension, True), (a_suspension, False), (an_open_door_during_a_suspension,),
-    (a_latecomer_during_the_last_reading,),
+    (a_latecomer_during_the_last_reading,), (a_break_and_leftovers,), (a_break_and_a_killed_command,),
     *[(a_probe_that_never_answers, hang)
       for hang in ["sleep 99", "setsid --fork --wait sleep 99", "sleep 99 & cat air; exit", "yes"]],
     *[(a_kill_during_a_probe, victims, is_next_cold)

@@ -57,6 +57,11 @@ def check_is_left_alone(line):
     assert code == 0 and "problem" not in record, (line, code, record)
 
 
+def check_prompt_gets_no_answer():
+    code, record = run_on_terminal("true", 'read v; echo "got [$v]" > ../answer')
+    assert code == 0 and "problem" not in record and open("answer").read() == "got []\n", record
+
+
 uses = [
     "read password < /dev/tty",
     "head -n 1 /dev/tty; true",
@@ -70,6 +75,7 @@ with ThreadPoolExecutor(40) as pool:
     cases = itertools.product(["test", "set command"], uses, answers_to_term)
     checks = [pool.submit(check_is_stopped, *case) for case in cases]
     checks += [pool.submit(check_is_left_alone, line) for line in harmless]
+    checks.append(pool.submit(check_prompt_gets_no_answer))
 
 failures = [check.exception() for check in checks if check.exception()]
 assert not failures, f"{len(failures)} of {len(checks)} cases failed, the first with {failures[0]!r}"
