@@ -46,7 +46,10 @@ pub table Trouble | message: LogLine {
 // wasn't.
 pub data Timing { began: Uptime, seen_running: Uptime, seen_ended: Uptime }
 
-// Returns none if that can't be told to within a second.
+// A command's end counts as known if it can be placed to within this long.
+pub const end_precision = 1s
+
+// Returns none if the command's end isn't known.
 pub fn Timing.ran(self) -> Duration? {
   claim if result is some(ran) {
     every end: Uptime {
@@ -54,7 +57,7 @@ pub fn Timing.ran(self) -> Duration? {
     }
   }
 
-  if @seen_ended - @seen_running <= 1s { @seen_ended - @began } else { none }
+  if @seen_ended - @seen_running <= end_precision { @seen_ended - @began } else { none }
 }
 
 pub data Outcome { ending: Ending, trouble: Trouble?, timing: Timing }

@@ -338,24 +338,22 @@ pub fn Group.note_reading(edit self, taker: Test, reading: Reading) {
     return
   }
 
-  previous = @history.latest
-  @history.add(reading)
   for edit member in @members {
     probing = member.test.probing else continue
-    if edit member.measured is some(measured) and not measured.is_complete(previous) {
+    edit measured = member.measured else continue
+    if not @history.has_last_reading(measured.command_end) {
       measured.note_reading(reading, member.test.ranges(), probing.max_gap())
     }
   }
+
+  @history.add(reading)  // This comes last, so that a member's last reading counts for it.
 }
 
-// Returns true if a reading that was begun since then has already been counted.
-pub fn Group.note_command_end(edit self, test: Test, ended: Uptime) -> Bool {
+pub fn Group.note_command_end(edit self, test: Test, ended: Uptime) {
   claim is_same_but_for_measured(@members, old @members) and @phase == old @phase
 
-  index = @members.find_where(member => member.test == test) else return false
-  edit measured = @members[index].measured else return false
-  measured.note_end(ended)
-  measured.is_complete(@history.latest)
+  index = @members.find_where(member => member.test == test) else return
+  if edit @members[index].measured is some(measured) { measured.note_end(ended) }
 }
 
 // Brings a running member's own copy up to date, as of `until`. Returns false if it isn't one.

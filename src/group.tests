@@ -221,14 +221,16 @@ test "a latecomer with a probe is credited with just its own series" {
 
 test "a test's measurements end with the first reading that's begun after its command's end" {
   var group = probed(["22 50", "22 50", "22 50"])
-  expect group.next_step(prober, 2m) == :start(mild) and not group.note_command_end(prober, 3m)
+  expect group.next_step(prober, 2m) == :start(mild)
+  group.note_command_end(prober, 3m)
+  expect not group.history.has_last_reading(3m)
   group.note_reading(first, Reading { ..reading("23 50", 3m + 1s), began: 3m - 1us })
   group.note_reading(first, Reading { ..reading("24 50", 3m + 2s), began: 3m })
   group.note_reading(first, reading("31 50", 1h))
 
   measured = group.member(prober)?.measured else panic("it has started")
   expect measured.readings == 3 and measured.temperature.high == 24.0 and not measured.has_break()
-  expect group.history.latest?.at == 1h and group.note_command_end(prober, 3m)
+  expect group.history.latest?.at == 1h and group.history.has_last_reading(3m)
 }
 
 test "a running test's measurements have every reading from its start, judged by its own ranges" {

@@ -45,11 +45,6 @@ pub fn Measured.has_break(self) -> Bool { not @excursions.is_empty() }
 
 pub fn Measured.note_end(edit self, command_end: Uptime) { @command_end = command_end }
 
-// Whether it has the reading after the command's end, given the group's latest.
-pub fn Measured.is_complete(self, latest: Reading?) -> Bool {
-  @command_end is some(end) and latest is some(reading) and reading.began >= end
-}
-
 // Notes that there has been no other reading by now.
 pub fn Measured.note_time(edit self, max_gap: Duration, now: Uptime) {
   claim @has_break() == ((old self).has_break() or now - old @latest > max_gap)

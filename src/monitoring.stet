@@ -49,17 +49,22 @@ fn Session.run_monitored(self, setting: Conditions, edit monitor: Monitor) -> Fi
     ).1
   })
 
-  monitor.has_late_readings = not @announce_end(finished.outcome.timing.seen_ended)
+  monitor.has_late_readings = @announce_end(finished.outcome.timing.seen_ended) is :too_late
   finished
 }
 
+// If a command's end is announced too late, readings from beyond its last one may have counted.
+type Announcement = in_time | too_late
+
 // Keeps the others from adding more than one reading to this test's, should it be suspended before
-// it has that one. Returns false if it's too late for that.
-fn Session.announce_end(self, ended: Uptime) -> Bool {
+// it has that one.
+fn Session.announce_end(self, ended: Uptime) -> Announcement {
   tasks.uncanceled(forever, () => @folder.take_turn((edit schedule, now) => {
-    not schedule.note_command_end(@place.test, ended) or now - ended <= 1s
+    schedule.note_command_end(@place.test, ended)
+    was_overtaken = schedule.group is some(group) and group.history.has_last_reading(ended)
+    if was_overtaken and now - ended > end_precision { Announcement.too_late } else { :in_time }
   })) catch _ {
-    false
+    :too_late
   }
 }
 

@@ -91,10 +91,10 @@ fn Prober.is_due(self, group: Group, ended: Uptime?, now: Uptime) -> Bool {
 pub fn Prober.end_of_measuring(self, schedule: Schedule, ended: Uptime?, now: Uptime) -> Uptime? {
   command_end = try ended
   group = try schedule.group
-  latest = try group.history.latest
-  if latest.began >= command_end { return group.member(@test)?.measured?.latest }
+  if group.history.has_last_reading(command_end) { return group.member(@test)?.measured?.latest }
 
   // It has a break by then, so a sensor that's never freed needn't keep it for ever.
+  latest = try group.history.latest
   is_overdue = now - max(latest.at, command_end) > (try @test.probing).max_gap()
   if @has_tried_since(command_end) or is_overdue { now } else { none }
 }

@@ -104,6 +104,11 @@ pub History is Json
 
 pub const no_readings = History {}
 
+// A test's last reading is the first that's begun after its command's end.
+pub fn History.has_last_reading(self, command_end: Uptime?) -> Bool {
+  command_end is some(end) and @latest is some(latest) and latest.began >= end
+}
+
 // When the latest unbroken run of readings within the ranges began, unless it's broken by now.
 pub fn History.series_start(self, ranges: Tolerance, max_gap: Duration, now: Uptime) -> Uptime? {
   claim if result is not none { @latest is some(latest) and now - latest.at <= max_gap }

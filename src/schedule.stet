@@ -288,14 +288,12 @@ pub fn Schedule.note_reading(edit self, taker: Test, reading: Reading) {
   if edit @group is some(group) { group.note_reading(taker, reading) }
 }
 
-// Returns true if a reading that was begun since then has already been counted.
-pub fn Schedule.note_command_end(edit self, test: Test, ended: Uptime) -> Bool {
+pub fn Schedule.note_command_end(edit self, test: Test, ended: Uptime) {
   claim @waiting == old @waiting and @returned == old @returned
   claim @group?.phase == (old @group)?.phase
   claim is_same_but_for_measured(@members(), (old self).members())
 
-  edit group = @group else return false
-  group.note_command_end(test, ended)
+  if edit @group is some(group) { group.note_command_end(test, ended) }
 }
 
 // Brings a running test's own copy up to date, as of `until`. Returns false if it isn't running.

@@ -7,7 +7,7 @@ import io
 import tasks
 import ./boot { uptime }
 import ./climate { Conditions, Tolerance }
-import ./commands { Commands, Ending, Outcome, Trouble }
+import ./commands { Commands, Ending, Outcome, Trouble, end_precision }
 import ./group { Group, Narrowing, Probing, Stay, Step, Test, Uptime }
 import ./measured { Excursion, Measured }
 import ./prober { Prober }
