@@ -4,9 +4,8 @@ part of session
 type Monitor {
   prober: Prober,
   measured: Measured,
-  reported: Size = 0,               // how many excursions have been logged
-  is_cut_off: Bool = false,         // from the schedule, and that has been logged
-  has_late_readings: Bool = false,  // It may have some from beyond the one after its command's end.
+  reported: Size = 0,        // how many excursions have been logged
+  is_cut_off: Bool = false,  // from the schedule, and that has been logged
 }
 
 // `is_last` means that the command has ended, and there's no reading left to wait for.
@@ -20,12 +19,34 @@ spec fn keeps_breaks(before: Measured, after: Measured) -> Bool {
       and every Schedule.report_measured(_, _, own, _) returned _ { not own.has_break() })
 }
 
+fn Session.run_monitored(
+  edit self,
+  setting: Conditions,
+  take monitor: Monitor,
+) -> (Outcome, Verdict) {
+  finish = @run_and_follow(setting, edit monitor)
+  ended = finish.outcome.timing.seen_ended
+  announcement = @announce_end(ended)
+  @note_end(finish)
+
+  // What was measured is kept even if the test turns out to have lost its place.
+  @record.note_measured(monitor.measured, uptime())
+  {
+    @confirm_place()
+    @finish_measuring(edit monitor, ended)
+  } catch e {
+    return (finish.outcome, :unknown("{e}"))
+  }
+
+  (finish.outcome, judge_readings(monitor.measured, announcement))
+}
+
 // Nothing that goes wrong with the readings stops the command.
-fn Session.run_monitored(self, setting: Conditions, edit monitor: Monitor) -> Finish {
+fn Session.run_and_follow(self, setting: Conditions, edit monitor: Monitor) -> Finish {
   claim keeps_breaks(old monitor.measured, monitor.measured)
 
   command_end = tasks.Notify.new()
-  finished = command_end.watch(watch => {
+  command_end.watch(watch => {
     tasks.all(
       () => while not watch.was_woken() {
         if tasks.is_canceled() {
@@ -48,9 +69,6 @@ fn Session.run_monitored(self, setting: Conditions, edit monitor: Monitor) -> Fi
       },
     ).1
   })
-
-  monitor.has_late_readings = @announce_end(finished.outcome.timing.seen_ended) is :too_late
-  finished
 }
 
 // If a command's end is announced too late, readings from beyond its last one may have counted.
@@ -141,10 +159,8 @@ fn describe_cause(excursion: Excursion) -> LogLine {
   "a reading of {air} was outside its ranges"
 }
 
-// Fails if there was a break.
-fn check_unbroken(measured: Measured) {
-  claim fails == measured.has_break()
+fn judge_readings(measured: Measured, end: Announcement) -> Verdict {
+  claim if measured.has_break() { result is :broken(_, _) } else { result is :held }
 
-  first = measured.excursions.first() else return
-  fail error.other("there was a break in its conditions: {describe_cause(first)}")
+  if measured.excursions.first() is some(first) { :broken(first, end) } else { :held }
 }

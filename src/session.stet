@@ -179,58 +179,40 @@ fn Session.visit(edit self) -> Ending {
 
   var prober = Prober.new(@place.test)
   setting = @wait_for_start(edit prober)
+  group = @note_start(setting)
+  (outcome, verdict) = if @place.test.probing is none {
+    @run_unmonitored(setting)
+  } else {
+    measured = group.member(@place.test)?.measured else fail lost_place()
+    @run_monitored(setting, Monitor { prober, measured })
+  }
+
+  @conclude(outcome, verdict)
+  @save_record()
+  outcome.ending
+}
+
+// Returns the group that the test starts in.
+fn Session.note_start(edit self, setting: Conditions) -> Group {
   group = @own_group()
   @record.note_start(@place.test, group, Clock.now())
   @record.note_companions(@first_stay)
   @save_record()
   @log("starting at {setting}")
+  group
+}
 
-  var monitor: Monitor? = none
-  if @place.test.probing is not none {
-    monitor = Monitor {
-      prober,
-      measured: group.member(@place.test)?.measured else fail lost_place(),
-    }
-  }
+// Whether a test had its conditions for as long as it ran.
+type Verdict =
+  | held
+  | broken(first: Excursion, end: Announcement)
+  | unknown(why: LogLine)  // It couldn't confirm its place, or finish measuring.
 
-  Finish { outcome, was_interrupted } = if edit monitor is some(own) {
-    @run_monitored(setting, edit own)
-  } else {
-    @run_test(setting)
-  }
-
-  Outcome { ending, trouble, timing } = outcome
-  @record.note_end(ending, timing.ran(), was_interrupted)
-  @log("the test {ending}")
-  if trouble is some(:leftovers) { @report("the test {Trouble.leftovers.message}") }
-  if timing.ran() is none {
-    @report("its command's end couldn't be told, since chamber was suspended or held up")
-  }
-
-  // What was measured is kept even if the test turns out to have lost its place.
-  if monitor is some(own) { @record.note_measured(own.measured, uptime()) }
-  {
-    _ = tasks.uncanceled(forever, () => @own_group())
-    if edit monitor is some(own) { @finish_measuring(edit own, timing.seen_ended) }
-  } catch e {
-    @end_stay() catch _ {}  // The record is about to be given the first failure.
-    fail e
-  }
-
-  @end_stay() catch e { @report("its companions may be incomplete: {e}") }
-
-  // It didn't get to finish, so its exit code says nothing about the meter.
-  if trouble is some(:terminal) { fail error.other("the test {Trouble.terminal.message}") }
-  if monitor is some(own) {
-    if own.has_late_readings and own.measured.has_break() {
-      @report("chamber was held up as its command ended, so later readings may have counted")
-    }
-
-    check_unbroken(own.measured)
-  }
-
-  @save_record()
-  ending
+fn Session.run_unmonitored(edit self, setting: Conditions) -> (Outcome, Verdict) {
+  finish = @run_test(setting)
+  @note_end(finish)
+  @confirm_place() catch e { return (finish.outcome, :unknown("{e}")) }
+  (finish.outcome, :held)
 }
 
 data Finish { outcome: Outcome, was_interrupted: Bool }
@@ -238,6 +220,45 @@ data Finish { outcome: Outcome, was_interrupted: Bool }
 fn Session.run_test(self, setting: Conditions) -> Finish {
   outcome = @commands.run_test(setting, io.real_path(@record_path), @place.lock)
   Finish { outcome, was_interrupted: tasks.is_canceled() }
+}
+
+fn Session.note_end(edit self, finish: Finish) {
+  Outcome { ending, trouble, timing } = finish.outcome
+  @record.note_end(ending, timing.ran(), finish.was_interrupted)
+  @log("the test {ending}")
+  if trouble is some(:leftovers) { @report("the test {Trouble.leftovers.message}") }
+  if timing.ran() is none {
+    @report("its command's end couldn't be told, since chamber was suspended or held up")
+  }
+}
+
+// Ends the test's stay, and fails if its own exit code mustn't be passed on.
+//
+// The order here decides the wording of the record's `problem`, which lists the latest first. So it
+// begins with the failure, goes on with what's reported here, and ends with what `note_end`
+// reported. Only the first failure is told: an unknown verdict hides a use of the terminal, and
+// that hides a break.
+fn Session.conclude(edit self, outcome: Outcome, verdict: Verdict) {
+  claim succeeds == (verdict is :held and outcome.trouble is not some(:terminal))
+
+  @end_stay() catch e {
+    // An unknown verdict most likely has the same cause, and is about to be told.
+    if verdict is not :unknown(_) { @report("its companions may be incomplete: {e}") }
+  }
+
+  match (verdict, outcome.trouble) {
+    (:unknown(why), _) => fail error.other(why)
+    // It didn't get to finish, so its exit code says nothing about the meter.
+    (_, some(:terminal)) => fail error.other("the test {Trouble.terminal.message}")
+    (:broken(first, end), _) => {
+      if end is :too_late {
+        @report("chamber was held up as its command ended, so later readings may have counted")
+      }
+
+      fail error.other("there was a break in its conditions: {describe_cause(first)}")
+    }
+    (:held, _) => {}
+  }
 }
 
 // Sets the chamber on the way, if that falls to this test.
@@ -338,6 +359,9 @@ fn Session.own_group(self) -> Group {
   if group is some(own) and own.member(@place.test)?.started is not none { return own }
   fail lost_place()
 }
+
+// Fails if the test no longer has its place. Even an interrupted test finds that out.
+fn Session.confirm_place(self) { _ = tasks.uncanceled(forever, () => @own_group()) }
 
 fn lost_place() -> error.Error {
   error.other("the schedule no longer has this test, so its conditions may have been changed")
