@@ -157,13 +157,14 @@ fn in_lab(scene: fn()) {
   )
 }
 
-// Starts a test, and lets it join the queue. The times are in seconds.
+// Starts a test, and lets it join the queue. The times are in seconds. `runs` is how long its
+// command takes, if that isn't the duration that it declares.
 fn submit(
   name: Str,
   range: Str,
   duration: Int,
   settle: Int = 1,
-  overrun: Int = 0,
+  runs: Int? = none,
   set: Str = "set",
   exit_code: Int = 0,
   humidity: Str = "40..60",
@@ -172,7 +173,7 @@ fn submit(
   process = start_command(
     "run --dir lab --set {set} --name {name} --temperature {range} --humidity {humidity} "
       + "--record {name}.json --settle {settle}s --duration {duration}s {options} "
-      + "meter {name} {range} {settle} {duration + overrun} {exit_code}"
+      + "meter {name} {range} {settle} {runs else duration} {exit_code}"
   )
 
   wait(300ms)
@@ -280,7 +281,7 @@ test "a margin of 0,0 changes nothing, and isn't in the record" with scenarios {
 
 test "a test that overruns keeps its conditions" with scenarios {
   in_lab(() => {
-    expect all_pass([submit("a", "25", 1, overrun: 10), submit("hot", "70", 1)])
+    expect all_pass([submit("a", "25", 1, runs: 11), submit("hot", "70", 1)])
     expect events() == "set 25.0, +a, -a, set 70.0, +hot, -hot"
   })
 }
@@ -321,7 +322,7 @@ test "a colleague's impossible range doesn't fail my test" with scenarios {
     expect record.at("ticket").int() == plain_at + 1 and companions_of("plain") == ""
     expect record.at("conditions").at("temperature").float() == 22.5
     expect record.at("conditions").at("humidity").float() == 50.0
-    expect read_file("plain.json")?.contains("problem") == false
+    expect not has_field("plain", "problem")
 
     // The group gathered for 2 s, and each of the three set commands took 3 s.
     expect record.at("waited_seconds").float() >= 11.0 - 0.3 * F64(plain_at)
@@ -394,7 +395,7 @@ test "whoever else comes, a test runs if the chamber can reach its own middle" (
       exit_code = process.wait_for_exit(2m)
       expect exit_code == 0 or (exit_code == 125 and not wish.has_reachable_middle)
       expect process.stderr().count("setting the chamber to") <= 2
-      expect read_file("t{at}.json")?.contains("problem") == (exit_code != 0)
+      expect has_field("t{at}", "problem") == (exit_code != 0)
       companions = companions_of("t{at}").words().list()
       expect Set.of(companions).size == companions.size and not companions.has("t{at}")
     }
@@ -439,9 +440,15 @@ test "a running test that's stopped ends before the conditions change" with scen
   })
 }
 
-fn record_of(name: Str) -> json.Doc {
-  json.parse(read_file("{name}.json") else panic("every test has a record"))
+fn has_record(name: Str) -> Bool { read_file("{name}.json") is not none }
+
+fn record_text(name: Str) -> Text {
+  read_file("{name}.json") else panic("that test has a record")
 }
+
+fn record_of(name: Str) -> json.Doc { json.parse(record_text(name)) }
+
+fn has_field(name: Str, field: Str) -> Bool { record_text(name).contains("\"{field}\"") }
 
 fn companions_of(name: Str) -> Text {
   record_of(name)
@@ -453,7 +460,7 @@ fn companions_of(name: Str) -> Text {
 
 test "a record has the test's conditions, companions and wait" with scenarios {
   in_lab(() => {
-    first = submit("a", "20..30", 4, overrun: 1, exit_code: 3)
+    first = submit("a", "20..30", 4, runs: 5, exit_code: 3)
     expect all_pass([submit("b", "24..40", 1)])
     expect record_of("a").at("status").text() == "running" and companions_of("a") == "b"
     expect first.wait_for_exit(1m) == 3
@@ -583,7 +590,7 @@ test "status shows the group and the queue, and leaves out those who have gone" 
   in_lab(() => {
     expect run_command("status --dir lab").exit_code == 125
     tests = [
-      submit("a", "20..30", 5, overrun: 3),
+      submit("a", "20..30", 5, runs: 8),
       submit("b", "25", 9, settle: 5),
       submit("hot", "70", 1),
     ]
@@ -617,7 +624,9 @@ test "whatever fails, no rule is broken and the chamber can be used again" with 
 
     expect all_pass([submit("next", "-10", 1)])
     names: List<Text> = ["a", "b"]
-    expect_companions_agree(names.filter(name => not has_field(name, "problem")))
+    expect_companions_agree(
+      names.filter(name => has_record(name) and not has_field(name, "problem"))
+    )
   })
 }
 
@@ -674,7 +683,7 @@ test "a bad option is refused on arrival, with no record" with scenarios {
     bad = each(BadOption.all)
     process = submit("a", "20..25", 2, options: bad.options)
     expect process.exit_code() == 125 and process.stderr().contains(bad.message)
-    expect read_file("a.json") is none and set_log() == ""
+    expect not has_record("a") and set_log() == ""
   })
 }
 
@@ -804,7 +813,7 @@ test "an open door starts the settling again, but only for a test with a probe" 
     expect 4s <= start_of("b") - set <= 4.5s
     expect 7.5s <= start_of("a") - set <= 9.5s
     expect all_pass(tests) and 4.0 <= record_of("a").at("settled_seconds").float() <= 5.0
-    expect read_file("b.json")?.contains("measured") == false
+    expect not has_field("b", "measured")
   })
 }
 
@@ -1003,7 +1012,7 @@ test "a record has reuse_seconds only if the option was given" with scenarios {
   in_lab(() => {
     expect all_pass([submit("a", "25", 1, options: "--reuse 1m30s"), submit("b", "25", 1)])
     expect record_of("a").at("declared").at("reuse_seconds").int() == 90
-    expect read_file("b.json")?.contains("reuse") == false
+    expect not has_field("b", "reuse_seconds")
   })
 }
 
@@ -1290,10 +1299,6 @@ fn suspend(process: HostProcess, from: MonotonicTime, to: MonotonicTime) {
   process.signal(:cont)
 }
 
-fn has_field(name: Str, field: Str) -> Bool {
-  read_file("{name}.json")?.contains("\"{field}\"") == true
-}
-
 // Whether the record says that the command's end couldn't be told, and doesn't guess.
 fn is_end_untold(name: Str) -> Bool {
   not has_field(name, "ran_seconds")
@@ -1303,7 +1308,7 @@ fn is_end_untold(name: Str) -> Bool {
 
 test "the record doesn't guess when a command ended while chamber was suspended" with scenarios {
   in_lab(() => {
-    process = submit("a", "20..25", 5, settle: 0, overrun: -3)
+    process = submit("a", "20..25", 5, settle: 0, runs: 2)
     start = start_of("a")
     suspend(process, start + 1s, start + 9s)
     expect all_pass([process]) and is_end_untold("a")
@@ -1312,7 +1317,7 @@ test "the record doesn't guess when a command ended while chamber was suspended"
 
 test "a suspension that's over before the command's end leaves the record whole" with scenarios {
   in_lab(() => {
-    process = submit("a", "20..25", 5, settle: 0, overrun: 1)
+    process = submit("a", "20..25", 5, settle: 0, runs: 6)
     start = start_of("a")
     suspend(process, start + 1s, start + 3s)
     expect all_pass([process]) and not has_field("a", "problem")
@@ -1348,7 +1353,7 @@ test "whenever chamber is suspended, the record has the true running time or say
 ) with scenarios {
   set_time_limit(120s)
   in_lab(() => {
-    process = submit("a", "20..25", 3, settle: 0, overrun: runs - 3, exit_code: 7)
+    process = submit("a", "20..25", 3, settle: 0, runs: runs, exit_code: 7)
     start = start_of("a")
     (stop, resume, end) = (start + 100ms * from, start + 100ms * (from + lasts), start + 1s * runs)
     suspend(process, stop, resume)
@@ -1373,7 +1378,7 @@ test "whenever chamber is suspended, a test whose end is known isn't blamed for 
   set_time_limit(120s)
   in_lab(() => {
     // The companion has the sensor for 5 s in every 6, so the last reading is often waited for.
-    process = submit("a", "20..25", 3, settle: 0, overrun: runs - 3, options: "--probe probe")
+    process = submit("a", "20..25", 3, settle: 0, runs: runs, options: "--probe probe")
     companion = submit("b", "0..50", 60, settle: 0, options: "--probe stubborn-probe --every 1s")
     start = start_of("a")
     end = start + 1s * runs
