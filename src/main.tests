@@ -1,16 +1,22 @@
 // These tests run the real main, several at a time, on a simulated machine.
 import exec { Exec }
-import json
 import tasks
 import unix { SignalKind }
 import server/scenarios {
-  HostProcess, becomes_true, read_file, remove_file, run_command, start_command, wait, write_file,
+  HostProcess, becomes_true, read_file, remove_file, run_command, wait, write_file,
+}
+import ./scenes/actions {
+  Seconds, Tenths, disturb, first_set, probed, start_of, step, submit, suspend, wait_until,
 }
 import ./scenes/fake_lab { FakeLab, Lab, events, lab_program, set_log }
+import ./scenes/results {
+  all_pass, companions_of, excursions_of, expect_companions_agree, extent_of, has_field, has_record,
+  is_end_untold, record_of, timing_of,
+}
 
 with Lab = FakeLab {}
 
-fn in_lab(scene: fn()) {
+pub fn in_lab(scene: fn()) {
   scenarios.run(
     main,
     autostart: false,
@@ -18,33 +24,6 @@ fn in_lab(scene: fn()) {
     other_programs: lab_program,
     scene,
   )
-}
-
-// Starts a test, and lets it join the queue. The times are in seconds. `runs` is how long its
-// command takes, if that isn't the duration that it declares.
-fn submit(
-  name: Str,
-  range: Str,
-  duration: Int,
-  settle: Int = 1,
-  runs: Int? = none,
-  set: Str = "set",
-  exit_code: Int = 0,
-  humidity: Str = "40..60",
-  options: Str = "",
-) -> HostProcess {
-  process = start_command(
-    "run --dir lab --set {set} --name {name} --temperature {range} --humidity {humidity} "
-      + "--record {name}.json --settle {settle}s --duration {duration}s {options} "
-      + "meter {name} {range} {settle} {runs else duration} {exit_code}"
-  )
-
-  wait(300ms)
-  process
-}
-
-fn all_pass(processes: [HostProcess]) -> Bool {
-  processes.all(process => process.wait_for_exit(2m) == 0)
 }
 
 test "a test runs once the chamber is set, and its exit code is passed on" with scenarios {
@@ -241,7 +220,6 @@ table Wish | range: Str | has_reachable_middle: Bool {
   cold     | "-25"      | true
 }
 
-type Seconds = Int where 0 <= it <= 6
 type Arrivals = List<(Wish, Seconds)> where it.size <= 4
 
 test "whoever else comes, a test runs if the chamber can reach its own middle" (arrivals: Arrivals)
@@ -301,24 +279,6 @@ test "a running test that's stopped ends before the conditions change" with scen
     expect record_of("a").at("status").text() == "interrupted"
     expect events() == "set 25.0, +a, -a, set 70.0, +hot, -hot"
   })
-}
-
-fn has_record(name: Str) -> Bool { read_file("{name}.json") is not none }
-
-fn record_text(name: Str) -> Text {
-  read_file("{name}.json") else panic("that test has a record")
-}
-
-fn record_of(name: Str) -> json.Doc { json.parse(record_text(name)) }
-
-fn has_field(name: Str, field: Str) -> Bool { record_text(name).contains("\"{field}\"") }
-
-fn companions_of(name: Str) -> Text {
-  record_of(name)
-    .at("companions")
-    .items()
-    .map(companion => copy companion.at("name").text())
-    .join(" ")
 }
 
 test "a record has the test's conditions, companions and wait" with scenarios {
@@ -548,49 +508,6 @@ test "a bad option is refused on arrival, with no record" with scenarios {
     expect process.exit_code() == 125 and process.stderr().contains(bad.message)
     expect not has_record("a") and set_log() == ""
   })
-}
-
-const probed = "--probe probe --every 1s"
-
-// Waits for the first set command to end, and returns when it did.
-fn first_set() -> MonotonicTime {
-  while not events().contains("set ") { wait(10ms) }
-  Lab.set_at
-}
-
-fn wait_until(time: MonotonicTime) { wait(time - Clock.monotonic()) }
-
-// Waits for the test to start, and returns when it did.
-fn start_of(name: Str) -> MonotonicTime {
-  deadline = Clock.monotonic() + 5m
-  while not Lab.events.has("+{name}") {
-    expect Clock.monotonic() < deadline
-    wait(10ms)
-  }
-
-  Clock.monotonic()
-}
-
-fn extent_of(name: Str, quantity: Str) -> (F64?, F64?) {
-  record = record_of(name)
-  extent = record.at("measured").at(quantity)
-  (extent.at("low").float(), extent.at("high").float())
-}
-
-fn excursions_of(name: Str) -> List<(F64, F64)> {
-  record_of(name)
-    .at("measured")
-    .at("excursions")
-    .items()
-    .map(span => (span.at("from_seconds").float(), span.at("to_seconds").float()))
-}
-
-// Has the sensor say that for a while.
-fn disturb(air: Str, from: MonotonicTime, to: MonotonicTime) {
-  wait_until(from)
-  Lab.air = air
-  wait_until(to)
-  Lab.air = "22.47 50.2"
 }
 
 test "a test with a probe starts once the readings have suited it for its settling time"
@@ -879,28 +796,6 @@ test "a record has reuse_seconds only if the option was given" with scenarios {
   })
 }
 
-// One step of a script.
-fn step(
-  name: Str,
-  options: Str = "--reuse 10s",
-  range: Str = "20..25",
-  humidity: Str = "40..60",
-  settle: Int = 4,
-  duration: Int = 1,
-) -> HostProcess {
-  submit(name, range, duration, settle, set: "quick-set", humidity: humidity, options: options)
-}
-
-// Its group, and the whole seconds that it waited and that the chamber had settled.
-fn timing_of(name: Str) -> (Int, F64, F64) {
-  record = record_of(name)
-  (
-    record.at("group").int(),
-    record.at("waited_seconds").float().floor(),
-    record.at("settled_seconds").float().floor(),
-  )
-}
-
 test "steps with --reuse settle just once, whether or not the first had it" with scenarios {
   in_lab(() => {
     expect all_pass([step("a", each<Str>("--reuse 10s", ""))])
@@ -1155,20 +1050,6 @@ test "the latest reading has to suit every test that a group forms with" with sc
   })
 }
 
-fn suspend(process: HostProcess, from: MonotonicTime, to: MonotonicTime) {
-  wait_until(from)
-  process.signal(:stop)
-  wait_until(to)
-  process.signal(:cont)
-}
-
-// Whether the record says that the command's end couldn't be told, and doesn't guess.
-fn is_end_untold(name: Str) -> Bool {
-  not has_field(name, "ran_seconds")
-    and not has_field(name, "overran")
-    and record_of(name).at("problem").text().contains("its command's end couldn't be told")
-}
-
 test "the record doesn't guess when a command ended while chamber was suspended" with scenarios {
   in_lab(() => {
     process = submit("a", "20..25", 5, settle: 0, runs: 2)
@@ -1206,8 +1087,6 @@ test "a break that may have come during a suspended test's run fails it, and the
     expect is_end_untold("a") and record_of("a").at("problem").text().contains("31 °C")
   })
 }
-
-type Tenths = Int where 0 <= it <= 60
 
 test "whenever chamber is suspended, the record has the true running time or says why it has none" (
   runs: Seconds,
@@ -1322,17 +1201,6 @@ test "a returned test that joins its group again lists those it met before, as t
     expect all_pass([first, long]) and record_of("a").at("group").int() == 2
     expect companions_of("brief") == "a long" and companions_of("a") == "brief long"
   })
-}
-
-// Of the tests that ran in one group, each lists the other or neither does.
-fn expect_companions_agree(names: [Text]) {
-  ran = names.filter(name => has_field(name, "exit_code"))
-  for one in ran {
-    for other in ran {
-      if record_of(one).at("group").int() != record_of(other).at("group").int() { continue }
-      expect companions_of(one).words().has(other) == companions_of(other).words().has(one)
-    }
-  }
 }
 
 table Visitor | range: Str | duration: Int | set: Str     | options: Str {
