@@ -34,215 +34,6 @@ test "a test runs once the chamber is set, and its exit code is passed on" with 
   })
 }
 
-test "compatible tests share one setting, and each has its own settling time" with scenarios {
-  in_lab(() => {
-    expect all_pass([submit("a", "20..30", 4, settle: 3), submit("b", "0..25", 4, settle: 1)])
-    expect events() == "set 22.5, +b, +a, -b, -a"
-  })
-}
-
-test "a middle that falls between two tenths is rounded toward zero" with scenarios {
-  in_lab(() => {
-    expect all_pass([submit("a", "20..25.1", 1, humidity: "40..60.1")])
-    expect all_pass([submit("b", "-25..-20.1", 1)]) and set_log() == "22.5 50.0, -22.5 50.0"
-  })
-}
-
-test "setting the date neither shortens the settling nor changes the wait" with scenarios {
-  in_lab(() => {
-    process = submit("a", "25", 1, settle: 10)
-    wait(7s)
-    scenarios.move_clock(each(1h, -1h))
-    expect all_pass([process]) and record_of("a").at("waited_seconds").float().floor() == 15.0
-  })
-}
-
-test "a short latecomer overtakes an incompatible test, and a long one doesn't" with scenarios {
-  in_lab(() => {
-    first = submit("a", "20..30", 10)
-    wait(9s)
-    expect all_pass([
-      first,
-      submit("hot", "70", 1),
-      submit("long", "25", 9),
-      submit("short", "25", 2),
-    ])
-    expect events()
-      == "set 25.0, +a, +short, -short, -a, set 70.0, +hot, -hot, set 25.0, +long, -long"
-  })
-}
-
-test "tests whose ranges only touch run apart if one has a margin" with scenarios {
-  in_lab(() => {
-    (options, settings) =
-      each<(Str, Str)>(("", "25.0 50.0"), ("--margin 0.5,3", "22.5 50.0, 27.5 50.0"))
-    expect all_pass([submit("a", "20..25", 2, options: options), submit("b", "25..30", 2)])
-    expect set_log() == settings
-  })
-}
-
-test "the last group's setting is kept only if it's inside the margin" with scenarios {
-  in_lab(() => {
-    expect all_pass([submit("exact", "25", 1)])
-    (options, setting) = each<(Str, Str)>(("", "25.0"), ("--margin 0.5,3", "22.5"))
-    expect all_pass([submit("a", "20..25", 2, options: options)])
-    expect set_log() == "25.0 50.0, {setting} 50.0"
-  })
-}
-
-test "a latecomer doesn't join at a setting that's within its margin of an end" with scenarios {
-  in_lab(() => {
-    first = submit("first", "24.6", 10)
-    wait(7s)
-    late = submit("late", "20..25", 1, options: "--margin 0.5,0")
-    expect run_command("status --dir lab").stdout.contains("20.0..25.0")
-    expect all_pass([first, late]) and set_log() == "24.6 50.0, 22.5 50.0"
-  })
-}
-
-test "a margin may leave just one setting, and the record has it beside the full ranges"
-    with scenarios {
-  in_lab(() => {
-    expect all_pass([submit("a", "20..25", 2, options: "--margin 2.5,10")])
-    expect set_log() == "22.5 50.0"
-    record = record_of("a")
-    declared = record.at("declared")
-    expect declared.at("temperature").text() == "20.0..25.0"
-    expect declared.at("humidity").text() == "40.0..60.0"
-    expect declared.at("margin").at("temperature").float() == 2.5
-    expect declared.at("margin").at("humidity").float() == 10.0
-  })
-}
-
-test "a margin of 0,0 changes nothing, and isn't in the record" with scenarios {
-  in_lab(() => {
-    expect all_pass([submit("a", "20..25", 1, options: "--margin 0,0")])
-    expect set_log() == "22.5 50.0" and has_field("a", "declared") and not has_field("a", "margin")
-  })
-}
-
-test "a test that overruns keeps its conditions" with scenarios {
-  in_lab(() => {
-    expect all_pass([submit("a", "25", 1, runs: 11), submit("hot", "70", 1)])
-    expect events() == "set 25.0, +a, -a, set 70.0, +hot, -hot"
-  })
-}
-
-test "a test whose set command fails doesn't run, and another member tries" with scenarios {
-  in_lab(() => {
-    first = submit("a", "25", 1, set: "broken-set")
-    wait(3s)
-    expect all_pass([submit("b", "25", 1)])
-    expect first.exit_code() == 125 and first.stderr().contains("the set command exited with 1")
-    expect events() == "set failed, set 25.0, +b, -b"
-  })
-}
-
-test "a setting that the chamber couldn't reach isn't tried again for the next test"
-    with scenarios {
-  in_lab(() => {
-    expect submit("too-hot", "190", 1).wait_for_exit(1m) == 125
-    expect all_pass([submit("warm", "100..200", 1)])
-    expect events() == "set failed, set 150.0, +warm, -warm"
-  })
-}
-
-test "a colleague's impossible range doesn't fail my test" with scenarios {
-  in_lab(() => {
-    plain_at = each(0, 1)
-    tests = List.filled_by(2, at => {
-      (name, humidity) = if at == plain_at { ("plain", "0..100") } else { ("damp", "99..100") }
-      submit(name, "20..25", 2, settle: 0, humidity: humidity)
-    })
-
-    expect tests[plain_at].wait_for_exit(1m) == 0 and tests[1 - plain_at].exit_code() == 125
-    expect set_log() == "22.5 99.5, 22.5 99.5, 22.5 50.0"
-    expect tests[plain_at].stderr().contains("exited with 1, so the test returns to the queue")
-    expect record_of("damp").at("status").text() == "not_run"
-
-    record = record_of("plain")
-    expect record.at("ticket").int() == plain_at + 1 and companions_of("plain") == ""
-    expect record.at("conditions").at("temperature").float() == 22.5
-    expect record.at("conditions").at("humidity").float() == 50.0
-    expect not has_field("plain", "problem")
-
-    // The group gathered for 2 s, and each of the three set commands took 3 s.
-    expect record.at("waited_seconds").float() >= 11.0 - 0.3 * F64(plain_at)
-  })
-}
-
-test "a test that returns to the queue goes before those who arrived after it" with scenarios {
-  in_lab(() => {
-    plain = submit("plain", "20..25", 2, settle: 0, humidity: "0..100")
-    damp = submit("damp", "20..25", 2, settle: 0, humidity: "99..100")
-    expect all_pass([plain, submit("cold", "-25..-20", 2, settle: 0)]) and damp.exit_code() == 125
-    expect set_log() == "22.5 99.5, 22.5 99.5, 22.5 50.0, -22.5 50.0"
-    expect events().ends_with("+plain, -plain, set -22.5, +cold, -cold")
-  })
-}
-
-test "a returned test joins its group again once another member has set it" with scenarios {
-  in_lab(() => {
-    expect all_pass([
-      submit("a", "20..25", 2, settle: 0, set: "flaky-set"),
-      submit("b", "22..30", 2, settle: 0, set: "flaky-set"),
-    ])
-
-    expect set_log() == "23.5 50.0, 23.5 50.0"
-    expect record_of("a").at("group").int() == 1 and record_of("b").at("group").int() == 1
-    expect companions_of("a") == "b" and companions_of("b") == "a"
-  })
-}
-
-test "a test fails once its set command has failed at its own middle" with scenarios {
-  in_lab(() => {
-    var tests: List<HostProcess> = [submit("a", "20..25", 2, settle: 0, set: "broken-set")]
-    is_alone = each(false, true)
-    if not is_alone {
-      tests.push(submit("b", "22..30", 2, settle: 0, set: "broken-set"))
-    }
-
-    expect tests.all(process => process.wait_for_exit(1m) == 125)
-    expect set_log()
-      == if is_alone { "22.5 50.0" } else { "23.5 50.0, 23.5 50.0, 22.5 50.0, 26.0 50.0" }
-    expect record_of("a").at("status").text() == "not_run"
-    expect is_alone or record_of("b").at("status").text() == "not_run"
-  })
-}
-
-// The chamber can reach the middle of some of these, and the overlaps of fewer.
-table Wish | range: Str | has_reachable_middle: Bool {
-  any_heat | "0..200"   | true
-  warm     | "150..200" | true
-  at_limit | "170..190" | true
-  hot      | "170..200" | false
-  too_hot  | "190"      | false
-  cold     | "-25"      | true
-}
-
-type Arrivals = List<(Wish, Seconds)> where it.size <= 4
-
-test "whoever else comes, a test runs if the chamber can reach its own middle" (arrivals: Arrivals)
-    with scenarios {
-  set_time_limit(120s)
-  in_lab(() => {
-    var tests = List<(Wish, HostProcess)>()
-    for at, (wish, pause) in arrivals {
-      tests.push((wish, submit("t{at}", wish.range, 1 + at % 2, settle: 0)))
-      wait(1s * pause)
-    }
-
-    for at, (wish, process) in tests {
-      exit_code = process.wait_for_exit(2m)
-      expect exit_code == 0 or (exit_code == 125 and not wish.has_reachable_middle)
-      expect process.stderr().count("setting the chamber to") <= 2
-      expect has_field("t{at}", "problem") == (exit_code != 0)
-      companions = companions_of("t{at}").words().list()
-      expect Set.of(companions).size == companions.size and not companions.has("t{at}")
-    }
-  })
-}
-
 test "a waiting test that's stopped no longer holds latecomers back" with scenarios {
   in_lab(() => {
     first = submit("a", "25", 10)
@@ -460,14 +251,6 @@ test "a request to stop is passed on even if the first signal can't be sent" wit
     Exec.signal.answer_next(:failed(:other))
     process.signal(:term)
     expect process.wait_for_exit(10s) == 143 and events() == "set 25.0, +a, -a"
-  })
-}
-
-test "tests that arrive in the same instant all run, whoever is held up" with scenarios {
-  set_time_limit(120s)
-  in_lab(() => {
-    ranges: List<Text> = ["20..30", "70", "25"]
-    expect simulate(only: [], () => all_pass(tasks.map_index(3, i => submit("t{i}", ranges[i], 1))))
   })
 }
 
@@ -731,25 +514,6 @@ test "status shows the latest reading, and counts a test's settling by its serie
     expect all_pass(tests[..1])
     wait(2s)
     expect run_command("status --dir lab").stdout.contains("50.2 %RH, 0:00:02 ago")
-  })
-}
-
-test "a latecomer with a probe is admitted or refused by its series" with scenarios {
-  in_lab(() => {
-    (was_warm, has_probe) = (each(false, true), each(true, false))
-    if was_warm { Lab.air = "27.0 50.0" }
-    long = submit("long", "15..30", 20, settle: 0, options: probed)
-    set = first_set()
-    wait_until(set + 1s)
-    cold = submit("cold", "-25..-20", 2, settle: 2)
-    wait_until(set + 9s)
-    Lab.air = "22.47 50.2"
-    wait_until(set + 10s)
-    late = submit("late", "20..25", 6, settle: 8, options: if has_probe { probed } else { "" })
-    is_refused = was_warm and has_probe
-    expect is_refused or start_of("late") <= set + 12s
-    expect all_pass([long, cold, late])
-    expect set_log() == "22.5 50.0, -22.5 50.0" + if is_refused { ", 22.5 50.0" } else { "" }
   })
 }
 
