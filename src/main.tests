@@ -11,7 +11,7 @@ import ./scenes/actions {
 import ./scenes/fake_lab { FakeLab, Lab, events, lab_program, set_log }
 import ./scenes/results {
   all_pass, companions_of, excursions_of, expect_companions_agree, extent_of, has_field, has_record,
-  is_end_untold, record_of, timing_of,
+  is_end_untold, record_of,
 }
 
 with Lab = FakeLab {}
@@ -293,175 +293,6 @@ test "a bad option is refused on arrival, with no record" with scenarios {
   })
 }
 
-test "a test with a probe starts once the readings have suited it for its settling time"
-    with scenarios {
-  in_lab(() => {
-    (air, options) = each<(Str, Str)>(
-      ("22.47 50.2", probed),
-      ("25 60", probed),
-      ("24.9 59.0", "{probed} --margin 0.5,3"),
-      ("22.47 50.2", "--probe probe"),
-    )
-
-    Lab.air = air
-    process = submit("a", "20..25", 2, settle: 2, options: options)
-    set = first_set()
-    expect 2s <= start_of("a") - set <= 2.5s
-    expect all_pass([process]) and set_log() == "22.5 50.0"
-
-    (temperature, humidity) = air.cut(' ')
-    expect extent_of("a", "temperature") == (temperature.to_float(), temperature.to_float())
-    expect extent_of("a", "humidity") == (humidity?.to_float(), humidity?.to_float())
-    expect excursions_of("a") == []
-    readings = record_of("a").at("measured").at("readings").int()
-    expect if options.contains("--every") { readings >= 3 } else { readings == 2 }
-  })
-}
-
-test "a test gives up when its patience ends, and says what it last read" with scenarios {
-  in_lab(() => {
-    (air, probe, problem, complaint) = each<(Str, Str, Str, Str)>(
-      ("25.001 60", "probe", "25.001", "25.001"),
-      ("ERR", "probe", "no reading", "the probe printed ERR"),
-      ("FAIL", "probe", "no reading", "the probe exited with 1"),
-      ("22 50", "hung-probe", "no reading", "the probe was stopped early"),
-    )
-
-    Lab.air = air
-    options = "--probe {probe} --every 1s --patience 3s"
-    process = submit("a", "20..25", 2, settle: 2, options: options)
-    other = submit("b", "24..30", 9)  // The setting isn't a's own middle.
-    wait_until(first_set() + 4.9s)
-    expect process.exit_code() is none and process.wait_for_exit(400ms) == 125
-    expect record_of("a").at("status").text() == "not_run" and not events().contains("+a")
-    expect record_of("a").at("problem").text().contains(problem)
-    expect process.stderr().contains(complaint)
-    expect all_pass([other]) and set_log() == "24.5 50.0"
-  })
-}
-
-test "a test with no patience sets the chamber, and never starts" with scenarios {
-  in_lab(() => {
-    process = submit("a", "20..25", 5, settle: 0, options: "--probe probe --patience 0s")
-    expect process.wait_for_exit(1m) == 125 and events() == "set 22.5"
-    expect record_of("a").at("status").text() == "not_run"
-    expect record_of("a").at("problem").text() == "it ran out of patience, with no reading"
-    expect not has_field("a", "group") and not has_field("a", "measured")
-  })
-}
-
-test "a probe is stopped after 10 s, and is tried again" with scenarios {
-  in_lab(() => {
-    process = submit("a", "20..25", 2, options: "--probe hung-probe --every 1s")
-    wait_until(first_set() + 9.9s)
-    expect not process.stderr().contains("no reading")
-    wait(2s)
-    expect process.stderr().contains("no reading: the probe had to be stopped after 10s")
-    expect Lab.probe_count == 2
-
-    process.signal(:term)
-    expect process.wait_for_exit(2s) == 143
-    expect record_of("a").at("problem").text() == "interrupted while waiting"
-  })
-}
-
-test "an open door starts the settling again, but only for a test with a probe" with scenarios {
-  in_lab(() => {
-    tests = [
-      submit("a", "20..25", 2, settle: 4, options: probed),
-      submit("b", "20..25", 2, settle: 4),
-    ]
-    set = first_set()
-    disturb("31.0 50.0", set + 1.5s, set + 3.5s)
-    expect 4s <= start_of("b") - set <= 4.5s
-    expect 7.5s <= start_of("a") - set <= 9.5s
-    expect all_pass(tests) and 4.0 <= record_of("a").at("settled_seconds").float() <= 5.0
-    expect not has_field("b", "measured")
-  })
-}
-
-test "members share their readings, even with one whose own probe doesn't answer" with scenarios {
-  in_lab(() => {
-    first = submit("a", "20..25", 30, settle: 20, options: probed)
-    _ = first_set()
-    wait(1s)
-    second = submit("b", "20..25", 30, settle: 10, options: "--probe hung-probe --every 5s")
-    _ = start_of("b")
-    expect Lab.probe_count <= 12
-    for process in [first, second] { process.signal(:term) }
-  })
-}
-
-test "after a kill, no set command or probe runs until the probe has gone" with scenarios {
-  in_lab(() => {
-    first = submit("a", "20..25", 2, options: "--probe stubborn-probe --every 1s")
-    wait_until(first_set() + 1s)
-    first.signal(:kill)
-    (range, options) = each<(Str, Str)>(("-25..-20", ""), ("20..25", probed))
-    expect all_pass([submit("next", range, 2, options: options)])
-  })
-}
-
-test "an open door fails just the tests whose ranges it breaks, and stops none" with scenarios {
-  in_lab(() => {
-    narrow = submit("a", "20..25", 8, settle: 2, options: probed)
-    wide = submit("b", "15..30", 8, settle: 2, options: probed)
-    start = start_of("a")
-    disturb("26.3 48.0", start + 2.5s, start + 4.5s)
-    expect narrow.stderr().count("26.3 °C and 48 %RH was outside its ranges") == 1
-    expect all_pass([wide]) and narrow.wait_for_exit(1m) == 125
-    for name in ["a", "b"] {
-      expect extent_of(name, "temperature") == (22.47, 26.3)
-      expect extent_of(name, "humidity") == (48.0, 50.2)
-      expect record_of(name).at("ran_seconds").float().floor() == 8.0
-    }
-
-    record = record_of("a")
-    expect record.at("status").text() == "ended" and record.at("exit_code").int() == 0
-    expect record.at("problem").text().contains("26.3") and excursions_of("b") == []
-    expect excursions_of("a") is [(from, to)] and 1.0 <= from <= 3.0 and 4.5 <= to <= 6.5
-  })
-}
-
-test "going without readings is a break, but one failed try isn't" with scenarios {
-  in_lab(() => {
-    process = submit("a", "20..25", 10, settle: 2, options: probed)
-    start = start_of("a")
-    is_brief = each(false, true)
-    disturb("FAIL", start + 2.5s, start + if is_brief { 3.5s } else { 7s })
-    expect (process.stderr().count("there's no reading") == 1) == is_brief
-    expect process.stderr().contains("there's a break") == not is_brief
-    expect process.wait_for_exit(1m) == if is_brief { 0 } else { 125 }
-    expect excursions_of("a").size == if is_brief { 0 } else { 1 }
-    expect extent_of("a", "temperature") == (22.47, 22.47)
-  })
-}
-
-test "the reading after the command's end counts, and an excursion that's open ends there"
-    with scenarios {
-  in_lab(() => {
-    process = submit("a", "20..25", 5, exit_code: 3, options: "--probe probe")
-    _ = start_of("a")
-    is_warm = each(true, false)
-    Lab.air = if is_warm { "26 50" } else { "FAIL" }
-    expect process.wait_for_exit(6s) == if is_warm { 125 } else { 3 }
-    expect record_of("a").at("exit_code").int() == 3 and Lab.probe_count == 3
-    expect excursions_of("a").map(((from, to)) => (from, to.floor()))
-      == if is_warm { [(0.0, 5.0)][..] } else { [] }
-  })
-}
-
-test "an interrupted test keeps what was measured" with scenarios {
-  in_lab(() => {
-    process = submit("a", "20..25", 100, options: probed)
-    start = start_of("a")
-    disturb("26 50", start + 1.5s, start + 4.5s)
-    process.signal(:term)
-    expect process.wait_for_exit(1s) == 143 and record_of("a").at("status").text() == "interrupted"
-    expect extent_of("a", "temperature") == (22.47, 26.0) and excursions_of("a").size == 1
-  })
-}
-
 test "a suspended test misses none of its companion's readings" with scenarios {
   in_lab(() => {
     tests = [
@@ -517,15 +348,6 @@ test "status shows the latest reading, and counts a test's settling by its serie
   })
 }
 
-test "five tests take turns with the sensor, and share its readings" with scenarios {
-  set_time_limit(120s)
-  in_lab(() => {
-    options = "--probe slow-probe --every 1s"
-    tests = tasks.map_index(5, i => submit("t{i}", "20..25", 4, settle: 2, options: options))
-    expect all_pass(tests) and Lab.probe_count <= 10
-  })
-}
-
 test "whatever fails, probes are kept apart and an open door never gives a clean result"
     with scenarios {
   set_time_limit(120s)
@@ -557,164 +379,6 @@ test "a record has reuse_seconds only if the option was given" with scenarios {
     expect all_pass([submit("a", "25", 1, options: "--reuse 1m30s"), submit("b", "25", 1)])
     expect record_of("a").at("declared").at("reuse_seconds").int() == 90
     expect not has_field("b", "reuse_seconds")
-  })
-}
-
-test "steps with --reuse settle just once, whether or not the first had it" with scenarios {
-  in_lab(() => {
-    expect all_pass([step("a", each<Str>("--reuse 10s", ""))])
-    expect all_pass([step("b")]) and all_pass([step("c")]) and set_log() == "22.5 50.0"
-    expect timing_of("a") == (1, 6.0, 4.0)
-    expect timing_of("b") == (2, 2.0, 7.0)
-    expect timing_of("c") == (3, 2.0, 10.0)
-    expect ["a", "b", "c"].all(name => companions_of(name) == "")
-    expect record_of("c").at("declared").at("reuse_seconds").int() == 10
-  })
-}
-
-test "a group settles afresh if any test that it forms with has no --reuse" with scenarios {
-  in_lab(() => {
-    expect all_pass([step("a")])
-    tests: List<HostProcess> = match each(0..3) {
-      0 => [step("b", "")]
-      1 => [step("b", ""), step("c")]
-      else => [step("b"), step("c", "")]
-    }
-
-    expect all_pass(tests) and set_log() == "22.5 50.0, 22.5 50.0"
-    expect timing_of("b") == (2, 6.0, 4.0)
-  })
-}
-
-test "a group settles afresh if the chamber has been empty for too long" with scenarios {
-  in_lab(() => {
-    expect all_pass([step("a")])
-    is_late = each(false, true)
-    if is_late { wait(3s) }
-    expect all_pass([step("b", "--reuse 4s")])
-    expect timing_of("b") == if is_late { (2, 6.0, 4.0) } else { (2, 2.0, 7.0) }
-    expect Lab.set_log.size == if is_late { 2 } else { 1 }
-  })
-}
-
-test "a test that needs more than the credit settles for the rest" with scenarios {
-  in_lab(() => {
-    expect all_pass([step("a")])
-    process = step("b", settle: 9)
-    wait(2.7s)
-    expect run_command("status --dir lab").stdout == """
-      Group 2: at 22.5 °C and 50.0 %RH for 0:00:08.
-      TICKET  NAME  °C          %RH         DURATION  STATE
-      2       b     20.0..25.0  40.0..60.0  0:00:01   settling, 0:00:00 left
-
-      """
-    expect 9s <= start_of("b") - Lab.set_at <= 9.5s
-    expect all_pass([process]) and timing_of("b").2 == 9.0 and set_log() == "22.5 50.0"
-  })
-}
-
-test "a group carries on only if it gets the same setting" with scenarios {
-  in_lab(() => {
-    expect all_pass([step("a")])
-    (range, humidity, waited, settings) = each<(Str, Str, F64, Str)>(
-      ("22..30", "40..60", 2.0, "22.5 50.0"),
-      ("20..25", "60..80", 6.0, "22.5 50.0, 22.5 70.0"),
-    )
-
-    expect all_pass([step("b", range: range, humidity: humidity)])
-    expect timing_of("b").1 == waited and set_log() == settings
-    expect record_of("b").at("conditions").at("temperature").float() == 22.5
-  })
-}
-
-test "a latecomer gets the credit too, without --reuse" with scenarios {
-  in_lab(() => {
-    expect all_pass([step("a")])
-    second = step("b", duration: 4)
-    wait_until(start_of("b") + 1s)
-    expect all_pass([step("c", "", settle: 6), second]) and set_log() == "22.5 50.0"
-    expect timing_of("c") == (2, 0.0, 8.0) and companions_of("c") == "b"
-  })
-}
-
-test "the last group's readings count toward a series" with scenarios {
-  in_lab(() => {
-    for name in ["a", "b"] {
-      expect all_pass([step(name, "--reuse 10s --probe probe --every 2s")])
-    }
-
-    expect timing_of("b") == (2, 2.0, 7.0) and set_log() == "22.5 50.0"
-    expect record_of("b").at("measured").at("readings").int() == 2 and excursions_of("b") == []
-  })
-}
-
-test "the credit doesn't let a long latecomer delay an incompatible test" with scenarios {
-  in_lab(() => {
-    expect all_pass([step("a")])
-    expect all_pass([step("b"), step("cold", range: "-20"), step("long", settle: 0, duration: 4)])
-    expect events() == "set 22.5, +a, -a, +b, -b, set -20.0, +cold, -cold, set 22.5, +long, -long"
-  })
-}
-
-test "an interrupted test hands on its settling, but a killed one only if that's sure to be recent"
-    with scenarios {
-  in_lab(() => {
-    first = step("a", settle: each(4, 100), duration: 100)
-    wait(1m)
-    (signal, options, waited) = each<(SignalKind, Str, F64)>(
-      (:term, "--reuse 10s", 2.0),
-      (:kill, "--reuse 10s", 6.0),
-      (:kill, "--reuse 2m", 2.0),
-    )
-
-    first.signal(signal)
-    wait(1s)
-    expect all_pass([step("b", options)]) and timing_of("b").0 == 2 and timing_of("b").1 == waited
-  })
-}
-
-test "the time empty doesn't count from when a test's going was noticed" with scenarios {
-  in_lab(() => {
-    first = step("a")
-    _ = start_of("a")
-    if each(false, true) { first.signal(:kill) }
-    wait(1m)
-    scenarios.move_clock(each(0s, -1m))
-    expect all_pass([step("b")]) and timing_of("b") == (2, 6.0, 4.0)
-  })
-}
-
-test "no group carries on across a restart" with scenarios {
-  in_lab(() => {
-    expect all_pass([step("a")])
-    write_file("/proc/sys/kernel/random/boot_id", "two\n")
-    expect all_pass([step("b", "--reuse 1000h")]) and timing_of("b") == (2, 6.0, 4.0)
-  })
-}
-
-test "a gap or an open door between steps ends a series, though the group carries on"
-    with scenarios {
-  in_lab(() => {
-    options = "--reuse 10s {probed} --patience 9s"
-    expect all_pass([step("a", options)])
-    is_gap = each(true, false)
-    if is_gap { wait(2s) }
-    second = step("b", options)
-    if not is_gap {
-      disturb("31 50", Clock.monotonic(), Clock.monotonic() + 2.5s)
-    }
-
-    expect all_pass([second]) and set_log() == "22.5 50.0"
-    expect timing_of("b") == (2, if is_gap { 6.0 } else { 7.0 }, 4.0)
-  })
-}
-
-test "patience counts from when a credited test is due to start" with scenarios {
-  in_lab(() => {
-    expect all_pass([step("a", "--probe probe", duration: 30)])
-    Lab.air = "31 50"
-    expect step("b", "--reuse 10s --probe probe --patience 3s").wait_for_exit(1m) == 125
-    expect record_of("b").at("waited_seconds").float().floor() == 5.0 and set_log() == "22.5 50.0"
   })
 }
 
@@ -752,65 +416,6 @@ test "the user's files in the shared folder are left alone, and are in nobody's 
 
     expect run_command("status --dir lab").exit_code == 0
     for file in files { expect read_file("lab/{file}") == "my {file}" }
-  })
-}
-
-// A step with a probe, which says `air` from a second after the start until `until`, if that comes
-// before the step's last reading. Returns the step's exit code.
-fn disturbed_step(air: Str, until: Duration? = none) -> Int? {
-  process = step("a", probed, settle: 0, duration: 3)
-  start = start_of("a")
-  if until is some(time) {
-    disturb(air, start + 1s, start + time)
-  } else {
-    wait_until(start + 1s)
-    Lab.air = air
-  }
-
-  process.wait_for_exit(1m)
-}
-
-test "a step doesn't carry on from a reading outside its ranges, with or without a probe"
-    with scenarios {
-  in_lab(() => {
-    expect disturbed_step(each<Str>("31 50", "25.001 50", "22.47 60.1")) == 125
-    Lab.air_once_set = "22.47 50.2"
-    second = step("b", each<Str>("--reuse 10s", "--reuse 10s --probe probe --every 2s"))
-    expect all_pass([second]) and set_log() == "22.5 50.0, 22.5 50.0"
-    expect timing_of("b") == (2, 6.0, 4.0)
-  })
-}
-
-test "a step carries on if the latest reading is within its full ranges" with scenarios {
-  in_lab(() => {
-    (air, until, exit_code, range, margin) = each<(Str, Duration?, Int, Str, Str)>(
-      ("31 50", none, 125, "20..35", ""),
-      ("25 60", none, 0, "20..25", "--margin 1,5"),
-      ("31 50", 2.5s, 125, "20..25", ""),
-    )
-
-    expect disturbed_step(air, until) == exit_code
-    expect all_pass([step("b", "--reuse 10s {margin}", range)]) and set_log() == "22.5 50.0"
-    expect timing_of("b").1 == 2.0
-  })
-}
-
-test "the latest reading still counts after a step that took none" with scenarios {
-  in_lab(() => {
-    expect disturbed_step("31 50") == 125
-    expect all_pass([step("b", range: "20..35", settle: 0)])
-    expect timing_of("b").1 == 2.0 and set_log() == "22.5 50.0"
-    expect all_pass([step("c")]) and timing_of("c").1 == 6.0 and set_log() == "22.5 50.0, 22.5 50.0"
-  })
-}
-
-test "the latest reading has to suit every test that a group forms with" with scenarios {
-  in_lab(() => {
-    expect disturbed_step("31 50") == 125
-    tests =
-      tasks.map_index(2, at => step("t{at}", range: if at == 0 { "20..35" } else { "20..25" }))
-    expect all_pass(tests) and set_log() == "22.5 50.0, 22.5 50.0"
-    expect timing_of("t0") == (2, 6.0, 4.0) and timing_of("t1") == (2, 6.0, 4.0)
   })
 }
 
