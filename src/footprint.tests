@@ -1,14 +1,6 @@
-import system { FakeDisk }
 import tasks
 import unix { FakeProcess }
-
-const boot_id_file = "/proc/sys/kernel/random/boot_id"
-
-fn booted_disk() -> FakeDisk {
-  var disk = FakeDisk.new()
-  disk.files[boot_id_file] = copy "first\n".bytes
-  disk
-}
+import ./samples { boot_id_file, booted_disk }
 
 with Fs, Disk, FileInfo, FileControl = booted_disk(), Process = FakeProcess.new()
 

@@ -1,4 +1,5 @@
 // Short ways to write the values that tests need.
+import system { FakeDisk }
 import ./climate { Range, Tolerance }
 import ./group { Probing, Test, Ticket, Uptime }
 import ./readings { Air, Reading }
@@ -27,4 +28,12 @@ pub fn reading(line: Str, at: Uptime) -> Reading {
 
 pub fn with_probe(test: Test, interval: Duration = 1m, patience: Duration = 2h) -> Test {
   Test { ..test, probing: Probing { interval, patience } }
+}
+
+pub const boot_id_file = "/proc/sys/kernel/random/boot_id"
+
+pub fn booted_disk() -> FakeDisk {
+  var disk = FakeDisk.new()
+  disk.files[boot_id_file] = copy "first\n".bytes
+  disk
 }
