@@ -4,12 +4,10 @@
 The test has to find each as it would without `chamber run` in front.
 """
 import json
-import os
 import random
-import subprocess
 import sys
-import tempfile
-from concurrent.futures import ThreadPoolExecutor
+
+from lab import run_cases
 
 # Opens the descriptors, says what they are, and becomes the command.
 caller = """
@@ -48,12 +46,9 @@ print(json.dumps(found), flush=True)
 """
 
 
-def check(descriptors):
-    result = subprocess.run(
-        [sys.executable, "-c", caller, json.dumps(descriptors), describe,
-         os.environ["PROGRAM"], "run", "--dir", "lab", "--set", "true", "--temperature", "23",
-         "--humidity", "50", "--settle", "0s", "--duration", "1m", sys.executable, "-c", describe],
-        cwd=tempfile.mkdtemp(dir="."), stdin=subprocess.DEVNULL, capture_output=True, timeout=60)
+def the_test_finds(lab, descriptors):
+    result = lab.run(sys.executable, "-c", describe,
+                     through=[sys.executable, "-c", caller, json.dumps(descriptors), describe])
     assert result.returncode == 0, result.stderr
     given, found = map(json.loads, result.stdout.splitlines())
     assert len(given) == len(descriptors), given
@@ -72,8 +67,4 @@ number_lists += [rng.sample(numbers, rng.randint(2, 6)) for _ in range(20)]
 cases = [[(number, rng.choice(kinds)) for number in chosen] for chosen in number_lists]
 cases += [[(3, kind)] for kind in kinds]
 
-with ThreadPoolExecutor(20) as pool:
-    checks = [pool.submit(check, case) for case in cases]
-
-failures = [check.exception() for check in checks if check.exception()]
-assert not failures, f"{len(failures)} of {len(checks)} cases failed, the last with {failures[-1]!r}"
+run_cases([(the_test_finds, descriptors) for descriptors in cases], at_once=20)

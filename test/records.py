@@ -2,40 +2,34 @@
 """Gives the built program, $PROGRAM, records that aren't plain files."""
 import os
 import socket
-import subprocess
-import tempfile
-from concurrent.futures import ThreadPoolExecutor
+
+from lab import run_cases
 
 
-def run(record, **streams):
+def run(lab, record, **streams):
     """Returns the ended process, and whether it set the chamber."""
-    folder = tempfile.mkdtemp(dir=".")
-    process = subprocess.run(
-        [os.environ["PROGRAM"], "run", "--dir", "lab", "--set", "touch", "--temperature", "20..25",
-         "--humidity", "40..60", "--settle", "0s", "--duration", "5s", "--record", record, "true"],
-        cwd=folder, timeout=60, **{"stdin": subprocess.DEVNULL, "stderr": subprocess.PIPE, **streams})
-    return process, os.path.exists(f"{folder}/22.5")
+    process = lab.run("--record", record, "true", **streams)
+    return process, lab.events() != []
 
 
-def a_pipe_is_refused(record):
-    process, was_set = run(record, stdout=subprocess.PIPE)
+def a_pipe_is_refused(lab, record):
+    process, was_set = run(lab, record)
     assert process.returncode == 125 and not was_set and process.stdout == b"", process
     assert process.stderr.count(b"\n") == 1 and b"pipe" in process.stderr, process
 
 
-def nowhere_will_do():
-    process, was_set = run("/dev/null")
+def nowhere_will_do(lab):
+    process, was_set = run(lab, "/dev/null")
     assert process.returncode == 0 and was_set, process
 
 
-def output_to_a_file_will_do():
-    with open("output", "w+b") as output:
-        process, was_set = run("/dev/stdout", stdout=output)
-    assert process.returncode == 0 and was_set and '"status": "ended"' in open("output").read(), process
+def output_to_a_file_will_do(lab):
+    with open(lab.path("output"), "w+b") as output:
+        process, was_set = run(lab, "/dev/stdout", stdout=output)
+    assert process.returncode == 0 and was_set and '"status": "ended"' in lab.read("output"), process
 
 
-def open_both_ends(kind):
-    path = f"{tempfile.mkdtemp(dir='.')}/stream"
+def open_both_ends(kind, path):
     if kind == "pipe":
         return os.pipe()
     if kind == "socket":
@@ -51,9 +45,9 @@ def open_both_ends(kind):
     return reader, writer
 
 
-def it_works_or_is_refused_on_arrival(record, kind, must_work):
-    reader, writer = open_both_ends(kind)
-    process, was_set = run(record.format(writer), stdout=writer, pass_fds=[writer])
+def it_works_or_is_refused_on_arrival(lab, record, kind, must_work):
+    reader, writer = open_both_ends(kind, lab.path("stream"))
+    process, was_set = run(lab, record.format(writer), stdout=writer, pass_fds=[writer])
     if must_work or process.returncode == 0:
         assert process.returncode == 0 and was_set, (kind, process)
         return
@@ -64,14 +58,10 @@ def it_works_or_is_refused_on_arrival(record, kind, must_work):
 
 
 usable = ["terminal", "named pipe", "file", "null"]
-cases = [
+run_cases([
     *[(it_works_or_is_refused_on_arrival, record, kind, kind in usable and record.startswith("/dev"))
       for record in ["/dev/stdout", "/dev/fd/1", "/dev/fd/{}", "/proc/self/fd/1"]
       for kind in usable + ["pipe", "socket", "deleted file"]],
     (a_pipe_is_refused, "/dev/stdout"), (a_pipe_is_refused, "/dev/stderr"),
     (nowhere_will_do,), (output_to_a_file_will_do,),
-]
-
-with ThreadPoolExecutor(len(cases)) as pool:
-    for result in [pool.submit(*case) for case in cases]:
-        result.result()
+])
