@@ -7,40 +7,7 @@ import itertools
 import os
 import subprocess
 
-
-def write_script(path, contents):
-    with open(path, "wb") as script:
-        script.write(contents)
-    os.chmod(path, 0o755)
-
-
-def can_start(path):
-    try:
-        return subprocess.run([path], capture_output=True).returncode not in (126, 127)  # from env
-    except OSError:
-        return False
-
-
-def submit(folder, set_command, test):
-    return subprocess.run(
-        [os.environ["PROGRAM"], "run", "--dir", folder, "--set", set_command, "--temperature", "23",
-         "--humidity", "50", "--settle", "0s", "--duration", "1m", test],
-        stdin=subprocess.DEVNULL, capture_output=True, text=True, timeout=60)
-
-
-def is_refused(set_command, test):
-    """One that isn't refused gets as far as this folder, which can't be made."""
-    result = submit("plain/lab", set_command, test)
-    assert result.returncode == 125, result
-    assert ("can't run" in result.stderr) != ("plain" in result.stderr.split(": ")[1]), result
-    return "can't run" in result.stderr
-
-
-open("plain", "w").close()
-os.symlink("/bin/true", "local")
-os.symlink("/bin/true", b"latin\xf1")
-os.mkdir("bin")
-os.environ["PATH"] = f"{os.getcwd()}/bin:{os.environ['PATH']}"
+from lab import run_cases
 
 starts = [b"#!", b"#! ", b"#!\t", b"", b" #!", b"\n#!", b"\xef\xbb\xbf#!"]
 programs = [
@@ -50,22 +17,59 @@ programs = [
 ]
 ends = [b"\n", b"\r\n", b" \n", b" -e\n", b"", b"\n\0binary data", b"\n" + b"#" * 300]
 
-failures = []
-cases = [b"".join(parts) for parts in itertools.product(starts, programs, ends)]
-for contents in cases:
-    write_script("bin/script", contents)
-    refusals = [is_refused("true", "script"), is_refused("bin/script", "true")]
-    if refusals != [not can_start("bin/script")] * 2:
-        failures.append(contents)
-assert not failures, f"{len(failures)} of {len(cases)} cases failed, the first with {failures[0]!r}"
 
-print("What can't be judged on arrival is left to its turn.")
-for contents in [b"MZ\0\0", b"#!/usr/bin/env -S python9 -u\n", b"#!" + b" " * 300 + b"/bin/true\n"]:
-    write_script("bin/script", contents)
-    assert not is_refused("true", "script"), contents
+def can_start(lab, path):
+    try:
+        result = subprocess.run([path], cwd=lab.folder, capture_output=True)
+    except OSError:
+        return False
+    return result.returncode not in (126, 127)  # from env
 
-print("Ordinary scripts run.")
-write_script("set", b"#! /bin/sh -e\ntrue\n")
-write_script("test", b"#!/usr/bin/env python3\nprint('measured')\n")
-result = submit("lab", "./set", "./test")
-assert (result.returncode, result.stdout) == (0, "measured\n"), result
+
+def furnish(lab):
+    open(lab.path("plain"), "w").close()
+    os.symlink("/bin/true", lab.path("local"))
+    os.symlink("/bin/true", lab.path(os.fsdecode(b"latin\xf1")))
+    os.mkdir(lab.path("bin"))
+
+
+def is_refused(lab, set_command, test):
+    """One that isn't refused gets as far as this folder, which can't be made."""
+    env = os.environ | {"PATH": f"{lab.path('bin')}:{os.environ['PATH']}"}
+    result = lab.run("--dir", "plain/lab", "--set", set_command, test, env=env)
+    assert result.returncode == 125, result
+    assert (b"can't run" in result.stderr) != (b"plain" in result.stderr.split(b": ")[1]), result
+    return b"can't run" in result.stderr
+
+
+def just_those_that_cannot_start_are_refused(lab):
+    furnish(lab)
+    wrong = []
+    scripts = [b"".join(parts) for parts in itertools.product(starts, programs, ends)]
+    for contents in scripts:
+        lab.write("bin/script", contents)
+        refusals = [is_refused(lab, "true", "script"), is_refused(lab, "bin/script", "true")]
+        if refusals != [not can_start(lab, "bin/script")] * 2:
+            wrong.append(contents)
+    assert not wrong, f"{len(wrong)} of {len(scripts)} scripts were misjudged, the first being {wrong[0]!r}"
+
+
+def what_cannot_be_judged_is_left_to_its_turn(lab):
+    furnish(lab)
+    for contents in [b"MZ\0\0", b"#!/usr/bin/env -S python9 -u\n", b"#!" + b" " * 300 + b"/bin/true\n"]:
+        lab.write("bin/script", contents)
+        assert not is_refused(lab, "true", "script"), contents
+
+
+def ordinary_scripts_run(lab):
+    lab.write("set", "#! /bin/sh -e\ntrue\n")
+    lab.write("test", "#!/usr/bin/env python3\nprint('measured')\n")
+    result = lab.run("./test")
+    assert (result.returncode, result.stdout) == (0, b"measured\n"), result
+
+
+run_cases([
+    (just_those_that_cannot_start_are_refused,),
+    (what_cannot_be_judged_is_left_to_its_turn,),
+    (ordinary_scripts_run,),
+])

@@ -60,17 +60,20 @@ class Lab:
             time.sleep(0.05)
         raise TimeoutError(f"{name} still doesn't have {text!r}")
 
-    def run(self, *arguments, through=(), **streams):
-        """Runs `chamber run` to its end. `through` is a command to put in front of it."""
-        streams = dict(stdin=subprocess.DEVNULL, stdout=subprocess.PIPE, stderr=subprocess.PIPE) | streams
-        return subprocess.run(command_line(through, arguments), cwd=self.folder, timeout=60, **streams)
+    def run(self, *arguments, through=(), **setup):
+        """Runs `chamber run` to its end. `through` is a command to put in front of it.
 
-    def start(self, name, *arguments, through=(), **streams):
+        `setup` is for subprocess, and can give it other streams or variables.
+        """
+        setup = dict(stdin=subprocess.DEVNULL, stdout=subprocess.PIPE, stderr=subprocess.PIPE) | setup
+        return subprocess.run(command_line(through, arguments), cwd=self.folder, timeout=60, **setup)
+
+    def start(self, name, *arguments, through=(), **setup):
         """Like `run`, but doesn't wait. The test's record is NAME.json, and its log is NAME.log."""
         line = command_line(through, ["--name", name, "--record", f"{name}.json", *arguments])
         with open(self.path(f"{name}.log"), "w") as log:
-            streams = dict(stdin=subprocess.DEVNULL, stderr=log) | streams
-            self.tests[name] = subprocess.Popen(line, cwd=self.folder, **streams)
+            setup = dict(stdin=subprocess.DEVNULL, stderr=log) | setup
+            self.tests[name] = subprocess.Popen(line, cwd=self.folder, **setup)
         return self.tests[name]
 
     def submit(self, name, *options, command="true"):
