@@ -347,20 +347,146 @@ fn next_group(
     waiting.any(test => not test.tolerance.allows(result.setting))
   }
 
-  queue = copy waiting
-  afresh = found_group(edit waiting, returned, previous, now)
-  last = previous else return afresh
-  empty_for = now - (occupied_at else return afresh)
-  founders = count_founders(queue, returned, afresh.setting)
-  may_carry_on = last.phase is :set(_)
-    and last.setting == afresh.setting
-    and queue[..founders].all(test => test.reuse is some(limit) and 0s <= empty_for <= limit)
-  is_known_wrong = last.history.latest is some(latest)
-    and queue[..founders].any(test => not latest.air.is_within(test.ranges()))
-  if not may_carry_on or is_known_wrong { return afresh }
+  // A group that sets the chamber stops at an incompatible test, unless one has returned.
+  claim if result.phase == :unset
+      and waiting.first() is some(rival)
+      and every test in old waiting { not returned.has(test.ticket) } {
+    not rival.tolerance.allows(result.setting)
+  }
 
-  waiting = queue
-  carry_on(last, edit waiting, returned, now)
+  // The chamber stays where it is if that suits every member.
+  claim if previous is some(was)
+      and not returned.has((old waiting)[0].ticket)
+      and was.phase is :set(_)
+      and all_accept(tests_of(result.members), was.setting) {
+    result.setting == was.setting
+  }
+
+  Lineup { picked, left, common } = pick_members(waiting, returned)
+  setting = choose_setting(common, returned.has(waiting[0].ticket), previous)
+  founders = waiting[..count_founders(waiting, returned, setting)]
+  if previous is some(last) and may_carry_on(last, occupied_at, founders, setting, now) {
+    return carry_on(last, edit waiting, returned, now)
+  }
+
+  waiting = left
+  start_afresh((previous?.number else 0) + 1, setting, picked, now)
+}
+
+// Who would be in a group that starts afresh, and who would be left waiting. `common` has the
+// conditions that all of those in the group accept.
+data Lineup { picked: List<Test>, left: List<Test>, common: Tolerance }
+
+// The founders are the front of the queue, up to the first test that's incompatible with them or
+// has returned. Anyone behind that test is a latecomer. Where those conflict, the earlier arrival
+// wins. A returned leader goes in alone.
+fn pick_members(queue: [Test], returned: [Ticket]) -> Lineup {
+  require not queue.is_empty()
+  proved require in_arrival_order(queue)
+  claim is_split(queue, result.picked, result.left)
+  claim result.picked.first() == queue[0]
+  claim in_arrival_order(result.left)
+  claim every setting: Conditions {
+    result.common.allows(setting) == all_accept(result.picked, setting)
+  }
+
+  claim delays_nobody(result.picked, result.left)
+  claim if returned.has(queue[0].ticket) {
+    result.picked.size == 1 and result.common == queue[0].tolerance
+  } else {
+    leaves_nobody_needlessly(result.picked, result.left, returned)
+      and every test in result.picked { not returned.has(test.ticket) }
+  }
+
+  claim if result.left.first() is some(rival)
+      and not returned.has(rival.ticket)
+      and not returned.has(queue[0].ticket) {
+    every setting: Conditions {
+      not (result.common.allows(setting) and rival.tolerance.allows(setting))
+    }
+  }
+
+  goes_alone = returned.has(queue[0].ticket)
+  var picked: List<Test> = [queue[0]], left = List<Test>()
+  var common = queue[0].tolerance, longest = queue[0].settle + queue[0].duration
+  for at in 1..queue.size {
+    invariant is_split(queue[..at], picked, left)
+    invariant every test in picked { time_needed(test) <= longest }
+    invariant any founder in picked {
+      time_needed(founder) == longest and every test in left { founder.ticket < test.ticket }
+    }
+
+    test = queue[at]
+    due = test.settle + test.duration
+    has_say = not goes_alone and not returned.has(test.ticket)
+    if has_say
+        and (left.is_empty() or due <= longest)
+        and common.overlap(test.tolerance) is some(narrower) {
+      common = narrower
+      longest = max(longest, due)
+      picked.push(test)
+    } else {
+      left.push(test)
+    }
+  }
+
+  Lineup { picked, left, common }
+}
+
+fn choose_setting(common: Tolerance, has_returned_leader: Bool, previous: Group?) -> Conditions {
+  claim common.allows(result)
+
+  if has_returned_leader { return common.middle() }
+
+  // A setting that was never reached saves no time, and may be more than the chamber can do.
+  common.choose(if previous?.phase is some(:set(_)) { previous?.setting } else { none })
+}
+
+// How many tests at the front of the queue aren't latecomers to a new group with that setting.
+fn count_founders(queue: [Test], returned: [Ticket], setting: Conditions) -> Size {
+  proved require not queue.is_empty() and queue[0].tolerance.allows(setting)
+  claim 1 <= result <= queue.size
+  claim every at in 0..queue.size { (at < result) == is_founder(queue, returned, setting, at) }
+
+  if returned.has(queue[0].ticket) { return 1 }
+  queue.find_where(test => returned.has(test.ticket) or not test.tolerance.allows(setting))
+    else queue.size
+}
+
+// The rule for carrying on: the chamber is already at the setting, and every founder trusts it for
+// as long as it has been empty, and accepts what the sensor last found.
+fn may_carry_on(
+  last: Group,
+  occupied_at: Uptime?,
+  founders: [Test],
+  setting: Conditions,
+  now: Uptime,
+) -> Bool {
+  if last.phase is not :set(_) or last.setting != setting { return false }
+  empty_for = now - (occupied_at else return false)
+  if not founders.all(test => test.reuse is some(limit) and 0s <= empty_for <= limit) {
+    return false
+  }
+
+  latest = last.history.latest else return true
+  founders.all(test => latest.air.is_within(test.ranges()))
+}
+
+fn start_afresh(number: Int, setting: Conditions, tests: [Test], now: Uptime) -> Group {
+  proved require all_accept(tests, setting)
+  claim result.setting == setting and tests_of(result.members) == tests
+  claim result.phase == :unset and result.history.latest is none
+  claim every member in result.members { member.due == time_needed(member.test) }
+
+  var group = Group.new(number, setting)
+  for at, test in tests {
+    invariant tests_of(group.members) == tests[..at]
+    invariant every member in group.members { member.due == time_needed(member.test) }
+
+    group.admit(test, now)
+  }
+
+  group
 }
 
 fn carry_on(last: Group, edit waiting: List<Test>, returned: [Ticket], now: Uptime) -> Group {
@@ -388,112 +514,6 @@ fn carry_on(last: Group, edit waiting: List<Test>, returned: [Ticket], now: Upti
   admit_latecomers(edit group, edit waiting, returned, now)
   proof latecomers_are_split(founded, behind, returned, group, waiting, now)
   proof nobody_else_may_join(founded, behind, returned, group, waiting, now)
-  group
-}
-
-// How many tests at the front of the queue aren't latecomers to a new group with that setting.
-fn count_founders(queue: [Test], returned: [Ticket], setting: Conditions) -> Size {
-  proved require not queue.is_empty() and queue[0].tolerance.allows(setting)
-  claim 1 <= result <= queue.size
-  claim every at in 0..queue.size { (at < result) == is_founder(queue, returned, setting, at) }
-
-  if returned.has(queue[0].ticket) { return 1 }
-  queue.find_where(test => returned.has(test.ticket) or not test.tolerance.allows(setting))
-    else queue.size
-}
-
-// Takes a new group's tests out of the queue, and returns them with the conditions that they all
-// accept. The founders are the front of the queue, up to the first test that's incompatible with
-// them or has returned. Anyone behind that test is a latecomer. Where those conflict, the earlier
-// arrival wins. A returned leader goes in alone.
-fn pick_members(edit waiting: List<Test>, returned: [Ticket]) -> (List<Test>, Tolerance) {
-  require not waiting.is_empty()
-  proved require in_arrival_order(waiting)
-  claim is_split(old waiting, result.0, waiting)
-  claim result.0.first() == (old waiting)[0]
-  claim in_arrival_order(waiting)
-  claim every setting: Conditions { result.1.allows(setting) == all_accept(result.0, setting) }
-  claim delays_nobody(result.0, waiting)
-  claim if returned.has((old waiting)[0].ticket) {
-    result.0.size == 1 and result.1 == (old waiting)[0].tolerance
-  } else {
-    leaves_nobody_needlessly(result.0, waiting, returned)
-      and every test in result.0 { not returned.has(test.ticket) }
-  }
-
-  claim if waiting.first() is some(rival)
-      and not returned.has(rival.ticket)
-      and not returned.has((old waiting)[0].ticket) {
-    every setting: Conditions {
-      not (result.1.allows(setting) and rival.tolerance.allows(setting))
-    }
-  }
-
-  goes_alone = returned.has(waiting[0].ticket)
-  var picked: List<Test> = [waiting[0]], left = List<Test>()
-  var common = waiting[0].tolerance, longest = waiting[0].settle + waiting[0].duration
-  for at in 1..waiting.size {
-    invariant is_split(waiting[..at], picked, left)
-    invariant every test in picked { time_needed(test) <= longest }
-    invariant any founder in picked {
-      time_needed(founder) == longest and every test in left { founder.ticket < test.ticket }
-    }
-
-    test = waiting[at]
-    due = test.settle + test.duration
-    has_say = not goes_alone and not returned.has(test.ticket)
-    if has_say
-        and (left.is_empty() or due <= longest)
-        and common.overlap(test.tolerance) is some(narrower) {
-      common = narrower
-      longest = max(longest, due)
-      picked.push(test)
-    } else {
-      left.push(test)
-    }
-  }
-
-  waiting = left
-  (picked, common)
-}
-
-fn found_group(
-  edit waiting: List<Test>,
-  returned: [Ticket],
-  previous: Group?,
-  now: Uptime,
-) -> Group {
-  require not waiting.is_empty()
-  proved require in_arrival_order(waiting)
-  claim result.members.first() is some(member) and member.test == (old waiting)[0]
-  claim result.phase == :unset and result.history.latest is none
-  claim in_arrival_order(waiting)
-  claim is_new_group(old waiting, returned, result, waiting)
-  claim if waiting.first() is some(rival)
-      and every test in old waiting { not returned.has(test.ticket) } {
-    not rival.tolerance.allows(result.setting)
-  }
-
-  claim if previous is some(was)
-      and not returned.has((old waiting)[0].ticket)
-      and was.phase is :set(_)
-      and all_accept(tests_of(result.members), was.setting) {
-    result.setting == was.setting
-  }
-
-  (picked, common) = pick_members(edit waiting, returned)
-
-  // A setting that was never reached saves no time, and may be more than the chamber can do.
-  reached = if previous?.phase is some(:set(_)) { previous?.setting } else { none }
-  setting = if returned.has(picked[0].ticket) { common.middle() } else { common.choose(reached) }
-  var group = Group.new((previous?.number else 0) + 1, setting)
-  for at, test in picked {
-    invariant tests_of(group.members) == picked[..at]
-    invariant every member in group.members { member.due == time_needed(member.test) }
-
-    group.admit(test, now)
-  }
-
   group
 }
 
