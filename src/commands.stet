@@ -7,12 +7,11 @@ import net { Net }
 import system
 import tasks
 import unix { Terminal }
-import ./boot { uptime }
+import ./boot { Uptime, uptime }
 import ./climate { Conditions }
 import ./descriptors
 import ./first_line
 import ./footprint { Footprint }
-import ./group { Uptime }
 import ./readings { Air }
 import ./shared_folder { Sensor }
 

@@ -1,8 +1,10 @@
 // Rules 5 and 9 of NOTES.md, on who may go before whom and who may skip the set command, in the
 // terms that the schedule's claims use. None of this runs. Keep it apart from the code that it
 // judges, so that one slip can't change both.
+import ./boot { Uptime }
 import ./climate { Conditions }
-import ./group { Group, Member, Test, Ticket, Uptime }
+import ./declaration { Test, Ticket }
+import ./group { Group, Member }
 import ./readings { suits }
 
 pub spec fn in_arrival_order(tests: [Test]) -> Bool {

@@ -5,8 +5,7 @@ import error
 import io
 import json { Json }
 import unix { Process }
-import ./boot { read_boot_id, uptime }
-import ./group { Uptime }
+import ./boot { Uptime, read_boot_id, uptime }
 
 // A command's helper isn't known until just after the start, or at all if the command ends at once.
 // Until it's known, the command counts as running for this long, in which the helper can stop it.

@@ -1,48 +1,16 @@
 // The tests that share the chamber at one setting, and when each of them may start.
 import json { Json }
 import time
-import ./climate { Conditions, Margin, Tolerance }
+import ./boot { Uptime }
+import ./climate { Conditions }
+import ./declaration { Test, Ticket }
 import ./fairness { declared_end }
 import ./measured { Measured }
 import ./readings { History, Reading, no_readings, suits }
 
-// A time, counted from when the machine started. All processes agree on it, and setting the date
-// doesn't move it.
-pub type Uptime = time.Seconds
-
-// Tests are numbered in order of arrival. The numbers start again if the shared folder is emptied,
-// so a test that asks about itself is looked up by its whole declaration, and not by its ticket.
-pub type Ticket = Int
-
-// A test, as its script declared it.
-pub data Test {
-  ticket: Ticket,
-  name: Text,
-  tolerance: Tolerance,  // the settings that it accepts
-  settle: time.Seconds,
-  duration: time.Seconds,
-  arrived: Uptime,
-  narrowing: Narrowing? = none,
-  probing: Probing? = none,
-  reuse: time.Seconds? = none,  // how long it trusts an empty chamber to keep its conditions
-} where settle >= 0s, duration > 0s
-
-// What a test's tolerance was made from, if it has a margin.
-pub data Narrowing { ranges: Tolerance, margin: Margin }
-
-// How a test with a probe uses it.
-pub data Probing { interval: time.Seconds, patience: time.Seconds }
-  where interval >= 1s, patience >= 0s
-
-// Going without a reading for longer than this is a break.
-pub fn Probing.max_gap(self) -> Duration { @interval * 3 }
-
 // A test may start on a companion's reading for this long, so that they needn't queue for the
 // sensor.
 const fresh_time = 1s
-
-// Its full ranges, with no margin taken off.
-pub fn Test.ranges(self) -> Tolerance { @narrowing?.ranges else @tolerance }
 
 pub data Member {
   test: Test,
@@ -69,7 +37,7 @@ pub data Stay { group: Int, companions: List<Companion> }
 
 data Departure { who: Companion, at: Uptime }
 
-fn Test.as_companion(self) -> Companion { Companion { ticket: @ticket, name: @name } }
+fn Member.as_companion(self) -> Companion { Companion { ticket: @test.ticket, name: @test.name } }
 
 pub type Phase =
   | unset                 // The next member to ask will run the set command.
@@ -134,7 +102,7 @@ pub fn Group.companions(self, member: Member) -> List<Companion> {
       and member.is_there_at(other.admitted)
   )
   departed = @departures.filter(departure => departure.at > member.admitted)
-  merge_companions(present.map(other => other.test.as_companion()), departed.map(gone => gone.who))
+  merge_companions(present.map(other => other.as_companion()), departed.map(gone => gone.who))
 }
 
 pub fn merge_companions(a: [Companion], b: [Companion]) -> List<Companion> {
@@ -389,7 +357,7 @@ pub fn Group.remove(edit self, ticket: Ticket, now: Uptime) {
   claim @phase == if old @phase == :changing(ticket) { :unset } else { old @phase }
 
   if @members.first_where(member => member.test.ticket == ticket) is some(leaver) {
-    @departures.push(Departure { who: leaver.test.as_companion(), at: leaver.left else now })
+    @departures.push(Departure { who: leaver.as_companion(), at: leaver.left else now })
   }
 
   @members.retain(member => member.test.ticket != ticket)

@@ -7,7 +7,7 @@ import sockets
 import ./boot { uptime }
 import ./climate { Margin, Range, Tolerance, is_inside, no_margin }
 import ./commands { Commands }
-import ./group { Narrowing, Probing }
+import ./declaration { Narrowing, Probing }
 import ./prober
 import ./schedule { Schedule }
 import ./session { Request }

@@ -1,7 +1,7 @@
 // What the readings were during one test's run.
 import json { Json }
+import ./boot { Uptime }
 import ./climate { Tolerance }
-import ./group { Uptime }
 import ./readings { Air, FineLevel, Reading, suits }
 
 pub data Extent is Json { low: FineLevel, high: FineLevel }

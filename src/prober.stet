@@ -1,7 +1,8 @@
 // One test's tries at a reading. Only the readings themselves are shared with the other tests.
-import ./boot { uptime }
+import ./boot { Uptime, uptime }
 import ./commands { Commands, probe_time_limit }
-import ./group { Group, Test, Uptime }
+import ./declaration { Test }
+import ./group { Group }
 import ./readings { Air, Reading }
 import ./schedule { Schedule }
 import ./shared_folder { Sensor, SharedFolder }

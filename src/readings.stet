@@ -2,8 +2,8 @@
 import json { Json }
 import system
 import time
+import ./boot { Uptime }
 import ./climate { Level, Range, Tolerance }
-import ./group { Uptime }
 
 // Degrees Celsius or percent relative humidity, in thousandths.
 pub type FineLevel = Decimal(3)

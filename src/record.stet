@@ -1,9 +1,11 @@
 // What a test is told about its visit: its conditions, its companions and its wait.
 import json { Json }
 import time { Seconds }
+import ./boot { Uptime }
 import ./climate { Conditions, Level, Range }
 import ./commands { Ending }
-import ./group { Companion, Group, Stay, Test, Ticket, Uptime, merge_companions }
+import ./declaration { Test, Ticket }
+import ./group { Companion, Group, Stay, merge_companions }
 import ./measured { Extent, Measured }
 
 pub type Status =

@@ -1,7 +1,8 @@
 // Short ways to write the values that tests need.
 import system { FakeDisk }
+import ./boot { Uptime }
 import ./climate { Range, Tolerance }
-import ./group { Probing, Test, Ticket, Uptime }
+import ./declaration { Probing, Test, Ticket }
 import ./readings { Air, Reading }
 
 pub fn range(text: Str) -> Range { Range.read(text) else panic("that's a range") }

@@ -1,15 +1,15 @@
 // Who is in the chamber, who waits for it, and who is let in next. It uses no ports: every process
 // applies these same rules to the shared state.
 import json { Json }
+import ./boot { Uptime }
 import ./climate { Conditions, Tolerance }
+import ./declaration { Test, Ticket }
 import ./fairness {
   all_accept, carries_on, declared_end, delays_nobody, in_arrival_order, is_carried_group,
-  is_founder, is_new_group, is_next_group, is_split, latecomers_are_split, nobody_else_may_join,
-  leaves_nobody_needlessly, may_join, neighbors_give_order, tests_of, time_needed, took_latecomers,
+  is_founder, is_new_group, is_next_group, is_split, latecomers_are_split, leaves_nobody_needlessly,
+  may_join, neighbors_give_order, nobody_else_may_join, tests_of, time_needed, took_latecomers,
 }
-import ./group {
-  Group, Member, Stay, Step, Test, Ticket, Uptime, is_same_but_for_measured, may_start,
-}
+import ./group { Group, Member, Stay, Step, is_same_but_for_measured, may_start }
 import ./measured { Measured }
 import ./readings { Reading, suits }
 

@@ -5,10 +5,11 @@ import error
 import exec { Exec }
 import io
 import tasks
-import ./boot { uptime }
+import ./boot { Uptime, uptime }
 import ./climate { Conditions, Tolerance }
 import ./commands { Commands, Ending, Outcome, Trouble, end_precision }
-import ./group { Group, Narrowing, Probing, Stay, Step, Test, Uptime }
+import ./declaration { Narrowing, Probing, Test }
+import ./group { Group, Stay, Step }
 import ./measured { Excursion, Measured }
 import ./prober { Prober }
 import ./readings { Reading }

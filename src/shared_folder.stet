@@ -11,9 +11,9 @@
 import error
 import io
 import json { Json }
-import ./boot { read_boot_id, uptime }
+import ./boot { Uptime, read_boot_id, uptime }
+import ./declaration { Test, Ticket }
 import ./footprint
-import ./group { Test, Ticket, Uptime }
 import ./schedule { Schedule }
 
 const schedule_file = "schedule.json"

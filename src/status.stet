@@ -1,6 +1,8 @@
 // Describes the schedule for a person.
 import unicode
-import ./group { Group, Member, Test, Uptime }
+import ./boot { Uptime }
+import ./declaration { Test }
+import ./group { Group, Member }
 import ./schedule { Schedule }
 
 pub fn describe(schedule: Schedule, now: Uptime) -> Text {
