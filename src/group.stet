@@ -1,4 +1,6 @@
 // The tests that share the chamber at one setting, and when each of them may start.
+part companions
+
 import json { Json }
 import time
 import ./boot { Uptime }
@@ -21,23 +23,11 @@ pub data Member {
   started: Uptime? = none,
   series_span: time.Seconds? = none,  // at its start, if it has a probe
   measured: Measured? = none,         // since then
-  // It keeps its place until its lock is free, but is no companion of those who join from now on.
-  left: Uptime? = none,
+  left: Uptime? = none,               // when it ended its stay (see companions.stet)
 }
-
-fn Member.is_there_at(self, time: Uptime) -> Bool { time < (@left else return true) }
 
 // Like `due`, this is counted from when the chamber is set, and never moves.
 pub fn Member.due_to_start(self) -> Duration { @due - @test.duration }
-
-pub data Companion is Json { ticket: Ticket, name: Text }
-
-// Whom a test met while it was a member of that group.
-pub data Stay { group: Int, companions: List<Companion> }
-
-data Departure { who: Companion, at: Uptime }
-
-fn Member.as_companion(self) -> Companion { Companion { ticket: @test.ticket, name: @test.name } }
 
 pub type Phase =
   | unset                 // The next member to ask will run the set command.
@@ -94,38 +84,7 @@ pub fn Group.member(self, test: Test) -> read Member? {
   @members.first_where(member => member.test == test)
 }
 
-// The other tests that have been in the group at the same time as this member, in order of arrival.
-pub fn Group.companions(self, member: Member) -> List<Companion> {
-  present = @members.filter(
-    other => other.test.ticket != member.test.ticket
-      and other.is_there_at(member.admitted)
-      and member.is_there_at(other.admitted)
-  )
-  departed = @departures.filter(departure => departure.at > member.admitted)
-  merge_companions(present.map(other => other.as_companion()), departed.map(gone => gone.who))
-}
-
-pub fn merge_companions(a: [Companion], b: [Companion]) -> List<Companion> {
-  claim every other: Companion { result.has(other) == (a.has(other) or b.has(other)) }
-
-  var companions = a + b
-  companions.sort_by(companion => companion.ticket)
-  companions.dedup()  // A test that returned to the queue may have joined again.
-  companions
-}
-
-// Gives a member its companions for good, so from now on it's listed by just those that it lists.
-pub fn Group.end_stay(edit self, test: Test, now: Uptime) -> Stay? {
-  claim result == @member(test).map(it => Stay { group: @number, companions: @companions(it) })
-  claim @members.size == old @members.size and @phase == old @phase
-  claim every at, member in @members {
-    member == Member { ..(old @members)[at], left: member.left }
-  }
-
-  index = try @members.find_where(member => member.test == test)
-  @members[index].left = now
-  Stay { group: @number, companions: @companions(@members[index]) }
-}
+fn Group.index_of(self, test: Test) -> Size? { @members.find_where(member => member.test == test) }
 
 // When the test's series began, if it has one. It needn't be a member.
 pub fn Group.series_start(self, test: Test, now: Uptime) -> Uptime? {
@@ -234,7 +193,7 @@ pub fn Group.next_step(edit self, test: Test, now: Uptime) -> Step {
       and every member in @members { member.started is none }
   }
 
-  index = @members.find_where(member => member.test == test) else return :give_up
+  index = @index_of(test) else return :give_up
   match @phase {
     :unset => {
       @phase = :changing(test.ticket)
@@ -320,7 +279,7 @@ pub fn Group.note_reading(edit self, taker: Test, reading: Reading) {
 pub fn Group.note_command_end(edit self, test: Test, ended: Uptime) {
   claim is_same_but_for_measured(@members, old @members) and @phase == old @phase
 
-  index = @members.find_where(member => member.test == test) else return
+  index = @index_of(test) else return
   if edit @members[index].measured is some(measured) { measured.note_end(ended) }
 }
 
@@ -338,7 +297,7 @@ pub fn Group.report_measured(edit self, test: Test, edit own: Measured, until: U
   }
 
   probing = test.probing else return false
-  index = @members.find_where(member => member.test == test) else return false
+  index = @index_of(test) else return false
   edit shared = @members[index].measured else return false
   shared.note_time(probing.max_gap(), until)
   shared.forget_known(own)
@@ -357,10 +316,10 @@ pub fn Group.remove(edit self, ticket: Ticket, now: Uptime) {
   claim @phase == if old @phase == :changing(ticket) { :unset } else { old @phase }
 
   if @members.first_where(member => member.test.ticket == ticket) is some(leaver) {
-    @departures.push(Departure { who: leaver.as_companion(), at: leaver.left else now })
+    @departures.push(leaver.departure(now))
   }
 
   @members.retain(member => member.test.ticket != ticket)
-  @departures.retain(departure => @members.any(member => departure.at > member.admitted))
+  @departures.retain(departure => @members.any(member => member.has_met(departure)))
   if @phase == :changing(ticket) { @phase = :unset }
 }

@@ -44,7 +44,7 @@ type Session {
   record: Record,
   record_path: Path,
   records_folder: Path?,     // if the record is in the shared folder
-  first_stay: Stay? = none,  // if it has returned to the queue
+  first_stay: Stay? = none,  // if it has returned to the queue (see companions.stet)
 }
 
 // The record goes in the shared folder, unless `record_file` names another place.
