@@ -3,10 +3,10 @@ import json { Json }
 import time { Seconds }
 import ./boot { Uptime }
 import ./climate { Conditions, Level, Range }
-import ./commands { Ending }
 import ./declaration { Test, Ticket }
 import ./group { Companion, Group, Stay, merge_companions }
 import ./measured { Extent, Measured }
+import ./outcome { Ending }
 
 pub type Status =
   | waiting

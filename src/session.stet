@@ -7,10 +7,11 @@ import io
 import tasks
 import ./boot { Uptime, uptime }
 import ./climate { Conditions, Tolerance }
-import ./commands { Commands, Ending, Outcome, Trouble, end_precision }
+import ./commands { Commands }
 import ./declaration { Narrowing, Probing, Test }
 import ./group { Group, Stay, Step }
 import ./measured { Excursion, Measured }
+import ./outcome { Ending, Outcome, Trouble, end_precision }
 import ./prober { Prober }
 import ./readings { Reading }
 import ./record { Record }
