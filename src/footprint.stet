@@ -1,6 +1,6 @@
-// How to find a command's processes once nobody holds its ticket's lock for them, as after SIGKILL
-// to both this program and its helper, or to this program if the command had no room for the lock.
-// It's kept in the ticket's file while the command runs. A probe has a lock file of its own.
+// How to find a command's processes once nobody holds its lock for them, as after SIGKILL to both
+// this program and its helper, or to this program if the command had no room for the lock. It's
+// kept in the lock's file while the command runs, which is the ticket's, or a probe's own.
 import error
 import io
 import json { Json }
@@ -26,19 +26,19 @@ data Helper { pid: Int, start: Int }
 Footprint is Json { is_saved = true }
 
 // Says that a command is about to start.
-pub fn Footprint.begin(ticket_file: io.File) -> Footprint {
+pub fn Footprint.begin(lock_file: io.File) -> Footprint {
   footprint = Footprint {
     boot_id: read_boot_id(),
     began: uptime(),
     session: Process.identity().session,
   }
 
-  footprint.save(ticket_file)
+  footprint.save(lock_file)
   footprint
 }
 
 // Says that the command has started as that process, which leads a new group.
-pub fn Footprint.follow(edit self, pid: Int, ticket_file: io.File) {
+pub fn Footprint.follow(edit self, pid: Int, lock_file: io.File) {
   @group = pid
   if read_process(pid) is some(leader) {
     @leader_start = leader.start
@@ -49,7 +49,7 @@ pub fn Footprint.follow(edit self, pid: Int, ticket_file: io.File) {
     }
   }
 
-  @save(ticket_file)
+  @save(lock_file)
 }
 
 // When the command started, even if this process was suspended on the way there. Linux gives a
@@ -59,24 +59,24 @@ pub fn Footprint.start_time(self) -> Uptime {
 }
 
 // Erases it, unless the command has left something behind, as it can if only its helper was killed.
-pub fn Footprint.end(self, ticket_file: io.File) {
+pub fn Footprint.end(self, lock_file: io.File) {
   if @has_live_group() { return }
-  ticket_file.resize(0)
-  ticket_file.sync()  // The test may now leave the schedule for good, so this mustn't come back.
+  lock_file.resize(0)
+  lock_file.sync()  // The test may now leave the schedule for good, so this mustn't come back.
 }
 
 // It's only read once the lock is free, so nobody sees it half written. It needn't outlast a power
 // cut, since the processes won't.
-fn Footprint.save(self, ticket_file: io.File) {
+fn Footprint.save(self, lock_file: io.File) {
   text = json.encode(self)
-  ticket_file.write_at(0, text)
-  ticket_file.resize(text.size)
+  lock_file.write_at(0, text)
+  lock_file.resize(text.size)
 }
 
 // Whether anything may be left of the last command of a test that has let go of this file's lock.
-pub fn has_remains(ticket_file: io.File, now: Uptime) -> Bool {
+pub fn has_remains(lock_file: io.File, now: Uptime) -> Bool {
   // The file is empty between commands, and may be garbled after a power cut.
-  footprint = json.decode_saved<Footprint>(ticket_file.read_all()) catch json.Error(_) {
+  footprint = json.decode_saved<Footprint>(lock_file.read_all()) catch json.Error(_) {
     return false
   }
 

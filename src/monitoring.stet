@@ -97,7 +97,7 @@ fn Session.follow(self, edit monitor: Monitor, command_end: tasks.Watch) {
   }
 
   monitor.is_cut_off = false
-  if monitor.prober.is_ready() {
+  if monitor.prober.must_probe() {
     @probe(edit monitor.prober)
   } else {
     _ = command_end.wait(look.pause)
@@ -116,7 +116,7 @@ fn Session.finish_measuring(edit self, edit monitor: Monitor, ended: Uptime) {
     look = @look(edit monitor, ended)
     @record.note_measured(monitor.measured, look.until)
     if look.is_last or tasks.is_canceled() { return }
-    if monitor.prober.is_ready() {
+    if monitor.prober.must_probe() {
       @probe(edit monitor.prober)
     } else {
       _ = tasks.sleep(look.pause)

@@ -55,11 +55,12 @@ pub fn Prober.sensor_if_due(
 
 pub fn Prober.end_turn(edit self, take sensor: Sensor?) { (@sensor, @air) = (sensor, none) }
 
-pub fn Prober.is_ready(self) -> Bool { @sensor is not none and @air is none }
+// It has been given the sensor, which the others may be waiting for.
+pub fn Prober.must_probe(self) -> Bool { @sensor is not none and @air is none }
 
 // Fails if there's no reading.
 pub fn Prober.probe(edit self, commands: Commands) {
-  sensor = @sensor.take() else panic("it's only called when it's ready")
+  sensor = @sensor.take() else panic("it's only called when it must probe")
   began = uptime()
   air = commands.probe(sensor) catch e {
     @latest_try = Try { began, ended: uptime() }

@@ -146,9 +146,14 @@ pub fn Record.note_companions(edit self, stay: Stay?) {
   }
 }
 
-// The latest problem comes first, since it's the one that ended the visit.
-pub fn Record.note_problem(edit self, problem: Str, since_arrival: Duration) {
+// The latest problem comes first, since it may be the one that ended the visit.
+pub fn Record.note_problem(edit self, problem: Str) {
   @problem = if @problem is some(earlier) { "{problem}. Also, {earlier}" } else { "{problem}" }
+}
+
+// For the problem that ends a visit. If the test's command has no end by then, it never ran.
+pub fn Record.close_with_failure(edit self, problem: Str, since_arrival: Duration) {
+  @note_problem(problem)
   if @status is :waiting { @waited_seconds = since_arrival }
   if @status is :waiting | :running { (@status, @started) = (:not_run, none) }
 }

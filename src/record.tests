@@ -69,7 +69,7 @@ test "a signal isn't given as an exit code" {
 
 test "a test whose command couldn't be started wasn't run" {
   var record = running()
-  record.note_problem("it isn't a program", 32m)
+  record.close_with_failure("it isn't a program", 32m)
   expect record.status == :not_run and record.started is none and record.waited_seconds == 31m
 }
 
@@ -77,14 +77,15 @@ test "a problem after the end takes nothing out of the record" {
   var record = running()
   record.note_end(:exited(0), 1h, was_interrupted: each(false, true))
   before = copy record
-  record.note_problem("its place was lost", 2h)
+  record.close_with_failure("its place was lost", 2h)
   expect record == Record { ..before, problem: "its place was lost" }
 }
 
 test "a second problem doesn't hide the first" {
   var record = running()
   record.note_end(:exited(0), none, was_interrupted: false)
-  for problem in ["its end is unknown", "its place was lost"] { record.note_problem(problem, 2h) }
+  record.note_problem("its end is unknown")
+  record.close_with_failure("its place was lost", 2h)
   expect record.problem == "its place was lost. Also, its end is unknown"
 }
 

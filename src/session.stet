@@ -75,7 +75,7 @@ pub fn run(dir: Path, record_file: Path?, request: Request, take commands: Comma
     "waiting with ticket {session.place.test.ticket}, and its record is {record_path.display()}"
   )
   ending = session.visit() catch e {
-    session.record.note_problem("{e}", uptime() - session.place.test.arrived)
+    session.record.close_with_failure("{e}", uptime() - session.place.test.arrived)
     session.save_record() catch unsaved { session.log("its record is out of date: {unsaved}") }
     session.note_leaving()
     fail e
@@ -270,7 +270,7 @@ fn Session.wait_for_start(edit self, edit prober: Prober) -> Conditions {
   loop {
     (step, pause) = @next_step(edit prober)
     match step {
-      :await_readings(patience_left) if prober.is_ready() => {
+      :await_readings(patience_left) if prober.must_probe() => {
         tasks.limit_waits(patience_left, () => @probe(edit prober))
         if tasks.is_canceled() { fail error.other("interrupted while waiting") }
       }
@@ -386,7 +386,7 @@ fn Session.save_record(self) {
 // For a problem that doesn't change the exit code.
 fn Session.report(edit self, problem: LogLine) {
   @log(problem)
-  @record.note_problem("{problem}", uptime() - @place.test.arrived)
+  @record.note_problem("{problem}")
 }
 
 fn Session.log(self, message: LogLine) { Log.line("chamber: {@place.test.name}: {message}") }
