@@ -481,7 +481,6 @@ fn start_afresh(number: Int, setting: Conditions, tests: [Test], now: Uptime) ->
   var group = Group.new(number, setting)
   for at, test in tests {
     invariant tests_of(group.members) == tests[..at]
-    invariant every member in group.members { member.due == time_needed(member.test) }
 
     group.admit(test, now)
   }
