@@ -11,7 +11,7 @@ import termios
 from lab import run_cases
 
 
-def run_on_terminal(lab, set_line, test_line, exit_code, tostop=False):
+def run_on_terminal(lab, set_line, test_line, exit_code, *options, tostop=False):
     """Expects that exit code, and returns the record."""
     lab.write("set", f"#!/bin/sh\n{set_line}\n")
     lab.write("test", f"#!/bin/sh\n{test_line}\n")
@@ -20,7 +20,7 @@ def run_on_terminal(lab, set_line, test_line, exit_code, tostop=False):
         modes = termios.tcgetattr(terminal)
         modes[3] |= termios.TOSTOP
         termios.tcsetattr(terminal, termios.TCSANOW, modes)
-    lab.start("a", "./test", through=["setsid", "--ctty"],
+    lab.start("a", *options, "./test", through=["setsid", "--ctty"],
               stdin=terminal, stdout=terminal, stderr=terminal)
     try:
         return lab.record("a", exit_code, timeout=30)
@@ -47,6 +47,13 @@ def a_prompt_gets_no_answer(lab):
     assert "problem" not in record and lab.read("answer") == "got []\n", record
 
 
+def being_stopped_hides_a_break(lab):
+    line = "echo 31 50 > air; read password < /dev/tty"
+    record = run_on_terminal(lab, "true", line, 125, "--probe", "./probe")
+    assert record["problem"] == "the test tried to use the terminal, and was stopped", record
+    assert len(record["measured"]["excursions"]) == 1, record
+
+
 uses = [
     "read password < /dev/tty",
     "head -n 1 /dev/tty; true",
@@ -61,4 +68,5 @@ run_cases([
     *[(it_is_stopped, *case) for case in stopped],
     *[(it_is_left_alone, line) for line in harmless],
     (a_prompt_gets_no_answer,),
+    (being_stopped_hides_a_break,),
 ])
